@@ -1,0 +1,40 @@
+// A cartoon is a weaver's word for the picture that a tapestry follows. Here it's the painted grid,
+// as it's seen from the back.
+import ./dyes { Dye }
+
+pub const warp_count = 64
+pub const row_count = 72
+
+// Warps are the upright threads, counted from the left. Rows are counted from the bottom, where
+// weaving starts.
+pub type Warp = Int where 0 <= it < warp_count
+pub type Row = Int where 0 <= it < row_count
+pub data Crossing { warp: Warp, row: Row }
+
+// Where a warp is when the work is seen from its other side.
+pub fn opposite(warp: Warp) -> Warp { warp_count - 1 - warp }
+
+pub type Cartoon { dyes: List<Dye> }
+  claim @dyes.size == warp_count * row_count
+
+pub fn Cartoon.new(ground: Dye = :undyed) -> Cartoon {
+  Cartoon { dyes: List.filled(warp_count * row_count, ground) }
+}
+
+pub fn Cartoon.at(self, warp: Warp, row: Row) -> Dye { @dyes[row * warp_count + warp] }
+
+pub fn Cartoon.paint(edit self, crossings: [Crossing], dye: Dye) {
+  for crossing in crossings { @dyes[crossing.row * warp_count + crossing.warp] = dye }
+}
+
+// The crossings that pass a test, from the bottom left.
+pub fn crossings_where(is_wanted: fn(Warp, Row) -> Bool) -> List<Crossing> {
+  var found = List<Crossing>()
+  for row in 0..row_count {
+    for warp in 0..warp_count {
+      if is_wanted(warp, row) { found.push(Crossing { warp, row }) }
+    }
+  }
+
+  found
+}

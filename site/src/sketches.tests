@@ -1,0 +1,33 @@
+// Ways for tests to make cartoons.
+import ./cartoon { Cartoon, Crossing, crossings_where }
+import ./dyes { Dye }
+
+// Paints dyes' letters in the bottom left corner of an undyed cartoon. The last line is row 0.
+pub fn sketch(lines: [Str]) -> Cartoon {
+  var painted = Cartoon()
+  for index, line in lines {
+    for warp, letter in line.bytes {
+      dye = Dye.all.first_where(it => it.letter == Char(letter)) else panic("no such dye")
+      painted.paint([Crossing { warp, row: lines.size - 1 - index }], dye)
+    }
+  }
+
+  painted
+}
+
+pub data Patch { from: Crossing, to: Crossing, dye: Dye }
+
+// Overlapping boxes give seams of every length, and areas that split and join.
+pub fn patchwork(patches: [Patch]) -> Cartoon {
+  var painted = Cartoon()
+  for patch in patches {
+    Patch { from, to, dye } = patch
+    inside = crossings_where(
+      (warp, row) => min(from.warp, to.warp) <= warp <= max(from.warp, to.warp)
+        and min(from.row, to.row) <= row <= max(from.row, to.row)
+    )
+    painted.paint(inside, dye)
+  }
+
+  painted
+}
