@@ -1,0 +1,76 @@
+// Decides what happens in the gap between two neighboring warps. Where their colors differ, both
+// yarns turn back and nothing crosses the gap. A run of such rows is a seam, and any part of a seam
+// that isn't hooked together is a slit.
+pub const max_slit_limit = 24
+
+// The most rows that a slit may run for.
+pub type SlitLimit = Int where 0 <= it <= max_slit_limit
+
+pub type Join = woven | open | hooked
+
+// There are never more than `limit` open rows together.
+pub spec fn has_no_long_slit(joins: [Join], limit: Int) -> Bool {
+  every from in 0..joins.size - limit {
+    any row in from..=from + limit { joins[row] != :open }
+  }
+}
+
+// A stretch of up to `limit` rows has no hook if there's solid cloth, or the end of the work, both
+// below it and above it.
+pub spec fn leaves_short_slits(joins: [Join], limit: Int) -> Bool {
+  every from in 0..joins.size {
+    every to in from..=min(from + limit, joins.size) {
+      if (from == 0 or joins[from - 1] == :woven) and (to == joins.size or joins[to] == :woven) {
+        every row in from..to { joins[row] != :hooked }
+      }
+    }
+  }
+}
+
+// Joins one gap from the bottom up, given whether its two colors differ in each row.
+pub fn join(differs: [Bool], limit: SlitLimit) -> List<Join> {
+  claim result.size == differs.size
+  claim every row in 0..result.size { (result[row] != :woven) == differs[row] }
+  claim has_no_long_slit(result, limit)
+  claim leaves_short_slits(result, limit)
+
+  var joins = List<Join>()
+  while joins.size < differs.size {
+    invariant has_no_long_slit(joins, limit) and leaves_short_slits(joins, limit)
+    invariant if 0 < joins.size < differs.size {
+      not (differs[joins.size - 1] and differs[joins.size])
+    }
+
+    rest = differs[joins.size..]
+    length = rest.find(false) else rest.size
+    if length == 0 { joins.push(:woven) } else { joins.append(hook_seam(length, limit)) }
+  }
+
+  joins
+}
+
+// A seam gets as few hooks as will do, and they're centered, so that its two ends look alike.
+fn hook_seam(length: Size, limit: SlitLimit) -> List<Join> {
+  claim result.size == length
+  claim every row in 0..length {
+    result[row] == :open or (result[row] == :hooked and length > limit)
+  }
+
+  claim has_no_long_slit(result, limit)
+
+  var joins = List<Join>()
+  var next_hook: Int = if length <= limit { length } else { (limit + length % (limit + 1)) / 2 }
+  for row in 0..length {
+    invariant has_no_long_slit(joins, limit) and row <= next_hook <= row + limit
+    invariant next_hook <= limit or joins[next_hook - limit - 1] == :hooked
+
+    if row == next_hook {
+      joins.push(:hooked)
+      next_hook += limit + 1
+    } else {
+      joins.push(:open)
+    }
+  }
+
+  joins
+}
