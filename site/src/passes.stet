@@ -1,5 +1,5 @@
 // Divides the painted grid into passes. A pass is one yarn's trip across its own color in one row.
-import ./cartoon { Cartoon, Row, Warp, row_count, warp_count }
+import ./cartoon { Cartoon, Row, Warp, opposite, row_count, warp_count }
 import ./dyes { Dye }
 
 pub data Pass { dye: Dye, row: Row, left: Warp, right: Warp } where left <= right
@@ -10,6 +10,11 @@ pub fn Pass.covers(self, warp: Int, row: Int) -> Bool { @row == row and @left <=
 
 // All the yarns in a row travel the same way, and they come back in the next.
 pub fn runs_right(row: Row) -> Bool { row % 2 == 0 }
+
+// How many crossings are woven before this one.
+pub fn weaving_order(warp: Warp, row: Row) -> Int {
+  row * warp_count + (if runs_right(row) { warp } else { opposite(warp) })
+}
 
 pub fn Pass.first_warp(self) -> Warp {
   if runs_right(@row) { @left } else { @right }
@@ -39,7 +44,7 @@ spec fn covers_all_before(found: [Pass], next_warp: Int, next_row: Int) -> Bool 
   }
 }
 
-// Every pass of a cartoon, from the bottom left.
+// Every pass of a cartoon, in the order that they're woven.
 pub fn divide(painted: Cartoon) -> List<Pass> {
   claim every row in 0..row_count {
     every warp in 0..warp_count { result.count(pass => pass.covers(warp, row)) == 1 }
@@ -68,5 +73,6 @@ pub fn divide(painted: Cartoon) -> List<Pass> {
     }
   }
 
+  found.sort_by(pass => weaving_order(pass.left, pass.row))
   found
 }

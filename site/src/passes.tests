@@ -20,3 +20,7 @@ test "yarn goes right in the first row, and comes back in the second" {
   expect (found[0].first_warp(), found[0].last_warp()) == (0, 63)
   expect (found[1].first_warp(), found[1].last_warp()) == (63, 0)
 }
+
+test "passes are listed in the order that they're woven" {
+  expect divide(sketch(["ri", "ri"]))[..6].map(pass => pass.left) == [0, 1, 2, 2, 1, 0]
+}

@@ -1,0 +1,93 @@
+// Strings passes together into lengths of yarn. A bobbin weaves a pass, turns at the edge of its
+// color, and comes back in the row above, for as long as the area goes on.
+import ./dyes { Dye }
+import ./passes { Pass }
+
+// To reach the start of its next pass, a yarn may lie loose on the back for this many warps. A
+// longer float would snag, so a new bobbin starts there.
+const max_float = 6
+
+// These measures are in millimeters. A crossing takes more yarn than the space between two warps,
+// since the yarn has to bend around the warp.
+pub const warp_spacing = 6
+pub const row_height = 4
+pub const yarn_per_crossing = 7
+pub const tail_length = 50
+
+// How many warps a yarn passes between the end of one pass and the start of the next.
+fn float_between(below: Pass, above: Pass) -> Int { (above.first_warp() - below.last_warp()).abs() }
+
+// Passes that only touch at a corner count as one area, so a slanting line needs just one bobbin.
+fn leads_to(below: Pass, above: Pass) -> Bool {
+  above.row == below.row + 1
+    and above.dye == below.dye
+    and above.left <= below.right + 1
+    and below.left <= above.right + 1
+    and float_between(below, above) <= max_float
+}
+
+pub type Bobbin { pub readonly dye: Dye, pub readonly passes: List<Pass> }
+  // A bobbin is one unbroken yarn of one color.
+  claim @passes.size > 0
+  claim every pass in @passes { pass.dye == @dye }
+  claim every index in 1..@passes.size { leads_to(@passes[index - 1], @passes[index]) }
+
+pub fn Bobbin.first_pass(self) -> Pass { @passes[0] }
+
+pub fn Bobbin.last_pass(self) -> Pass { @passes[@passes.size - 1] }
+
+// All the yarn that this bobbin uses: its passes, its turns and floats, and a tail at each end.
+pub fn Bobbin.millimeters(self) -> Int {
+  var total = 2 * tail_length + @passes.sum(pass => pass.width() * yarn_per_crossing)
+  for index in 1..@passes.size {
+    total += row_height + float_between(@passes[index - 1], @passes[index]) * warp_spacing
+  }
+
+  total
+}
+
+pub spec fn yarns_at(wound: [Bobbin], warp: Int, row: Int) -> Int {
+  wound.sum(bobbin => bobbin.passes.count(pass => pass.covers(warp, row)))
+}
+
+// Gives each pass to the nearest bobbin that can reach it, or else to a new one. The passes should
+// come in the order that they're woven.
+pub fn wind(all_passes: [Pass]) -> List<Bobbin> {
+  claim every warp: Int {
+    every row: Int {
+      yarns_at(result, warp, row) == all_passes.count(pass => pass.covers(warp, row))
+    }
+  }
+
+  claim every bobbin in result {
+    every pass in bobbin.passes { all_passes.has(pass) }
+  }
+
+  var wound = List<Bobbin>()
+  for pass in all_passes {
+    if nearest(wound, pass) is some(index) {
+      wound[index].passes.push(pass)
+    } else {
+      wound.push(Bobbin { dye: pass.dye, passes: [pass] })
+    }
+  }
+
+  wound
+}
+
+fn nearest(wound: [Bobbin], pass: Pass) -> Int? {
+  claim if result is some(index) {
+    0 <= index < wound.size and leads_to(wound[index].last_pass(), pass)
+  }
+
+  var found: Int? = none, shortest = max_float + 1
+  for index, bobbin in wound {
+    below = bobbin.last_pass()
+    if leads_to(below, pass) and float_between(below, pass) < shortest {
+      found = index
+      shortest = float_between(below, pass)
+    }
+  }
+
+  found
+}
