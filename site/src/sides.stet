@@ -1,0 +1,79 @@
+// How a tapestry looks from the back, where it's painted, and from the front.
+import ./bobbins { yarns_at }
+import ./cartoon { Row, Warp, opposite, row_count, warp_count }
+import ./passes { Pass }
+import ./tapestry { Tapestry }
+
+pub type Side = back | front
+
+pub fn Side.other(self) -> Side {
+  if self == :back { :front } else { :back }
+}
+
+pub fn warp_on_back(warp: Warp, side: Side) -> Warp {
+  if side == :back { warp } else { opposite(warp) }
+}
+
+// Whether the yarn lies on top of a warp, where warps are counted from the left of that side.
+pub fn is_over(warp: Warp, row: Row, side: Side) -> Bool {
+  match side {
+    :back => (warp + row) % 2 == 0
+    :front => (opposite(warp) + row) % 2 == 1
+  }
+}
+
+// Yarn goes over and under by turns, along a row and from one row to the next, or the cloth would
+// fall apart. What's over on one side is under on the other.
+pub proof fn is_plain_weave(warp: Warp, row: Row, side: Side) {
+  claim if warp > 0 { is_over(warp, row, side) != is_over(warp - 1, row, side) }
+  claim if row > 0 { is_over(warp, row, side) != is_over(warp, row - 1, side) }
+  claim is_over(warp, row, side) != is_over(opposite(warp), row, side.other())
+}
+
+pub fn seen_from(side: Side, woven: [Pass]) -> List<Pass> {
+  var seen = List<Pass>()
+  for done, pass in woven {
+    invariant every row in 0..row_count {
+      every warp in 0..warp_count {
+        seen.count(it => it.covers(warp, row))
+          == woven[..done].count(it => it.covers(warp_on_back(warp, side), row))
+      }
+    }
+
+    seen.push(match side {
+      :back => pass
+      :front => Pass { ..pass, left: opposite(pass.right), right: opposite(pass.left) }
+    })
+  }
+
+  seen
+}
+
+// The yarn that's drawn for one side.
+pub fn face(cloth: Tapestry, side: Side) -> List<Pass> {
+  claim every row in 0..row_count {
+    every warp in 0..warp_count { result.count(pass => pass.covers(warp, row)) == 1 }
+  }
+
+  // The back is the painted grid, and the front is its exact mirror image.
+  claim every pass in result {
+    every warp in pass.left..=pass.right {
+      painted_warp = if side == :back { warp } else { warp_count - 1 - warp }
+      pass.dye == cloth.painted.at(painted_warp, pass.row)
+    }
+  }
+
+  var seen = List<Pass>()
+  for done, bobbin in cloth.bobbins {
+    invariant every row in 0..row_count {
+      every warp in 0..warp_count {
+        seen.count(pass => pass.covers(warp, row))
+          == yarns_at(cloth.bobbins[..done], warp_on_back(warp, side), row)
+      }
+    }
+
+    seen.append(seen_from(side, bobbin.passes))
+  }
+
+  seen
+}
