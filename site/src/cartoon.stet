@@ -11,6 +11,10 @@ pub type Warp = Int where 0 <= it < warp_count
 pub type Row = Int where 0 <= it < row_count
 pub data Crossing { warp: Warp, row: Row }
 
+pub fn Crossing.moved(self, across: Int, up: Int) -> Crossing? {
+  Crossing { warp: try Warp.of(@warp + across), row: try Row.of(@row + up) }
+}
+
 // Where a warp is when the work is seen from its other side.
 pub fn opposite(warp: Warp) -> Warp { warp_count - 1 - warp }
 

@@ -1,6 +1,7 @@
 // Ways for tests to make cartoons.
-import ./cartoon { Cartoon, Crossing, crossings_where }
+import ./cartoon { Cartoon, Crossing }
 import ./dyes { Dye }
+import ./shapes
 
 // Paints dyes' letters in the bottom left corner of an undyed cartoon. The last line is row 0.
 pub fn sketch(lines: [Str]) -> Cartoon {
@@ -21,12 +22,7 @@ pub data Patch { from: Crossing, to: Crossing, dye: Dye }
 pub fn patchwork(patches: [Patch]) -> Cartoon {
   var painted = Cartoon()
   for patch in patches {
-    Patch { from, to, dye } = patch
-    inside = crossings_where(
-      (warp, row) => min(from.warp, to.warp) <= warp <= max(from.warp, to.warp)
-        and min(from.row, to.row) <= row <= max(from.row, to.row)
-    )
-    painted.paint(inside, dye)
+    painted.paint(shapes.rectangle(patch.from, patch.to), patch.dye)
   }
 
   painted

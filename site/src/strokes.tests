@@ -1,0 +1,47 @@
+import ./sketches { sketch }
+
+// Paints a red stroke through some (warp, row) points.
+fn drawn(
+  tool: Tool,
+  path: [(Int, Int)],
+  width: Width = :fine,
+  take over: Cartoon = Cartoon(),
+) -> Cartoon {
+  points = path.map(((warp, row)) => Crossing { warp, row })
+  var stroke = Stroke(tool, width, :madder, points[0], over)
+  for point in points[1..] { stroke.move_to(point, over) }
+  over.paint(stroke.covered, stroke.dye)
+  over
+}
+
+test "a dab of the fine brush covers one crossing, and a wider one is round" {
+  expect drawn(:brush, [(1, 0)]) == sketch([".r"])
+  expect drawn(:brush, [(0, 0)], width: :broad)
+    == sketch(["rr", "rrr", "rrr", "rrrr", "rrrr", "rrrr"])
+}
+
+test "a brush follows its path, and a line goes straight to where it ends" {
+  path = [(0, 0), (0, 2), (3, 2), (3, 0)]
+  expect drawn(:brush, path) == sketch(["rrrr", "r..r", "r..r"])
+  expect drawn(:line, path) == sketch(["rrrr"])
+}
+
+test "a box can be dragged from any corner, and shrinks again" {
+  expect drawn(:box, [(3, 1), (9, 9), (1, 0)]) == sketch([".rrr", ".rrr"])
+}
+
+test "an oval touches each side of its box" {
+  expect drawn(:oval, [(0, 0), (4, 4)]) == sketch([".rrr.", "rrrrr", "rrrrr", "rrrrr", ".rrr."])
+}
+
+test "a fill stays in the area where it began, and stops at a slanting line" {
+  fence = sketch(["i..", ".i.", "..i"])
+  expect drawn(:fill, [(0, 0), (9, 9)], over: fence) == sketch(["i..", "ri.", "rri"])
+  expect drawn(:fill, [(5, 5)]) == Cartoon(ground: :madder)
+}
+
+test "a quick stroke skips no row and no warp" (from: Crossing, to: Crossing) {
+  covered = shapes.line(from, to, Width.fine.radius)
+  expect Set.of(covered.map(it => it.row)).size == (to.row - from.row).abs() + 1
+  expect Set.of(covered.map(it => it.warp)).size == (to.warp - from.warp).abs() + 1
+}
