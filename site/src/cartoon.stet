@@ -31,6 +31,19 @@ pub fn Cartoon.paint(edit self, crossings: [Crossing], dye: Dye) {
   for crossing in crossings { @dyes[crossing.row * warp_count + crossing.warp] = dye }
 }
 
+pub fn Cartoon.mirrored(self) -> Cartoon {
+  claim every row in 0..row_count {
+    every warp in 0..warp_count { result.at(warp, row) == @at(warp_count - 1 - warp, row) }
+  }
+
+  Cartoon {
+    dyes: List.filled_by(
+      @dyes.size,
+      index => @at(opposite(index % warp_count), index / warp_count),
+    ),
+  }
+}
+
 // The crossings that pass a test, from the bottom left.
 pub fn crossings_where(is_wanted: fn(Warp, Row) -> Bool) -> List<Crossing> {
   var found = List<Crossing>()
