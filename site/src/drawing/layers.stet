@@ -1,0 +1,16 @@
+// Canvases off the screen, which hold what's too slow to draw for every frame.
+import browser
+
+pub type Pen = CanvasRenderingContext2D
+
+// How many pixels a canvas has across each unit.
+pub const sharpness = 2.0
+
+pub fn layer(width: F64, height: F64, scale: F64 = sharpness) -> Pen {
+  canvas = document.create_element("canvas")
+  canvas.width = width * scale
+  canvas.height = height * scale
+  pen = canvas.get_context("2d") else panic("this browser can't draw on a canvas")
+  pen.scale(scale, scale)
+  pen
+}
