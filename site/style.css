@@ -7,11 +7,6 @@
   --stage-shape: calc(900 / 760);
 }
 
-body {
-  min-height: 100dvh;
-  background: radial-gradient(ellipse at 36% 35%, #3a2f29, #1c1613 75%);
-}
-
 /* The stage is as large as the window's height allows, with the controls beside it. */
 .studio {
   display: grid;
@@ -25,6 +20,7 @@ body {
   column-gap: 1.5rem;
   min-height: 100dvh;
   padding: 1rem 1.25rem;
+  background: radial-gradient(ellipse at 36% 35%, #3a2f29, #1c1613 75%);
 }
 
 .studio > header { grid-area: header; margin-bottom: 0.9rem }

@@ -4,8 +4,9 @@ import math { tau }
 import ../dyes { Dye }
 import ../passes { Pass }
 import ../sides { Side }
-import ./layers { Pen, layer, sharpness }
+import ./layers { Pen, layer, sharpness, trace_path }
 import ./layout { cloth_left, row_y, warp_step, warp_x, wobble }
+import ./routes { Strand }
 
 pub const linen = "#d9cba8"
 
@@ -45,30 +46,45 @@ pub fn Wool.draw(self, pen: Pen, pass: Pass) {
   pen.restore()
 }
 
+// The dark edge stops short at each end, so that a strand runs smoothly into the next.
+pub fn draw_strand(pen: Pen, strand: Strand, thickness: F64) {
+  Strand { dye, from, first_pull, second_pull, to } = strand
+  pen.begin_path()
+  pen.move_to(from.x, from.y)
+  pen.bezier_curve_to(first_pull.x, first_pull.y, second_pull.x, second_pull.y, to.x, to.y)
+  trace_path(pen, shade(dye, light: -0.45), thickness, cap: :butt)
+  trace_path(pen, shade(dye, light: -0.1), 0.78 * thickness)
+
+  // A broken highlight suggests the twist.
+  pen.set_line_dash([1.8, 1.2])
+  trace_path(pen, shade(dye, light: 0.08), 0.5 * thickness, cap: :butt)
+  pen.set_line_dash(List<F64>())
+}
+
 fn strip(dye: Dye, side: Side) -> CanvasPattern {
   width = F64(strip_warps) * warp_step
   pen = layer(width, strip_height)
   pen.translate(warp_step / 2.0, strip_height / 2.0)
-  pen.fill_style = shade(dye, light: -0.34)
-  pen.fill_rect(-warp_step, -3.6, width + warp_step, 7.2)
+  pen.fill_style = shade(dye, light: -0.3)
+  pen.fill_rect(-warp_step, -3.2, width + warp_step, 6.4)
 
   // Off the loom, the wool relaxes and all but hides the warp.
-  (plumpness, warp_showing) = if side == :back { (4.9, 0.8) } else { (5.9, 0.14) }
+  (plumpness, warp_showing) = if side == :back { (4.4, 0.6) } else { (5.9, 0.14) }
   for warp in 0..=strip_warps by 2 {
     draw_bead(pen, dye, F64(warp) * warp_step, plumpness, warp % strip_warps + 31 * Int(dye))
   }
 
   pen.global_alpha = warp_showing
   pen.fill_style = linen
-  for warp in 1..strip_warps by 2 { pen.fill_rect(F64(warp) * warp_step - 1.0, -3.2, 2.0, 6.4) }
+  for warp in 1..strip_warps by 2 { pen.fill_rect(F64(warp) * warp_step - 1.0, -3.8, 2.0, 7.6) }
   pen.create_pattern(pen.canvas, "repeat") else panic("a strip is never empty")
 }
 
 // A bead is the bump that yarn makes as it goes over one warp.
 fn draw_bead(pen: Pen, dye: Dye, x: F64, radius: F64, seed: Int) {
   unevenness = 0.05 * wobble(seed)
-  roundness = pen.create_linear_gradient(0, -radius, 0, radius)
-  for (stop, light) in [(0.0, -0.08), (0.3, 0.1), (0.65, -0.02), (1.0, -0.3)] {
+  roundness = pen.create_radial_gradient(x - 1.0, -2.0, 0, x, -3.0, warp_step)
+  for (stop, light) in [(0.0, 0.1), (0.5, -0.03), (1.0, -0.3)] {
     roundness.add_color_stop(stop, shade(dye, light: light + unevenness))
   }
 
@@ -84,10 +100,10 @@ fn draw_bead(pen: Pen, dye: Dye, x: F64, radius: F64, seed: Int) {
 
 // The fibers slant with the twist of the yarn.
 fn draw_fibers(pen: Pen, dye: Dye, x: F64, seed: Int) {
-  pen.line_width = 0.7
-  pen.global_alpha = 0.4
-  for fiber in -7..=7 {
-    middle = x + F64(fiber) * 1.6 + 0.6 * wobble(seed * 17 + fiber)
+  pen.line_width = 0.9
+  pen.global_alpha = 0.42
+  for fiber in -6..=6 {
+    middle = x + F64(fiber) * 2.0 + 0.6 * wobble(seed * 17 + fiber)
     pen.stroke_style = shade(dye, light: if fiber % 2 == 0 { 0.22 } else { -0.24 })
     pen.begin_path()
     pen.move_to(middle - 5.0, 6.0)
