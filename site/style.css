@@ -27,7 +27,10 @@
 .studio h1 { font-size: 1.9rem; font-weight: 500; color: #f3e7cd }
 
 .stage { grid-area: stage; align-self: start; position: sticky; top: 1rem; display: grid; align-content: center; height: calc(100dvh - 2rem) }
-.stage canvas { display: block; width: 100% }
+.stage canvas { display: block; width: 100%; cursor: crosshair; touch-action: none }
+
+.panel { grid-area: panel; display: flex; flex-direction: column; gap: 0.7rem; min-width: 0 }
+.edits { display: flex; gap: 0.15rem }
 
 @media (max-width: 820px) {
   .studio { grid-template: "header" auto "stage" auto "panel" 1fr / minmax(0, 1fr); padding: 0.75rem }

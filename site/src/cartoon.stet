@@ -11,8 +11,17 @@ pub type Warp = Int where 0 <= it < warp_count
 pub type Row = Int where 0 <= it < row_count
 pub data Crossing { warp: Warp, row: Row }
 
+// A place that's counted as a crossing is, but may be off the cloth, as a stroke can be.
+pub data Spot { warp: Int, row: Int }
+
+pub fn Spot.crossing(self) -> Crossing? {
+  Crossing { warp: try Warp.of(@warp), row: try Row.of(@row) }
+}
+
+pub fn Crossing.spot(self) -> Spot { Spot { warp: @warp, row: @row } }
+
 pub fn Crossing.moved(self, across: Int, up: Int) -> Crossing? {
-  Crossing { warp: try Warp.of(@warp + across), row: try Row.of(@row + up) }
+  Spot { warp: @warp + across, row: @row + up }.crossing()
 }
 
 // Where a warp is when the work is seen from its other side.

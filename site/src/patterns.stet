@@ -1,5 +1,5 @@
 // Pictures to start from.
-import ./cartoon { Cartoon, Crossing, Row, Warp, crossings_where }
+import ./cartoon { Cartoon, Crossing, Row, Spot, Warp, crossings_where }
 import ./dyes { Dye }
 import ./shapes { line, oval, rectangle }
 
@@ -19,7 +19,7 @@ pub fn Pattern.painted(self) -> Cartoon {
   }
 }
 
-fn at(warp: Warp, row: Row) -> Crossing { Crossing { warp, row } }
+fn at(warp: Warp, row: Row) -> Spot { Spot { warp, row } }
 
 const horizon = 22
 
@@ -39,7 +39,8 @@ fn paint_sunset(edit picture: Cartoon) {
   }
 
   picture.paint(oval(at(10, 12), at(25, 35)), :weld)
-  picture.paint([at(5, 68), at(17, 69), at(31, 67), at(57, 68), at(60, 60)], :undyed)
+  stars = [(6, 68), (17, 69), (31, 67), (56, 68), (60, 60)]
+  picture.paint(stars.map(((warp, row)) => Crossing { warp, row }), :undyed)
 }
 
 fn paint_sea(edit picture: Cartoon) {

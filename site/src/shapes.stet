@@ -1,9 +1,9 @@
 // Which crossings each painting tool covers.
 import ./bobbins { row_height, warp_spacing }
-import ./cartoon { Cartoon, Crossing, Row, Warp, crossings_where }
+import ./cartoon { Cartoon, Crossing, Row, Spot, Warp, crossings_where }
 
 // Rows are closer together than warps, so the radius is in millimeters, which keeps a brush round.
-pub fn line(from: Crossing, to: Crossing, radius: F64) -> List<Crossing> {
+pub fn line(from: Spot, to: Spot, radius: F64) -> List<Crossing> {
   (run, rise) = offset(from, to.warp, to.row)
   length_squared = max(run * run + rise * rise, 1.0)
   crossings_where((warp, row) => {
@@ -13,11 +13,11 @@ pub fn line(from: Crossing, to: Crossing, radius: F64) -> List<Crossing> {
   })
 }
 
-fn offset(from: Crossing, warp: Warp, row: Row) -> (F64, F64) {
+fn offset(from: Spot, warp: Int, row: Int) -> (F64, F64) {
   (F64((warp - from.warp) * warp_spacing), F64((row - from.row) * row_height))
 }
 
-pub fn rectangle(from: Crossing, to: Crossing) -> List<Crossing> {
+pub fn rectangle(from: Spot, to: Spot) -> List<Crossing> {
   crossings_where(
     (warp, row) => is_between(warp, from.warp, to.warp) and is_between(row, from.row, to.row)
   )
@@ -28,7 +28,7 @@ fn is_between(value: Int, one_end: Int, other_end: Int) -> Bool {
 }
 
 // The oval that fits the rectangle with these two corners.
-pub fn oval(from: Crossing, to: Crossing) -> List<Crossing> {
+pub fn oval(from: Spot, to: Spot) -> List<Crossing> {
   crossings_where((warp, row) => {
     across = from_middle(warp, from.warp, to.warp)
     across.hypot(from_middle(row, from.row, to.row)) <= 1.0

@@ -22,7 +22,7 @@ pub data Patch { from: Crossing, to: Crossing, dye: Dye }
 pub fn patchwork(patches: [Patch]) -> Cartoon {
   var painted = Cartoon()
   for patch in patches {
-    painted.paint(shapes.rectangle(patch.from, patch.to), patch.dye)
+    painted.paint(shapes.rectangle(patch.from.spot(), patch.to.spot()), patch.dye)
   }
 
   painted

@@ -1,19 +1,45 @@
-// The canvas that shows the loom.
+// The canvas that shows the loom, and takes the weaver's strokes.
 import browser
+import ./cartoon { Spot }
 import ./drawing/layers { Pen, sharpness }
 import ./drawing/layout { stage_height, stage_width }
 import ./drawing/scene { Scenery }
+import ./hand
 import ./work
+
+// Only the pointer that began a stroke can carry it on, so a resting palm does no harm.
+var painting_pointer: Int? = none
+
+fn is_intruder(event: PointerEvent) -> Bool { @painting_pointer is some(id) and id != event.id }
+
+fn spot_of(event: PointerEvent) -> Spot {
+  layout.spot_at(event.x * stage_width / event.width, event.y * stage_height / event.height)
+}
+
+fn put_down(event: PointerEvent) {
+  if event.button != 0 or is_intruder(event) { return }
+  @painting_pointer = event.id
+  hand.press(spot_of(event))
+}
+
+fn follow(event: PointerEvent) {
+  if not is_intruder(event) { hand.move_to(spot_of(event)) }
+}
+
+fn let_go(event: PointerEvent, is_canceled: Bool = false) {
+  if @painting_pointer != event.id { return }
+  @painting_pointer = none
+  if is_canceled { hand.cancel() } else { hand.lift() }
+}
 
 pub view Stage() {
   var scenery = Scenery()
   var pen: Pen? = none
 
   task draw {
-    restart on work.woven, @pen is none
+    restart on @pen is none, work.painted, work.limit, hand.stroke
 
-    @scenery.weave_back(work.woven)
-    if @pen is some(pen) { @scenery.draw_on_loom(pen) }
+    if @pen is some(pen) { @scenery.draw_on_loom(pen, work.woven, hand.stroke) }
   }
 
   <div class="stage">
@@ -24,6 +50,10 @@ pub view Stage() {
       role="img"
       aria-label="The back of the tapestry, on the loom"
       on.mount={@pen = element.get_context("2d")}
+      on.pointerdown={put_down(event)}
+      on.pointermove={follow(event)}
+      on.pointerup={let_go(event)}
+      on.pointercancel={let_go(event, is_canceled: true)}
     ></canvas>
   </div>
 }

@@ -1,5 +1,5 @@
 // A stroke is one use of a tool, from when it's put down until it's lifted.
-import ./cartoon { Cartoon, Crossing }
+import ./cartoon { Cartoon, Crossing, Spot }
 import ./dyes { Dye }
 import ./shapes
 
@@ -21,25 +21,25 @@ pub table Width | label: Str | radius: F64 {
 pub type Stroke {
   tool: Tool,
   width: Width,
-  start: Crossing,
-  latest: Crossing,
+  start: Spot,
+  latest: Spot,
   pub readonly dye: Dye,
   pub readonly covered: List<Crossing> = [],
 }
 
-pub fn Stroke.new(tool: Tool, width: Width, dye: Dye, start: Crossing, painted: Cartoon) -> Stroke {
+pub fn Stroke.new(tool: Tool, width: Width, dye: Dye, start: Spot, painted: Cartoon) -> Stroke {
   var stroke = Stroke { tool, width, dye, start, latest: start }
   stroke.move_to(start, painted)
   stroke
 }
 
-pub fn Stroke.move_to(edit self, next: Crossing, painted: Cartoon) {
+pub fn Stroke.move_to(edit self, next: Spot, painted: Cartoon) {
   @covered = match @tool {
     :brush => union(@covered, shapes.line(@latest, next, @width.radius))
     :line => shapes.line(@start, next, @width.radius)
     :box => shapes.rectangle(@start, next)
     :oval => shapes.oval(@start, next)
-    :fill => shapes.area(painted, @start)
+    :fill => if @start.crossing() is some(start) { shapes.area(painted, start) } else { [] }
   }
 
   @latest = next

@@ -7,7 +7,7 @@ fn drawn(
   width: Width = :fine,
   take over: Cartoon = Cartoon(),
 ) -> Cartoon {
-  points = path.map(((warp, row)) => Crossing { warp, row })
+  points = path.map(((warp, row)) => Spot { warp, row })
   var stroke = Stroke(tool, width, :madder, points[0], over)
   for point in points[1..] { stroke.move_to(point, over) }
   over.paint(stroke.covered, stroke.dye)
@@ -41,7 +41,12 @@ test "a fill stays in the area where it began, and stops at a slanting line" {
 }
 
 test "a quick stroke skips no row and no warp" (from: Crossing, to: Crossing) {
-  covered = shapes.line(from, to, Width.fine.radius)
+  covered = shapes.line(from.spot(), to.spot(), Width.fine.radius)
   expect Set.of(covered.map(it => it.row)).size == (to.row - from.row).abs() + 1
   expect Set.of(covered.map(it => it.warp)).size == (to.warp - from.warp).abs() + 1
+}
+
+test "a stroke that strays off the cloth leaves no smear along its edge" {
+  expect drawn(:brush, [(1, 0), (-5, 0), (-5, 2), (1, 2)]) == sketch(["rr", "..", "rr"])
+  expect drawn(:fill, [(-1, 0)]) == Cartoon()
 }

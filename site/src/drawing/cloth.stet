@@ -1,13 +1,33 @@
 // Draws one whole side of a tapestry.
 import browser
-import ../sides
+import ../cartoon { Cartoon }
+import ../seams { SlitLimit }
+import ../sides { Side }
 import ../tapestry { Slit, Tapestry }
 import ./layers { Pen }
 import ./layout { cloth_height, cloth_left, cloth_top, cloth_width, gap_x, row_step, row_y }
 import ./routes
 import ./wool { Wool }
 
-pub fn draw_back(pen: Pen, yarn: Wool, woven: Tapestry) {
+// A picture of one side, which is drawn again only when the tapestry has changed.
+pub type Cloth { yarn: Wool, picture: Pen, drawn_from: (Cartoon, SlitLimit)? = none }
+
+pub fn Cloth.new(side: Side) -> Cloth {
+  Cloth { yarn: Wool(side), picture: layers.layer(layout.stage_width, layout.stage_height) }
+}
+
+pub fn Cloth.picture_of(edit self, woven: Tapestry) -> Pen {
+  source = (woven.painted, woven.limit)
+  if @drawn_from != source {
+    @drawn_from = source
+    @picture.clear_rect(0, 0, layout.stage_width, layout.stage_height)
+    draw_back(@picture, @yarn, woven)
+  }
+
+  @picture
+}
+
+fn draw_back(pen: Pen, yarn: Wool, woven: Tapestry) {
   pen.fill_style = "#4a3c30"
   pen.fill_rect(cloth_left + 4.0, cloth_top + 2.0, cloth_width - 8.0, cloth_height - 4.0)
   for pass in sides.face(woven, :back) { yarn.draw(pen, pass) }

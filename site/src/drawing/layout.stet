@@ -1,5 +1,5 @@
 // Where things are on the canvas. All drawing is in these units, whatever the size of the screen.
-import ../cartoon { Crossing, row_count, warp_count }
+import ../cartoon { Spot, row_count, warp_count }
 
 pub const stage_width = 900.0
 pub const stage_height = 760.0
@@ -18,6 +18,13 @@ pub fn warp_x(warp: Int) -> F64 { cloth_left + (F64(warp) + 0.5) * warp_step }
 pub fn gap_x(gap: Int) -> F64 { warp_x(gap) + warp_step / 2.0 }
 
 pub fn row_y(row: Int) -> F64 { cloth_bottom - (F64(row) + 0.5) * row_step }
+
+pub fn spot_at(x: F64, y: F64) -> Spot {
+  Spot {
+    warp: ((x - cloth_left) / warp_step).floor().to_int_clamped(),
+    row: ((cloth_bottom - y) / row_step).floor().to_int_clamped(),
+  }
+}
 
 // A number from -1 to 1 that looks random, but keeps a fiber in the same place at every redraw.
 pub fn wobble(seed: Int) -> F64 {

@@ -1,29 +1,26 @@
 // Puts the parts of the picture together.
 import browser
+import ../strokes { Stroke }
 import ../tapestry { Tapestry }
-import ./cloth
+import ./cloth { Cloth }
 import ./frame
 import ./layers { Pen, layer, sharpness }
 import ./layout { stage_height, stage_width }
-import ./wool { Wool }
+import ./paint { Paint }
 
-pub type Scenery { back_wool: Wool, loom: Pen, back: Pen }
+pub type Scenery { paint: Paint, loom: Pen, back: Cloth }
 
 pub fn Scenery.new() -> Scenery {
   loom = layer(stage_width, stage_height)
   frame.draw(loom)
-  Scenery { back_wool: Wool(:back), loom, back: layer(stage_width, stage_height) }
+  Scenery { paint: Paint(), loom, back: Cloth(:back) }
 }
 
-pub fn Scenery.weave_back(self, woven: Tapestry) {
-  clear(@back)
-  cloth.draw_back(@back, @back_wool, woven)
-}
-
-pub fn Scenery.draw_on_loom(self, pen: Pen) {
+pub fn Scenery.draw_on_loom(edit self, pen: Pen, woven: Tapestry, stroke: Stroke?) {
   clear(pen)
   lay(pen, @loom)
-  lay(pen, @back)
+  lay(pen, @back.picture_of(woven))
+  if stroke is some(wet) { @paint.draw(pen, wet.covered, _ => wet.dye) }
 }
 
 fn clear(pen: Pen) {

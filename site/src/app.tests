@@ -1,6 +1,0 @@
-import test_tabs { css, open_tab }
-
-test "the page opens on a loom" with test_tabs {
-  tab = open_tab("/")
-  expect tab.is_visible(css("#stage"))
-}

@@ -1,0 +1,49 @@
+// Ways for page tests to use the loom, and to read what its canvas shows. The positions are worked
+// out here and not taken from drawing/layout, so that a mistake there can't cancel itself out.
+import test_tabs { BrowserTab, TestColor, css, open_blank_tab }
+import ./dyes { Dye }
+
+pub fn loom() -> Text { css("#stage") }
+
+// With reduced motion, strokes are woven at once.
+pub fn open_loom(is_still: Bool = true) -> BrowserTab {
+  tab = open_blank_tab()
+  tab.set_reduced_motion(is_still)
+  tab.set_frame_rate(10)
+  tab.visit("/")
+  tab
+}
+
+// The middle of a crossing, in pixels from the canvas's corner.
+pub fn pixel_of(tab: BrowserTab, warp: Int, row: Int) -> (F64, F64) {
+  scale = tab.bounding_box(loom()).width / 900.0
+  (F64(72 + 12 * warp) * scale, F64(664 - 8 * row) * scale)
+}
+
+pub fn point(tab: BrowserTab, warp: Int, row: Int) {
+  (x, y) = pixel_of(tab, warp, row)
+  tab.point_at(loom(), x, y)
+}
+
+// Drags through some (warp, row) points.
+pub fn drag(tab: BrowserTab, path: [(Int, Int)]) {
+  for index, (warp, row) in path {
+    point(tab, warp, row)
+    if index == 0 { tab.pointer_down() }
+  }
+
+  tab.pointer_up()
+}
+
+pub fn nearest_dye(seen: TestColor) -> Dye {
+  Dye.all.min_by(
+    dye => (seen.r - dye.red).pow(2) + (seen.g - dye.green).pow(2) + (seen.b - dye.blue).pow(2)
+  ) else panic("there are dyes")
+}
+
+// This looks just beside the warp, which is in front of wet paint. Yarn shows its true color
+// wherever `warp + row` is even, since it's on top there.
+pub fn dye_shown(tab: BrowserTab, warp: Int, row: Int) -> Dye {
+  (x, y) = pixel_of(tab, warp, row)
+  nearest_dye(tab.color_at(loom(), x - 2.0, y))
+}

@@ -1,0 +1,59 @@
+import test_tabs
+import ./gestures { drag, dye_shown, loom, open_loom, pixel_of, point }
+
+with test_tabs
+
+test "a fine brush paints the chosen yarn on just the crossings that it touches" {
+  tab = open_loom()
+  tab.click("Weld yellow")
+  tab.click("Fine")
+  drag(tab, [(4, 2), (10, 2)])
+  expect [2, 4, 10, 12].map(warp => dye_shown(tab, warp, 2)) == [:indigo, :weld, :weld, :indigo]
+  expect [1, 3].map(row => dye_shown(tab, 7, row)) == [:indigo, :indigo]
+}
+
+test "a box shows while it's dragged, and is one step to undo and redo" {
+  tab = open_loom()
+  tab.click("Box")
+  expect tab.is_disabled("Broad") and tab.is_disabled("Undo")
+  point(tab, 2, 22)
+  tab.pointer_down()
+  point(tab, 30, 40)
+  expect dye_shown(tab, 18, 26) == :madder
+  point(tab, 8, 30)
+  tab.pointer_up()
+  expect (dye_shown(tab, 4, 26), dye_shown(tab, 18, 26)) == (:madder, :weld)
+
+  tab.click("Undo")
+  expect dye_shown(tab, 4, 26) == :onion and tab.is_disabled("Undo")
+  tab.click("Redo")
+  expect dye_shown(tab, 4, 26) == :madder and tab.is_disabled("Redo")
+}
+
+test "a press on the frame paints nothing, and leaves nothing to undo" {
+  tab = open_loom()
+  drag(tab, [(30, 78)])
+  expect tab.is_disabled("Undo")
+}
+
+test "a second finger doesn't disturb a stroke" {
+  tab = open_loom()
+  ((x, y), (other_x, other_y)) = (pixel_of(tab, 4, 26), pixel_of(tab, 18, 26))
+  tab.finger_down(loom(), x, y)
+  tab.finger_down(loom(), other_x, other_y, finger: 2)
+  tab.finger_move(loom(), other_x + 20.0, other_y, finger: 2)
+  tab.finger_up(finger: 2)
+  expect tab.is_disabled("Undo")
+  tab.finger_up()
+  expect (dye_shown(tab, 4, 26), dye_shown(tab, 18, 26)) == (:madder, :weld)
+}
+
+test "an interrupted touch is wiped away, and the next stroke works" {
+  tab = open_loom()
+  (x, y) = pixel_of(tab, 18, 26)
+  tab.finger_down(loom(), x, y)
+  tab.cancel_touch()
+  expect dye_shown(tab, 18, 26) == :weld and tab.is_disabled("Undo")
+  drag(tab, [(18, 26)])
+  expect dye_shown(tab, 18, 26) == :madder
+}
