@@ -64,3 +64,8 @@ pub fn crossings_where(is_wanted: fn(Warp, Row) -> Bool) -> List<Crossing> {
 
   found
 }
+
+pub fn union(earlier: [Crossing], added: [Crossing]) -> List<Crossing> {
+  known = Set.of(earlier)
+  earlier + added.filter(crossing => not known.has(crossing))
+}

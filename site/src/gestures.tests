@@ -9,7 +9,7 @@ pub fn loom() -> Text { css("#stage") }
 pub fn open_loom(is_still: Bool = true) -> BrowserTab {
   tab = open_blank_tab()
   tab.set_reduced_motion(is_still)
-  tab.set_frame_rate(10)
+  tab.set_frame_rate(5)
   tab.visit("/")
   tab
 }
@@ -46,4 +46,12 @@ pub fn nearest_dye(seen: TestColor) -> Dye {
 pub fn dye_shown(tab: BrowserTab, warp: Int, row: Int) -> Dye {
   (x, y) = pixel_of(tab, warp, row)
   nearest_dye(tab.color_at(loom(), x - 2.0, y))
+}
+
+// Whether the warp shows at a crossing where yarn would cover it.
+pub fn is_bare(tab: BrowserTab, warp: Int, row: Int) -> Bool {
+  require (warp + row) % 2 == 0
+
+  (x, y) = pixel_of(tab, warp, row)
+  tab.color_at(loom(), x, y) == TestColor { r: 217, g: 203, b: 168, a: 255 }
 }

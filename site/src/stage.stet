@@ -37,9 +37,11 @@ pub view Stage() {
   var pen: Pen? = none
 
   task draw {
-    restart on @pen is none, work.painted, work.limit, hand.stroke
+    restart on @pen is none, work.painted, work.limit, work.unwoven.waiting.size, hand.stroke
 
-    if @pen is some(pen) { @scenery.draw_on_loom(pen, work.woven, hand.stroke) }
+    if @pen is some(pen) {
+      @scenery.draw_on_loom(pen, work.woven, work.unwoven.waiting, hand.stroke)
+    }
   }
 
   <div class="stage">

@@ -1,5 +1,5 @@
-import test_tabs
-import ./gestures { drag, dye_shown, loom, open_loom, pixel_of, point }
+import test_tabs { wait }
+import ./gestures { drag, dye_shown, is_bare, loom, open_loom, pixel_of, point }
 
 with test_tabs
 
@@ -56,4 +56,20 @@ test "an interrupted touch is wiped away, and the next stroke works" {
   expect dye_shown(tab, 18, 26) == :weld and tab.is_disabled("Undo")
   drag(tab, [(18, 26)])
   expect dye_shown(tab, 18, 26) == :madder
+}
+
+test "the page weaves its picture from the bottom up, and a stroke once it's lifted" {
+  set_time_limit(120s)
+  tab = open_loom(is_still: false)
+  wait(3s)
+  expect not is_bare(tab, 18, 2) and is_bare(tab, 10, 70)
+
+  point(tab, 18, 26)
+  tab.pointer_down()
+  wait(5s)
+  expect is_bare(tab, 18, 26) and not is_bare(tab, 10, 70)
+  tab.pointer_up()
+  expect is_bare(tab, 19, 25) and not is_bare(tab, 22, 26)
+  wait(1s)
+  expect not is_bare(tab, 19, 25) and dye_shown(tab, 18, 26) == :madder
 }

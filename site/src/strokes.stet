@@ -35,7 +35,7 @@ pub fn Stroke.new(tool: Tool, width: Width, dye: Dye, start: Spot, painted: Cart
 
 pub fn Stroke.move_to(edit self, next: Spot, painted: Cartoon) {
   @covered = match @tool {
-    :brush => union(@covered, shapes.line(@latest, next, @width.radius))
+    :brush => cartoon.union(@covered, shapes.line(@latest, next, @width.radius))
     :line => shapes.line(@start, next, @width.radius)
     :box => shapes.rectangle(@start, next)
     :oval => shapes.oval(@start, next)
@@ -43,9 +43,4 @@ pub fn Stroke.move_to(edit self, next: Spot, painted: Cartoon) {
   }
 
   @latest = next
-}
-
-fn union(earlier: [Crossing], added: [Crossing]) -> List<Crossing> {
-  known = Set.of(earlier)
-  earlier + added.filter(crossing => not known.has(crossing))
 }

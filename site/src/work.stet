@@ -1,6 +1,8 @@
 // The work that's on the loom, and the ways to change it.
 import extra/undo
-import ./cartoon { Cartoon }
+import ./backlog { Backlog }
+import ./cartoon { Cartoon, Crossing, crossings_where }
+import ./motion
 import ./patterns { Pattern }
 import ./seams { SlitLimit }
 import ./strokes { Stroke }
@@ -8,6 +10,7 @@ import ./tapestry
 
 pub var painted = Pattern.lighthouse.painted()
 pub var limit: SlitLimit = 4
+pub var unwoven = Backlog()
 var history = undo.History<Cartoon>.new(max_steps: 200)
 
 pub live woven = tapestry.weave(@painted, @limit)
@@ -15,9 +18,31 @@ pub live can_undo = @history.can_undo()
 pub live can_redo = @history.can_redo()
 
 pub fn add_stroke(stroke: Stroke) {
-  @history.change(edit @painted, it => it.paint(stroke.covered, stroke.dye))
+  reweave(() => @history.change(edit @painted, it => it.paint(stroke.covered, stroke.dye)))
 }
 
-pub fn step_back() { @history.undo(edit @painted) }
+pub fn step_back() { reweave(() => @history.undo(edit @painted)) }
 
-pub fn step_forward() { @history.redo(edit @painted) }
+pub fn step_forward() { reweave(() => @history.redo(edit @painted)) }
+
+// Makes a change to the painting, and sends the bobbin to each crossing that has a new color.
+fn reweave(change: fn()) {
+  before = copy @painted
+  change()
+  queue_up(crossings_where((warp, row) => @painted.at(warp, row) != before.at(warp, row)))
+}
+
+fn queue_up(crossings: [Crossing]) {
+  if not motion.is_reduced() { @unwoven.add(crossings) }
+}
+
+task weave_at_opening { queue_up(crossings_where((_, _) => true)) }
+
+task run_bobbin {
+  run while not @unwoven.waiting.is_empty()
+
+  await motion.animate(seconds => {
+    @unwoven.advance(seconds)
+    true
+  })
+}

@@ -1,5 +1,6 @@
 // Puts the parts of the picture together.
 import browser
+import ../cartoon { Crossing }
 import ../strokes { Stroke }
 import ../tapestry { Tapestry }
 import ./cloth { Cloth }
@@ -7,6 +8,7 @@ import ./frame
 import ./layers { Pen, layer, sharpness }
 import ./layout { stage_height, stage_width }
 import ./paint { Paint }
+import ./props
 
 pub type Scenery { paint: Paint, loom: Pen, back: Cloth }
 
@@ -16,11 +18,21 @@ pub fn Scenery.new() -> Scenery {
   Scenery { paint: Paint(), loom, back: Cloth(:back) }
 }
 
-pub fn Scenery.draw_on_loom(edit self, pen: Pen, woven: Tapestry, stroke: Stroke?) {
+pub fn Scenery.draw_on_loom(
+  edit self,
+  pen: Pen,
+  woven: Tapestry,
+  unwoven: [Crossing],
+  stroke: Stroke?,
+) {
   clear(pen)
   lay(pen, @loom)
   lay(pen, @back.picture_of(woven))
+  @paint.draw(pen, unwoven, it => woven.painted.at(it.warp, it.row))
   if stroke is some(wet) { @paint.draw(pen, wet.covered, _ => wet.dye) }
+  if unwoven.first() is some(tip) {
+    props.draw_bobbin(pen, tip, woven.painted.at(tip.warp, tip.row))
+  }
 }
 
 fn clear(pen: Pen) {

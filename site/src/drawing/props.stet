@@ -1,0 +1,34 @@
+// The weaver's tools, as they're drawn over the cloth.
+import browser
+import ../cartoon { Crossing }
+import ../dyes { Dye }
+import ../passes { runs_right }
+import ./layers { Pen, trace_path }
+import ./layout { row_y, warp_x }
+import ./wool { shade }
+
+// A pointed wooden bobbin, with its tip at the crossing that's being woven.
+pub fn draw_bobbin(pen: Pen, tip: Crossing, dye: Dye) {
+  pen.save()
+  pen.translate(warp_x(tip.warp), row_y(tip.row))
+  pen.rotate(if runs_right(tip.row) { 0.42 } else { 0.3 })
+  pen.shadow_color = "rgb(0 0 0 / 0.6)"
+  pen.shadow_blur = 12
+  pen.shadow_offset_y = 8
+  pen.fill_style = "#dcb27c"
+  pen.fill(
+    Path2D("M 0 0 Q 8 -22 7 -36 L 3 -40 V -74 A 7 7 0 1 0 -3 -74 V -40 L -7 -36 Q -8 -22 0 0")
+  )
+  pen.shadow_color = "transparent"
+  for wrap in 0..8 {
+    y = -41.0 - 4.2 * F64(wrap)
+    reach = 7.5 - 0.2 * (F64(wrap) - 3.5).powi(2)
+    pen.begin_path()
+    pen.move_to(-reach, y + 1.0)
+    pen.line_to(reach, y - 1.0)
+    trace_path(pen, shade(dye, light: -0.45), 5.4)
+    trace_path(pen, shade(dye, light: 0.08), 3.6)
+  }
+
+  pen.restore()
+}
