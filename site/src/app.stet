@@ -1,6 +1,7 @@
-import icons { Icon }
 import widgets/tooltips
+import ./edits { Edits }
 import ./paint_box { ToolPicker, YarnPicker }
+import ./slit_control { SlitControl }
 import ./stage { Stage }
 import ./work
 
@@ -16,26 +17,8 @@ view Page() {
     <div class="panel">
       <YarnPicker/>
       <ToolPicker/>
-      <div class="edits">
-        <button
-          class="ghost icon"
-          aria-label="Undo"
-          data-tip="Undo"
-          disabled={not work.can_undo}
-          on.click={work.step_back()}
-        >
-          <Icon name={icons.undo_2}/>
-        </button>
-        <button
-          class="ghost icon"
-          aria-label="Redo"
-          data-tip="Redo"
-          disabled={not work.can_redo}
-          on.click={work.step_forward()}
-        >
-          <Icon name={icons.redo_2}/>
-        </button>
-      </div>
+      <Edits/>
+      <SlitControl/>
     </div>
     <tooltips.Tooltips/>
   </main>

@@ -14,6 +14,20 @@ pub fn open_loom(is_still: Bool = true) -> BrowserTab {
   tab
 }
 
+pub fn start_from(tab: BrowserTab, pattern: Str) {
+  tab.click("Start from")
+  tab.click(pattern)
+}
+
+// Plain cloth, with a red box on warps 10 to 14 and rows 20 to 29.
+pub fn open_red_box() -> BrowserTab {
+  tab = open_loom()
+  start_from(tab, "Plain cloth")
+  tab.click("Box")
+  drag(tab, [(10, 20), (14, 29)])
+  tab
+}
+
 // The middle of a crossing, in pixels from the canvas's corner.
 pub fn pixel_of(tab: BrowserTab, warp: Int, row: Int) -> (F64, F64) {
   scale = tab.bounding_box(loom()).width / 900.0

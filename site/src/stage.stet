@@ -3,8 +3,10 @@ import browser
 import ./cartoon { Spot }
 import ./drawing/layers { Pen, sharpness }
 import ./drawing/layout { stage_height, stage_width }
+import ./drawing/marks
 import ./drawing/scene { Scenery }
 import ./hand
+import ./slit_control
 import ./work
 
 // Only the pointer that began a stroke can carry it on, so a resting palm does no harm.
@@ -37,11 +39,16 @@ pub view Stage() {
   var pen: Pen? = none
 
   task draw {
-    restart on @pen is none, work.painted, work.limit, work.unwoven.waiting.size, hand.stroke
+    restart on @pen is none,
+      work.painted,
+      work.limit,
+      work.unwoven.waiting.size,
+      hand.stroke,
+      slit_control.shows_marks
 
-    if @pen is some(pen) {
-      @scenery.draw_on_loom(pen, work.woven, work.unwoven.waiting, hand.stroke)
-    }
+    target = @pen else return
+    @scenery.draw_on_loom(target, work.woven, work.unwoven.waiting, hand.stroke)
+    if slit_control.shows_marks { marks.draw_joins(target, work.woven) }
   }
 
   <div class="stage">

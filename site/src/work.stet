@@ -21,6 +21,12 @@ pub fn add_stroke(stroke: Stroke) {
   reweave(() => @history.change(edit @painted, it => it.paint(stroke.covered, stroke.dye)))
 }
 
+pub fn replace_with(take picture: Cartoon) {
+  reweave(() => @history.change(edit @painted, it => it = copy picture))
+}
+
+pub fn set_limit(rows: SlitLimit) { @limit = rows }
+
 pub fn step_back() { reweave(() => @history.undo(edit @painted)) }
 
 pub fn step_forward() { reweave(() => @history.redo(edit @painted)) }
