@@ -34,5 +34,6 @@
 
 @media (max-width: 820px) {
   .studio { grid-template: "header" auto "stage" auto "panel" 1fr / minmax(0, 1fr); padding: 0.75rem }
+  .panel { justify-self: center; width: min(100%, 26rem) }
   .stage { position: static; height: auto; margin: 0 -0.5rem 0.75rem }
 }

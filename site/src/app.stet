@@ -1,5 +1,6 @@
 import widgets/tooltips
 import ./edits { Edits }
+import ./loupe { Loupe }
 import ./paint_box { ToolPicker, YarnPicker }
 import ./slit_control { SlitControl }
 import ./stage { Stage }
@@ -18,6 +19,7 @@ view Page() {
       <YarnPicker/>
       <ToolPicker/>
       <Edits/>
+      <Loupe/>
       <SlitControl/>
     </div>
     <tooltips.Tooltips/>

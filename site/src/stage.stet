@@ -44,11 +44,14 @@ pub view Stage() {
       work.limit,
       work.unwoven.waiting.size,
       hand.stroke,
+      hand.cursor,
+      hand.reach,
       slit_control.shows_marks
 
     target = @pen else return
     @scenery.draw_on_loom(target, work.woven, work.unwoven.waiting, hand.stroke)
     if slit_control.shows_marks { marks.draw_joins(target, work.woven) }
+    if hand.cursor is some(cursor) { marks.draw_cursor(target, cursor, hand.reach) }
   }
 
   <div class="stage">
@@ -62,6 +65,7 @@ pub view Stage() {
       on.pointerdown={put_down(event)}
       on.pointermove={follow(event)}
       on.pointerup={let_go(event)}
+      on.pointerleave={hand.move_away()}
       on.pointercancel={let_go(event, is_canceled: true)}
     ></canvas>
   </div>

@@ -1,6 +1,8 @@
 // Lines that are drawn over the cloth to point something out.
 import browser
 import math { tau }
+import ../bobbins { warp_spacing }
+import ../cartoon { Crossing }
 import ../tapestry { Tapestry }
 import ./layers { Pen, trace_path }
 import ./layout { gap_x, row_y }
@@ -17,6 +19,14 @@ pub fn draw_joins(pen: Pen, woven: Tapestry) {
   pen.begin_path()
   for hook in woven.hooks() { add_ring(pen, gap_x(hook.gap), row_y(hook.row), 9.0) }
   highlight(pen, "white")
+}
+
+pub fn draw_cursor(pen: Pen, crossing: Crossing, millimeters: F64) {
+  radius = millimeters * layout.warp_step / F64(warp_spacing)
+  pen.begin_path()
+  add_ring(pen, layout.warp_x(crossing.warp), row_y(crossing.row), radius)
+  trace_path(pen, "rgb(0 0 0 / 0.5)", 2.6)
+  trace_path(pen, "white", 1.2)
 }
 
 fn add_ring(pen: Pen, x: F64, y: F64, radius: F64) {

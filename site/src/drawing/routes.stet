@@ -37,7 +37,7 @@ fn End.at(self, out: F64, along: F64) -> Point {
 
 // Where the yarn comes free, and a point that it's heading for. After a hook, it's on its way back.
 fn End.exit(self) -> (Point, Point) {
-  if @is_hooked { (@at(2.0, 4.5), @at(1.0, 4.5)) } else { (@at(1.0, 0.0), @at(6.0, 0.0)) }
+  if @is_hooked { (@at(6.2, 4.6), @at(5.4, 5.8)) } else { (@at(2.0, 0.0), @at(5.5, 0.0)) }
 }
 
 // All that lies on the back of the cloth, in the order to draw it.
@@ -74,20 +74,20 @@ fn clasp(woven: Tapestry, hook: Hook) -> List<Strand> {
 
 fn loop_from(woven: Tapestry, warp: Int, row: Int, is_right: Bool) -> (Strand, Strand) {
   end = End(woven, warp, row, is_right)
-  (dye, tip) = (woven.painted.at(warp, row), end.at(8.6, 1.0))
+  (dye, tip) = (woven.painted.at(warp, row), end.at(8.6, 0.5))
   (
     Strand {
       dye,
-      from: end.at(1.0, 0.0),
-      first_pull: end.at(4.0, 0.0),
-      second_pull: end.at(8.6, -6.0),
+      from: end.at(2.0, 0.0),
+      first_pull: end.at(4.0, -2.5),
+      second_pull: end.at(8.6, -4.5),
       to: tip,
     },
     Strand {
       dye,
       from: tip,
-      first_pull: end.at(8.6, 4.0),
-      second_pull: end.at(5.0, 4.5),
+      first_pull: end.at(8.6, 2.2),
+      second_pull: end.at(7.2, 3.2),
       to: end.exit().0,
     },
   )

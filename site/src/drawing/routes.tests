@@ -7,15 +7,15 @@ fn red_bar(limit: Int) -> Tapestry { weave(sketch(["rr", "rr", "rr"]), limit) }
 test "a yarn turns outward at its right edge, and then at its left" {
   woven = red_bar(4)
   [first, second] = turns(woven, woven.bobbins[0]) else panic("three rows have two turns")
-  expect (first.from, first.to) == (Point { x: 85.0, y: 664.0 }, Point { x: 85.0, y: 656.0 })
-  expect (second.from, second.to) == (Point { x: 71.0, y: 656.0 }, Point { x: 71.0, y: 648.0 })
-  expect first.first_pull.x > 85.0 and second.first_pull.x < 71.0
+  expect (first.from, first.to) == (Point { x: 86.0, y: 664.0 }, Point { x: 86.0, y: 656.0 })
+  expect (second.from, second.to) == (Point { x: 70.0, y: 656.0 }, Point { x: 70.0, y: 648.0 })
+  expect first.first_pull.x > 86.0 and second.first_pull.x < 70.0
 }
 
 test "tails hang from where a yarn begins and ends" {
   woven = red_bar(4)
   hung_from = tails(woven, woven.bobbins[0], 20.0).map(tail => tail.from)
-  expect hung_from == [Point { x: 71.0, y: 664.0 }, Point { x: 85.0, y: 648.0 }]
+  expect hung_from == [Point { x: 70.0, y: 664.0 }, Point { x: 86.0, y: 648.0 }]
 }
 
 test "each yarn of a hook reaches across the gap" {

@@ -1,0 +1,57 @@
+// A magnifier for the crossing that was last pointed at, with a sentence about its yarn.
+import browser
+import ./cartoon { Crossing }
+import ./drawing/close_up
+import ./drawing/layers { Pen, sharpness }
+import ./drawing/routes
+import ./hand
+import ./passes { runs_right }
+import ./sides
+import ./tapestry { Tapestry }
+import ./work
+
+pub view Loupe() {
+  var pen: Pen? = none
+  live face = sides.face(work.woven, :back)
+  live strands = routes.loose_strands(work.woven, 7.0)
+
+  // Until there's something to follow, a hook is the most interesting thing to look at.
+  live middle = hand.last_crossing else a_hook(work.woven) else Crossing { warp: 32, row: 36 }
+
+  task draw {
+    restart on @pen is none, @face, @strands, @middle
+
+    if @pen is some(pen) { close_up.draw(pen, @face, @strands, @middle) }
+  }
+
+  <figure>
+    <canvas
+      id="loupe"
+      width={close_up.width * sharpness}
+      height={close_up.height * sharpness}
+      role="img"
+      aria-label="A close-up of the weave"
+      on.mount={@pen = element.get_context("2d")}
+    ></canvas>
+    <figcaption class="muted" id="crossing">{describe(work.woven, @middle)}</figcaption>
+  </figure>
+}
+
+fn a_hook(woven: Tapestry) -> Crossing? {
+  hooks = woven.hooks()
+  hook = try hooks.get(hooks.size / 2)
+  Crossing { warp: hook.gap, row: hook.row }
+}
+
+fn describe(woven: Tapestry, crossing: Crossing) -> Text {
+  Crossing { warp, row } = crossing
+  way = if runs_right(row) { "right" } else { "left" }
+  level = if sides.is_over(warp, row, :back) { "over" } else { "under" }
+  hook = if woven.is_hooked(warp - 1, row) or woven.is_hooked(warp, row) {
+    ", with a hook"
+  } else {
+    ""
+  }
+
+  "Row {row + 1}: bobbin {woven.bobbin_at(crossing) + 1} goes {way} {level} warp {warp + 1}{hook}."
+}
