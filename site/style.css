@@ -27,10 +27,14 @@
 .studio h1 { font-size: 1.9rem; font-weight: 500; color: #f3e7cd }
 
 .stage { grid-area: stage; align-self: start; position: sticky; top: 1rem; display: grid; align-content: center; height: calc(100dvh - 2rem) }
-.stage canvas { display: block; width: 100%; cursor: crosshair; touch-action: none }
+.stage canvas { display: block; width: 100% }
+.stage .paintable { cursor: crosshair; touch-action: none }
 
 .panel { grid-area: panel; display: flex; flex-direction: column; gap: 0.7rem; min-width: 0 }
 .edits { display: flex; gap: 0.15rem }
+
+.actions { display: grid; grid-auto-flow: column; grid-auto-columns: 1fr; gap: 0.6rem }
+.main-step { height: 2.9rem; margin-top: 0.2rem; font-size: 1.05rem; font-weight: 600 }
 
 @media (max-width: 820px) {
   .studio { grid-template: "header" auto "stage" auto "panel" 1fr / minmax(0, 1fr); padding: 0.75rem }

@@ -1,5 +1,8 @@
+import icons { Icon }
 import widgets/tooltips
+import ./cutting
 import ./edits { Edits }
+import ./finished { Finished }
 import ./loupe { Loupe }
 import ./paint_box { ToolPicker, YarnPicker }
 import ./slit_control { SlitControl }
@@ -16,12 +19,19 @@ view Page() {
     </header>
     <Stage/>
     <div class="panel">
-      <YarnPicker/>
-      <ToolPicker/>
-      <Edits/>
-      <Loupe/>
-      <SlitControl/>
+      if cutting.is_down { <Finished/> } else { <Workbench/> }
     </div>
     <tooltips.Tooltips/>
   </main>
+}
+
+view Workbench() {
+  <YarnPicker/>
+  <ToolPicker/>
+  <Edits/>
+  <Loupe/>
+  <SlitControl/>
+  <button id="cut" class="primary main-step" on.click={cutting.cut_down()}>
+    <Icon name={icons.scissors}/>"Cut it down"
+  </button>
 }

@@ -1,6 +1,7 @@
 // The canvas that shows the loom, and takes the weaver's strokes.
 import browser
 import ./cartoon { Spot }
+import ./cutting
 import ./drawing/layers { Pen, sharpness }
 import ./drawing/layout { stage_height, stage_width }
 import ./drawing/marks
@@ -19,7 +20,7 @@ fn spot_of(event: PointerEvent) -> Spot {
 }
 
 fn put_down(event: PointerEvent) {
-  if event.button != 0 or is_intruder(event) { return }
+  if event.button != 0 or is_intruder(event) or cutting.is_down { return }
   @painting_pointer = event.id
   hand.press(spot_of(event))
 }
@@ -37,10 +38,11 @@ fn let_go(event: PointerEvent, is_canceled: Bool = false) {
 pub view Stage() {
   var scenery = Scenery()
   var pen: Pen? = none
+  live place = if cutting.is_down { "hanging up" } else { "on the loom" }
 
-  task draw {
-    restart on @pen is none,
-      work.painted,
+  task draw_on_loom {
+    run while @pen is not none and not cutting.is_down
+    restart on work.painted,
       work.limit,
       work.unwoven.waiting.size,
       hand.stroke,
@@ -49,9 +51,23 @@ pub view Stage() {
       slit_control.shows_marks
 
     target = @pen else return
+    scene.clear(target)
     @scenery.draw_on_loom(target, work.woven, work.unwoven.waiting, hand.stroke)
     if slit_control.shows_marks { marks.draw_joins(target, work.woven) }
     if hand.cursor is some(cursor) { marks.draw_cursor(target, cursor, hand.reach) }
+  }
+
+  task draw_cut_down {
+    run while @pen is not none and cutting.is_down
+    restart on work.painted, work.limit, cutting.cut, cutting.turn
+
+    target = @pen else return
+    scene.clear(target)
+    if cutting.cut < 1.0 {
+      @scenery.draw_cutting(target, work.woven, cutting.cut)
+    } else {
+      @scenery.draw_hanging(target, work.woven, cutting.turn)
+    }
   }
 
   <div class="stage">
@@ -60,7 +76,8 @@ pub view Stage() {
       width={stage_width * sharpness}
       height={stage_height * sharpness}
       role="img"
-      aria-label="The back of the tapestry, on the loom"
+      aria-label="The {cutting.side.name} of the tapestry, {@place}"
+      class.paintable={not cutting.is_down}
       on.mount={@pen = element.get_context("2d")}
       on.pointerdown={put_down(event)}
       on.pointermove={follow(event)}

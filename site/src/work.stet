@@ -42,13 +42,12 @@ fn queue_up(crossings: [Crossing]) {
   if not motion.is_reduced() { @unwoven.add(crossings) }
 }
 
+pub fn finish_weaving() { @unwoven = Backlog() }
+
 task weave_at_opening { queue_up(crossings_where((_, _) => true)) }
 
 task run_bobbin {
   run while not @unwoven.waiting.is_empty()
 
-  await motion.animate(seconds => {
-    @unwoven.advance(seconds)
-    true
-  })
+  await motion.animate(seconds => @unwoven.advance(seconds))
 }

@@ -1,6 +1,7 @@
 // Draws one whole side of a tapestry.
 import browser
 import ../cartoon { Cartoon }
+import ../passes { Pass }
 import ../seams { SlitLimit }
 import ../sides { Side }
 import ../tapestry { Slit, Tapestry }
@@ -10,10 +11,10 @@ import ./routes
 import ./wool { Wool }
 
 // A picture of one side, which is drawn again only when the tapestry has changed.
-pub type Cloth { yarn: Wool, picture: Pen, drawn_from: (Cartoon, SlitLimit)? = none }
+pub type Cloth { side: Side, yarn: Wool, picture: Pen, drawn_from: (Cartoon, SlitLimit)? = none }
 
 pub fn Cloth.new(side: Side) -> Cloth {
-  Cloth { yarn: Wool(side), picture: layers.layer(layout.stage_width, layout.stage_height) }
+  Cloth { side, yarn: Wool(side), picture: layers.layer(layout.stage_width, layout.stage_height) }
 }
 
 pub fn Cloth.picture_of(edit self, woven: Tapestry) -> Pen {
@@ -21,23 +22,35 @@ pub fn Cloth.picture_of(edit self, woven: Tapestry) -> Pen {
   if @drawn_from != source {
     @drawn_from = source
     @picture.clear_rect(0, 0, layout.stage_width, layout.stage_height)
-    draw_back(@picture, @yarn, woven)
+    @draw(woven)
   }
 
   @picture
 }
 
-fn draw_back(pen: Pen, yarn: Wool, woven: Tapestry) {
-  pen.fill_style = "#4a3c30"
-  pen.fill_rect(cloth_left + 4.0, cloth_top + 2.0, cloth_width - 8.0, cloth_height - 4.0)
-  for pass in sides.face(woven, :back) { yarn.draw(pen, pass) }
-  for slit in woven.slits() { draw_slit(pen, slit) }
-  for strand in routes.loose_strands(woven, 22.0) { wool.draw_strand(pen, strand, 4.6) }
+fn Cloth.draw(self, woven: Tapestry) {
+  face = sides.face(woven, @side)
+  for pass in face { draw_depth(@picture, pass) }
+  for pass in face { @yarn.draw(@picture, pass) }
+  for slit in woven.slits() { draw_slit(@picture, slit, @side) }
+
+  // This is why weavers work from the back: all the untidy parts stay on their side.
+  if @side == :back {
+    for strand in routes.loose_strands(woven, 22.0) { wool.draw_strand(@picture, strand, 4.6) }
+  }
+}
+
+// The shadow that's seen between one row and the next.
+fn draw_depth(pen: Pen, pass: Pass) {
+  (left, top, width) = layout.box_of(pass)
+  pen.fill_style = wool.shade(pass.dye, light: -0.55)
+  pen.fill_rect(left, top, width, row_step)
 }
 
 // The longer a slit is, the wider it gapes.
-fn draw_slit(pen: Pen, slit: Slit) {
-  (x, bottom) = (gap_x(slit.gap), row_y(slit.bottom) + row_step / 2.0)
+fn draw_slit(pen: Pen, slit: Slit, side: Side) {
+  x = if side == :back { gap_x(slit.gap) } else { layout.stage_width - gap_x(slit.gap) }
+  bottom = row_y(slit.bottom) + row_step / 2.0
   length = F64(slit.rows) * row_step
   bulge = 1.7 * F64(slit.rows - 1).sqrt()
   pen.fill_style = "#17110e"

@@ -1,5 +1,6 @@
 // Where things are on the canvas. All drawing is in these units, whatever the size of the screen.
 import ../cartoon { Spot, row_count, warp_count }
+import ../passes { Pass }
 
 pub const stage_width = 900.0
 pub const stage_height = 760.0
@@ -18,6 +19,12 @@ pub fn warp_x(warp: Int) -> F64 { cloth_left + (F64(warp) + 0.5) * warp_step }
 pub fn gap_x(gap: Int) -> F64 { warp_x(gap) + warp_step / 2.0 }
 
 pub fn row_y(row: Int) -> F64 { cloth_bottom - (F64(row) + 0.5) * row_step }
+
+// A pass's left edge, top and width.
+pub fn box_of(pass: Pass) -> (F64, F64, F64) {
+  left = warp_x(pass.left) - warp_step / 2.0
+  (left, row_y(pass.row) - row_step / 2.0, F64(pass.width()) * warp_step)
+}
 
 pub fn spot_at(x: F64, y: F64) -> Spot {
   Spot {

@@ -18,8 +18,7 @@ pub fn Paint.new() -> Paint {
 
 pub fn Paint.draw(self, pen: Pen, crossings: [Crossing], dye_at: fn(Crossing) -> Dye) {
   for run in runs(crossings, dye_at) {
-    (left, top) = (warp_x(run.left) - warp_step / 2.0, row_y(run.row) - row_step / 2.0)
-    width = F64(run.width()) * warp_step
+    (left, top, width) = layout.box_of(run)
     pen.fill_style = shade(run.dye)
     pen.fill_rect(left, top, width, row_step)
 

@@ -1,5 +1,6 @@
 // The weaver's tools, as they're drawn over the cloth.
 import browser
+import math { tau }
 import ../cartoon { Crossing }
 import ../dyes { Dye }
 import ../passes { runs_right }
@@ -31,4 +32,22 @@ pub fn draw_bobbin(pen: Pen, tip: Crossing, dye: Dye) {
   }
 
   pen.restore()
+}
+
+// Scissors that point right, and snip as they go.
+pub fn draw_scissors(pen: Pen, x: F64, y: F64) {
+  opening = 0.1 + 0.28 * (x / 50.0).sin().abs()
+  for flip in [1.0, -1.0] {
+    pen.save()
+    pen.translate(x - 8.0, y)
+    pen.scale(1.0, flip)
+    pen.rotate(-opening)
+    pen.fill_style = if flip > 0.0 { "#aab2bb" } else { "#e3e8ed" }
+    pen.fill(Path2D("M -24 4 L -4 -7 Q 36 -9 66 1 L 4 4 L -22 10 Z"))
+    pen.begin_path()
+    pen.ellipse(-37, 12, 16, 10, -0.25, 0, tau)
+    trace_path(pen, "#3a2a10", 7.0)
+    trace_path(pen, "#e0b04e", 4.6)
+    pen.restore()
+  }
 }

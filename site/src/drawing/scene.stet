@@ -1,21 +1,30 @@
 // Puts the parts of the picture together.
 import browser
+import math { pi }
 import ../cartoon { Crossing }
+import ../sides { Side }
 import ../strokes { Stroke }
 import ../tapestry { Tapestry }
 import ./cloth { Cloth }
 import ./frame
 import ./layers { Pen, layer, sharpness }
-import ./layout { stage_height, stage_width }
+import ./layout { cloth_bottom, cloth_left, cloth_top, cloth_width, stage_height, stage_width }
 import ./paint { Paint }
 import ./props
+import ./trimmings
 
-pub type Scenery { paint: Paint, loom: Pen, back: Cloth }
+pub type Scenery { paint: Paint, loom: Pen, hanger: Pen, back: Cloth, front: Cloth }
 
 pub fn Scenery.new() -> Scenery {
-  loom = layer(stage_width, stage_height)
+  (loom, hanger) = (layer(stage_width, stage_height), layer(stage_width, stage_height))
   frame.draw(loom)
-  Scenery { paint: Paint(), loom, back: Cloth(:back) }
+  trimmings.draw(hanger)
+  Scenery { paint: Paint(), loom, hanger, back: Cloth(:back), front: Cloth(:front) }
+}
+
+pub fn clear(pen: Pen) {
+  pen.set_transform(sharpness, 0, 0, sharpness, 0, 0)
+  pen.clear_rect(0, 0, stage_width, stage_height)
 }
 
 pub fn Scenery.draw_on_loom(
@@ -25,7 +34,6 @@ pub fn Scenery.draw_on_loom(
   unwoven: [Crossing],
   stroke: Stroke?,
 ) {
-  clear(pen)
   lay(pen, @loom)
   lay(pen, @back.picture_of(woven))
   @paint.draw(pen, unwoven, it => woven.painted.at(it.warp, it.row))
@@ -35,11 +43,71 @@ pub fn Scenery.draw_on_loom(
   }
 }
 
-fn clear(pen: Pen) {
-  pen.set_transform(sharpness, 0, 0, sharpness, 0, 0)
-  pen.clear_rect(0, 0, stage_width, stage_height)
+// The scissors run along the bottom and then the top. In the last fifth, the loom fades away.
+pub fn Scenery.draw_cutting(edit self, pen: Pen, woven: Tapestry, progress: F64) {
+  cuts = [(cloth_bottom + 22.0, progress / 0.4), (cloth_top - 22.0, progress / 0.4 - 1.0)]
+  faded = max(progress * 5.0 - 4.0, 0.0)
+  lay(pen, @loom, opacity: 1.0 - faded)
+  for (y, share) in cuts {
+    pen.clear_rect(cloth_left, y - 8.0, cloth_width * share.clamp(0.0, 1.0), 16.0)
+  }
+
+  lay(pen, @hanger, opacity: faded)
+  lay(pen, @back.picture_of(woven))
+  for (y, share) in cuts {
+    if 0.0 <= share < 1.0 {
+      props.draw_scissors(pen, cloth_left + cloth_width * share, y)
+    }
+  }
 }
 
-fn lay(pen: Pen, source: Pen) {
+// A `turn` of 0 shows the back, and 1 the front.
+pub fn Scenery.draw_hanging(edit self, pen: Pen, woven: Tapestry, turn: F64) {
+  angle = pi * turn * turn * (3.0 - 2.0 * turn)
+  (picture, tilt) = if turn < 0.5 {
+    (@back.picture_of(woven), angle)
+  } else {
+    (@front.picture_of(woven), angle - pi)
+  }
+
+  for source in [@hanger, picture] {
+    if tilt == 0.0 { lay(pen, source) } else { lay_tilted(pen, source, tilt) }
+  }
+}
+
+fn lay(pen: Pen, source: Pen, opacity: F64 = 1.0) {
+  pen.global_alpha = opacity
   pen.draw_image(source.canvas, 0, 0, stage_width, stage_height)
+  pen.global_alpha = 1.0
+}
+
+// A 2D canvas has no perspective, so this draws upright slices, each scaled by its own distance.
+fn lay_tilted(pen: Pen, source: Pen, tilt: F64) {
+  slices = 150
+  width = stage_width / F64(slices)
+  for slice in 0..slices {
+    x = F64(slice) * width
+    ((left, scale), (right, _)) = (project(x, tilt), project(x + width, tilt))
+    (top, height) = (stage_height * (1.0 - scale) / 2.0, stage_height * scale)
+    pen.draw_image(
+      source.canvas,
+      x * sharpness,
+      0,
+      width * sharpness,
+      stage_height * sharpness,
+      left,
+      top,
+      right - left,
+      height,
+    )
+  }
+}
+
+// Gives a point's place on the screen, to a whole pixel, and its scale. The cloth backs away as it
+// turns, so that its near edge stays on the canvas.
+fn project(x: F64, tilt: F64) -> (F64, F64) {
+  (middle, eye) = (stage_width / 2.0, 2400.0)
+  scale = eye / (eye + (x - middle) * tilt.sin() + middle * tilt.sin().abs())
+  place = middle + (x - middle) * tilt.cos() * scale
+  ((place * sharpness).round() / sharpness, scale)
 }

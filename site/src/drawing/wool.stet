@@ -29,15 +29,10 @@ pub fn Wool.new(side: Side) -> Wool { Wool { side, strips: Dye.all.map(dye => st
 pub fn Wool.draw(self, pen: Pen, pass: Pass) {
   // A strip begins over a warp. Each row slides it by some pairs of warps, to hide that it repeats.
   slide = pass.row * pass.row % 11 * 2 + (if sides.is_over(0, pass.row, @side) { 0 } else { 1 })
+  (left, _, width) = layout.box_of(pass)
   top = row_y(pass.row) - strip_height / 2.0
   pen.begin_path()
-  pen.round_rect(
-    warp_x(pass.left) - warp_step / 2.0,
-    top + 1.0,
-    F64(pass.width()) * warp_step,
-    strip_height - 2.0,
-    6.0,
-  )
+  pen.round_rect(left, top + 1.0, width, strip_height - 2.0, 6.0)
   pen.save()
   pen.translate(cloth_left - F64(slide) * warp_step, top)
   pen.scale(1.0 / sharpness, 1.0 / sharpness)

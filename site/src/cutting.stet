@@ -1,0 +1,47 @@
+// Whether the work is on the loom or hanging up, and how far it has got between the two.
+import ./hand
+import ./motion
+import ./sides { Side }
+import ./work
+
+const cutting_seconds = 2.2
+const turning_seconds = 1.2
+
+pub var is_down = false
+pub var side = Side.back
+
+// Each of these runs from 0 to 1, as the work is cut down and as it turns to show its front.
+pub var cut = 0.0
+pub var turn = 0.0
+
+live final_turn = if @side == :front { 1.0 } else { 0.0 }
+pub live is_moving = @is_down and (@cut < 1.0 or @turn != @final_turn)
+
+pub fn cut_down() {
+  hand.lift()
+  work.finish_weaving()
+  (@is_down, @side) = (true, :front)
+}
+
+pub fn turn_over() { @side = @side.other() }
+
+pub fn return_to_loom() { (@is_down, @side, @cut, @turn) = (false, :back, 0.0, 0.0) }
+
+task move {
+  run while @is_moving
+
+  if motion.is_reduced() {
+    (@cut, @turn) = (1.0, @final_turn)
+  } else {
+    await motion.animate(seconds => advance(seconds))
+  }
+}
+
+fn advance(seconds: F64) {
+  if @cut < 1.0 {
+    @cut = min(@cut + seconds / cutting_seconds, 1.0)
+  } else {
+    most = seconds / turning_seconds
+    @turn = @final_turn.clamp(@turn - most, @turn + most)
+  }
+}

@@ -1,0 +1,62 @@
+import test_tabs { BrowserTab, wait }
+import ./gestures { drag, dye_shown, loom, open_loom, open_red_box, pixel_of, point }
+
+with test_tabs
+
+test "cutting down shows the mirror image, and turning it over shows the back again" {
+  tab = open_red_box()
+  tab.click("Cut it down")
+  expect tab.name_of(loom()) == "The front of the tapestry, hanging up"
+
+  // Warps 10 to 14 of the back are 49 to 53 of the front.
+  edges = [(48, 24), (49, 25), (53, 25), (54, 24), (51, 19), (50, 20), (51, 29), (50, 30)]
+  expect edges.map(((warp, row)) => dye_shown(tab, warp, row) == :madder)
+    == [false, true, true, false, false, true, true, false]
+  expect dye_shown(tab, 12, 24) == :undyed
+
+  tab.click("Turn it over")
+  expect tab.name_of(loom()) == "The back of the tapestry, hanging up"
+  expect (dye_shown(tab, 12, 24), dye_shown(tab, 51, 25)) == (:madder, :undyed)
+}
+
+// Whether there's a hole in this row of the front, on the right of the box.
+fn gapes(tab: BrowserTab, row: Int) -> Bool {
+  ((left, y), (right, _)) = (pixel_of(tab, 53, row), pixel_of(tab, 54, row))
+  tab.color_at(loom(), (left + right) / 2.0, y).r < 40
+}
+
+test "a slit shows on the front, until a lower limit hooks it shut" {
+  tab = open_red_box()
+  tab.type("Slit limit", "10")
+  tab.click("Cut it down")
+  expect gapes(tab, 24)
+  tab.click("Back to the loom")
+  tab.type("Slit limit", "9")
+  tab.click("Cut it down")
+  expect not gapes(tab, 24) and gapes(tab, 27)
+}
+
+test "the work can't be painted until it's back on the loom" {
+  tab = open_loom()
+  tab.click("Cut it down")
+  drag(tab, [(18, 26)])
+  tab.click("Back to the loom")
+  expect tab.is_disabled("Undo") and tab.is_focused("Cut it down")
+  drag(tab, [(18, 26)])
+  tab.click("Cut it down")
+  expect dye_shown(tab, 45, 27) == :madder
+}
+
+test "cutting can begin in the middle of weaving, be called off, and begin again" {
+  set_time_limit(120s)
+  tab = open_loom(is_still: false)
+  tab.click("Cut it down")
+  wait(1s)
+  tab.click("Back to the loom")
+  expect not gestures.is_bare(tab, 10, 70)
+  tab.click("Cut it down")
+  wait(2s)
+  expect dye_shown(tab, 18, 26) == :weld
+  wait(2s)
+  expect (dye_shown(tab, 16, 30), dye_shown(tab, 46, 26)) == (:madder, :weld)
+}
