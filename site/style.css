@@ -12,7 +12,7 @@
   display: grid;
   grid-template:
     "stage ." 1fr
-    "stage header" auto
+    "stage title" auto
     "stage panel" auto
     "stage ." 1fr
     / minmax(0, calc((100dvh - 2rem) * var(--stage-shape))) 21.5rem;
@@ -20,24 +20,40 @@
   column-gap: 1.5rem;
   min-height: 100dvh;
   padding: 1rem 1.25rem;
-  background: radial-gradient(ellipse at 36% 35%, #3a2f29, #1c1613 75%);
+  background: #1f1815 radial-gradient(ellipse at 36% 35%, #ffe6c824, #ffe6c800 75%);
+  transition: background-color 0.6s;
 }
 
-.studio > header { grid-area: header; margin-bottom: 0.9rem }
-.studio h1 { font-size: 1.9rem; font-weight: 500; color: #f3e7cd }
+.studio.light { --background: #ebe3d6; --border: #d8ccb8; background-color: var(--background) }
 
-.stage { grid-area: stage; align-self: start; position: sticky; top: 1rem; display: grid; align-content: center; height: calc(100dvh - 2rem) }
-.stage canvas { display: block; width: 100% }
+h1 { grid-area: title; margin: 0 0 0.3rem; font-size: 2rem; font-weight: 500 }
+
+.stage {
+  grid-area: stage;
+  position: sticky;
+  top: 1rem;
+  display: grid;
+  align-content: center;
+  align-self: start;
+  height: calc(100dvh - 2rem);
+}
+
+.stage canvas { display: block; width: 100%; border-radius: 0.6rem; user-select: none }
 .stage .paintable { cursor: crosshair; touch-action: none }
 
 .panel { grid-area: panel; display: flex; flex-direction: column; gap: 0.7rem; min-width: 0 }
+.panel > p { margin: 0 }
 .edits { display: flex; gap: 0.15rem }
-
-.actions { display: grid; grid-auto-flow: column; grid-auto-columns: 1fr; gap: 0.6rem }
 .main-step { height: 2.9rem; margin-top: 0.2rem; font-size: 1.05rem; font-weight: 600 }
 
-@media (max-width: 820px) {
-  .studio { grid-template: "header" auto "stage" auto "panel" 1fr / minmax(0, 1fr); padding: 0.75rem }
+@media (max-width: 640px), (max-aspect-ratio: 9 / 10) {
+  .studio {
+    grid-template: "title" auto "stage" auto "panel" 1fr / minmax(0, 1fr);
+    padding: 0.75rem;
+  }
+
+  h1 { font-size: 1.6rem; text-align: center }
+  .stage { position: static; height: auto; margin: 0 -0.5rem 0.6rem }
   .panel { justify-self: center; width: min(100%, 26rem) }
-  .stage { position: static; height: auto; margin: 0 -0.5rem 0.75rem }
+  .main-step { position: sticky; bottom: 0.6rem; z-index: 3 }
 }

@@ -7,31 +7,42 @@ import ./loupe { Loupe }
 import ./paint_box { ToolPicker, YarnPicker }
 import ./slit_control { SlitControl }
 import ./stage { Stage }
-import ./work
 
 view Page() {
-  <main class="studio dark">
-    <header>
-      <h1>"Woven from the Back"</h1>
-      <p class="muted">
-        "Paint on the loom, and your strokes turn to yarn. You won't see the front until you cut it down."
-      </p>
-    </header>
+  // The lights come up once the work is hanging.
+  live is_lit = cutting.cut == 1.0
+
+  <main class="studio" class.light={@is_lit} class.dark={not @is_lit}>
+    <h1>"Woven from the Back"</h1>
     <Stage/>
     <div class="panel">
       if cutting.is_down { <Finished/> } else { <Workbench/> }
+      <MainStep/>
     </div>
     <tooltips.Tooltips/>
   </main>
 }
 
 view Workbench() {
+  <p class="muted">
+    "Paint on the loom, and your strokes turn to yarn. You won't see the front until you cut it down."
+  </p>
   <YarnPicker/>
   <ToolPicker/>
   <Edits/>
   <Loupe/>
   <SlitControl/>
-  <button id="cut" class="primary main-step" on.click={cutting.cut_down()}>
-    <Icon name={icons.scissors}/>"Cut it down"
+}
+
+view MainStep() {
+  fn take_step(event: PointerEvent) {
+    // The second half of a double click would undo the first.
+    if event.click_count == 2 { return }
+    if cutting.is_down { cutting.return_to_loom() } else { cutting.cut_down() }
+    Window.scroll_into_view("stage")
+  }
+
+  <button class="primary main-step" on.click={take_step(event)}>
+    if cutting.is_down { "Back to the loom" } else { <Icon name={icons.scissors}/>"Cut it down" }
   </button>
 }

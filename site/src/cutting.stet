@@ -2,6 +2,7 @@
 import ./hand
 import ./motion
 import ./sides { Side }
+import ./tally { Pick }
 import ./work
 
 const cutting_seconds = 2.2
@@ -9,6 +10,7 @@ const turning_seconds = 1.2
 
 pub var is_down = false
 pub var side = Side.back
+pub var picked: Pick? = none
 
 // Each of these runs from 0 to 1, as the work is cut down and as it turns to show its front.
 pub var cut = 0.0
@@ -20,8 +22,10 @@ pub live is_moving = @is_down and (@cut < 1.0 or @turn != @final_turn)
 pub fn cut_down() {
   hand.lift()
   work.finish_weaving()
-  (@is_down, @side) = (true, :front)
+  (@is_down, @side, @picked) = (true, :front, none)
 }
+
+pub fn pick(line: Pick?) { @picked = line }
 
 pub fn turn_over() { @side = @side.other() }
 

@@ -60,3 +60,9 @@ test "cutting can begin in the middle of weaving, be called off, and begin again
   wait(2s)
   expect (dye_shown(tab, 16, 30), dye_shown(tab, 46, 26)) == (:madder, :weld)
 }
+
+test "a double click cuts the work down, and doesn't put it back" {
+  tab = open_loom()
+  tab.double_click("Cut it down")
+  expect tab.name_of(loom()) == "The front of the tapestry, hanging up"
+}

@@ -1,20 +1,30 @@
 // What's shown beside a tapestry that has been cut down.
 import icons { Icon }
+import ./bobbins { row_height, warp_spacing }
+import ./cartoon { row_count, warp_count }
 import ./cutting
+import ./tally
+import ./work
+import ./yarn_list { YarnList }
+
+fn in_centimeters(millimeters: Int) -> Text { (F64(millimeters) / 10.0).to_fixed(0) }
 
 pub view Finished() {
+  live size =
+    "{in_centimeters(warp_count * warp_spacing)} × {in_centimeters(row_count * row_height)} cm"
+
+  <p class="muted">
+    "Your tapestry would measure {@size}. Pick a yarn from the list to see where it went."
+  </p>
   <div class="actions">
     <button autofocus on.click={cutting.turn_over()}>
       <Icon name={icons.refresh_cw}/>"Turn it over"
     </button>
   </div>
-  <button
-    class="primary main-step"
-    on.click={
-      cutting.return_to_loom()
-      Window.focus("cut")
-    }
-  >
-    "Back to the loom"
-  </button>
+  <dl class="totals">
+    <div><dt>"Yarn"</dt><dd>{tally.in_meters(tally.total(work.woven.bobbins))}</dd></div>
+    <div><dt>"Bobbins"</dt><dd>{work.woven.bobbins.size.with_commas()}</dd></div>
+    <div><dt>"Hooks"</dt><dd>{work.woven.hooks().size.with_commas()}</dd></div>
+  </dl>
+  <YarnList/>
 }

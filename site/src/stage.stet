@@ -59,7 +59,12 @@ pub view Stage() {
 
   task draw_cut_down {
     run while @pen is not none and cutting.is_down
-    restart on work.painted, work.limit, cutting.cut, cutting.turn
+    restart on work.painted,
+      work.limit,
+      cutting.cut,
+      cutting.turn,
+      cutting.picked,
+      cutting.is_moving
 
     target = @pen else return
     scene.clear(target)
@@ -67,6 +72,10 @@ pub view Stage() {
       @scenery.draw_cutting(target, work.woven, cutting.cut)
     } else {
       @scenery.draw_hanging(target, work.woven, cutting.turn)
+    }
+
+    if cutting.picked is some(picked) and not cutting.is_moving {
+      @scenery.single_out(target, picked.among(work.woven.bobbins), cutting.side)
     }
   }
 

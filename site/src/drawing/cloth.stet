@@ -40,6 +40,16 @@ fn Cloth.draw(self, woven: Tapestry) {
   }
 }
 
+// Dims all that the pen has drawn, and then draws some passes again on top.
+pub fn Cloth.single_out(self, pen: Pen, picked: [Pass]) {
+  pen.save()
+  pen.global_composite_operation = :source_atop
+  pen.fill_style = "rgb(140 134 126 / 0.82)"
+  pen.fill_rect(0, 0, layout.stage_width, layout.stage_height)
+  pen.restore()
+  for pass in sides.seen_from(@side, picked) { @yarn.draw(pen, pass) }
+}
+
 // The shadow that's seen between one row and the next.
 fn draw_depth(pen: Pen, pass: Pass) {
   (left, top, width) = layout.box_of(pass)

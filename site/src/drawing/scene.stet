@@ -1,6 +1,7 @@
 // Puts the parts of the picture together.
 import browser
 import math { pi }
+import ../bobbins { Bobbin }
 import ../cartoon { Crossing }
 import ../sides { Side }
 import ../strokes { Stroke }
@@ -73,6 +74,11 @@ pub fn Scenery.draw_hanging(edit self, pen: Pen, woven: Tapestry, turn: F64) {
   for source in [@hanger, picture] {
     if tilt == 0.0 { lay(pen, source) } else { lay_tilted(pen, source, tilt) }
   }
+}
+
+pub fn Scenery.single_out(self, pen: Pen, picked: [Bobbin], side: Side) {
+  shown = if side == :back { @back } else { @front }
+  shown.single_out(pen, picked.flat_map(bobbin => bobbin.passes))
 }
 
 fn lay(pen: Pen, source: Pen, opacity: F64 = 1.0) {

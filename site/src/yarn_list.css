@@ -1,0 +1,17 @@
+.lines { margin: 0; padding: 0 }
+.scroller { height: clamp(12rem, 100dvh - 24.5rem, 25.5rem); margin: 0; padding: 0; font-size: 0.82rem }
+.scroller :global(:is(td, th)) { height: 1.9rem; padding: 0 0.35rem }
+.scroller :global(tbody tr) { position: relative }
+.scroller :global(tr:has([aria-pressed="true"])) { --row-background: #f3d9a0 }
+
+/* The button reaches across its whole row. */
+.yarn { position: static; display: flex; align-items: center; gap: 0.5rem; background: none }
+.yarn::after { content: ""; position: absolute; inset: 0 }
+
+.spool {
+  width: 1.3rem;
+  height: 0.85rem;
+  border-radius: 0.3rem;
+  background-image: repeating-linear-gradient(105deg, #0000 0 2px, #0003 3px);
+  box-shadow: inset 0 -2px 3px #0004;
+}

@@ -1,0 +1,55 @@
+import test_tabs { BrowserTab, css }
+import ./gestures { dye_shown, open_loom, open_red_box, start_from }
+
+with test_tabs
+
+fn lines(tab: BrowserTab) -> List<Text> { tab.texts(css("tbody tr:has(button)")) }
+
+// In millimeters, with 7 for a crossing, 4 for a turn and 100 for two tails:
+// 1. The ground below, to the left of and above the box: 4,068 * 7 + 71 * 4 + 100 = 28,860.
+// 2. The box: 50 * 7 + 9 * 4 + 100 = 486.
+// 3. The ground to its right: 490 * 7 + 9 * 4 + 100 = 3,566.
+test "a red box takes three bobbins, whose lengths add up" {
+  tab = open_red_box()
+  tab.click("Cut it down")
+  expect tab.texts(css(".totals div")) == ["Yarn 32.92 m", "Bobbins 3", "Hooks 4"]
+  expect tab.has_text(css(".panel"), "would measure 38 × 29 cm.")
+  expect lines(tab) == ["Undyed 2 32.43 m", "Madder red 1 0.49 m"]
+  tab.click("By bobbin")
+  expect lines(tab)
+    == ["1 Undyed 1–72 28.86 m", "2 Madder red 21–30 0.49 m", "3 Undyed 21–30 3.57 m"]
+  expect not tab.overflows_horizontally(css(".scroller"))
+}
+
+test "the list is of the latest work" {
+  tab = open_loom()
+  tab.click("Cut it down")
+  tab.click("Trace Indigo")
+  tab.click("Back to the loom")
+  start_from(tab, "Plain cloth")
+  tab.click("Cut it down")
+  expect lines(tab) == ["Undyed 1 32.64 m"] and dye_shown(tab, 30, 30) == :undyed
+}
+
+// Whether the front shows its true colors at a crossing of each of the box's three bobbins.
+fn lit_bobbins(tab: BrowserTab) -> List<Bool> {
+  [
+    dye_shown(tab, 60, 24) == :undyed,
+    dye_shown(tab, 52, 24) == :madder,
+    dye_shown(tab, 20, 24) == :undyed,
+  ]
+}
+
+test "picking a line dims every other yarn, until it's picked again" {
+  tab = open_red_box()
+  tab.click("Cut it down")
+  tab.click("Trace Undyed")
+  expect lit_bobbins(tab) == [true, false, true]
+  tab.click("Trace Undyed")
+  expect lit_bobbins(tab) == [true, true, true]
+  tab.click("By bobbin")
+  tab.click("Trace Undyed, bobbin 3")
+  expect lit_bobbins(tab) == [false, false, true]
+  tab.click("Turn it over")
+  expect dye_shown(tab, 60, 24) == :undyed and dye_shown(tab, 4, 24) != :undyed
+}
