@@ -65,6 +65,8 @@ pub fn crossings_where(is_wanted: fn(Warp, Row) -> Bool) -> List<Crossing> {
   found
 }
 
+pub fn all_crossings() -> List<Crossing> { crossings_where((_, _) => true) }
+
 pub fn union(earlier: [Crossing], added: [Crossing]) -> List<Crossing> {
   known = Set.of(earlier)
   earlier + added.filter(crossing => not known.has(crossing))

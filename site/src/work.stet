@@ -1,18 +1,25 @@
 // The work that's on the loom, and the ways to change it.
+import storage
 import extra/undo
 import ./backlog { Backlog }
 import ./cartoon { Cartoon, Crossing, crossings_where }
+import ./letters
 import ./motion
 import ./patterns { Pattern }
 import ./seams { SlitLimit }
 import ./strokes { Stroke }
 import ./tapestry
 
-pub var painted = Pattern.lighthouse.painted()
-pub var limit: SlitLimit = 4
+const usual_limit: SlitLimit = 4
+
+live saved_painting = storage.slot<Text>("painting", "", on.outside_change: follow_other_tab())
+live saved_limit = storage.slot<SlitLimit>("slit_limit", usual_limit)
+
+pub var painted = last_saved()
 pub var unwoven = Backlog()
 var history = undo.History<Cartoon>.new(max_steps: 200)
 
+pub live limit = @saved_limit.value
 pub live woven = tapestry.weave(@painted, @limit)
 pub live can_undo = @history.can_undo()
 pub live can_redo = @history.can_redo()
@@ -25,16 +32,27 @@ pub fn replace_with(take picture: Cartoon) {
   reweave(() => @history.change(edit @painted, it => it = copy picture))
 }
 
-pub fn set_limit(rows: SlitLimit) { @limit = rows }
+pub fn set_limit(rows: SlitLimit) { @saved_limit.set(rows) }
 
 pub fn step_back() { reweave(() => @history.undo(edit @painted)) }
 
 pub fn step_forward() { reweave(() => @history.redo(edit @painted)) }
 
-// Makes a change to the painting, and sends the bobbin to each crossing that has a new color.
+fn last_saved() -> Cartoon {
+  letters.read(@saved_painting.value) else Pattern.lighthouse.painted()
+}
+
+// The history goes, since Undo would otherwise wipe out what the other tab painted.
+fn follow_other_tab() {
+  @painted = last_saved()
+  @history.clear()
+}
+
+// Changes the painting, saves it, and sends the bobbin to each crossing that has a new color.
 fn reweave(change: fn()) {
   before = copy @painted
   change()
+  @saved_painting.set(letters.write(@painted))
   queue_up(crossings_where((warp, row) => @painted.at(warp, row) != before.at(warp, row)))
 }
 
@@ -44,7 +62,7 @@ fn queue_up(crossings: [Crossing]) {
 
 pub fn finish_weaving() { @unwoven = Backlog() }
 
-task weave_at_opening { queue_up(crossings_where((_, _) => true)) }
+task weave_at_opening { queue_up(cartoon.all_crossings()) }
 
 task run_bobbin {
   run while not @unwoven.waiting.is_empty()
