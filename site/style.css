@@ -26,7 +26,8 @@
 
 .studio.light { --background: #ebe3d6; --border: #d8ccb8; background-color: var(--background) }
 
-h1 { grid-area: title; margin: 0 0 0.3rem; font-size: 2rem; font-weight: 500 }
+.studio > header { grid-area: title; display: flex; align-items: center; justify-content: space-between }
+h1 { margin: 0 0 0.3rem; font-size: 2rem; font-weight: 500 }
 
 .stage {
   grid-area: stage;
@@ -52,7 +53,7 @@ h1 { grid-area: title; margin: 0 0 0.3rem; font-size: 2rem; font-weight: 500 }
     padding: 0.75rem;
   }
 
-  h1 { font-size: 1.6rem; text-align: center }
+  h1 { font-size: 1.6rem }
   .stage { position: static; height: auto; margin: 0 -0.5rem 0.6rem }
   .panel { justify-self: center; width: min(100%, 26rem) }
   .main-step { position: sticky; bottom: 0.6rem; z-index: 3 }

@@ -3,6 +3,8 @@ import widgets/tooltips
 import ./cutting
 import ./edits { Edits }
 import ./finished { Finished }
+import ./help { Help }
+import ./keys
 import ./loupe { Loupe }
 import ./paint_box { ToolPicker, YarnPicker }
 import ./slit_control { SlitControl }
@@ -12,8 +14,13 @@ view Page() {
   // The lights come up once the work is hanging.
   live is_lit = cutting.cut == 1.0
 
-  <main class="studio" class.light={@is_lit} class.dark={not @is_lit}>
-    <h1>"Woven from the Back"</h1>
+  <main
+    class="studio"
+    class.light={@is_lit}
+    class.dark={not @is_lit}
+    on.keydown={keys.run_shortcut(event)}
+  >
+    <header><h1>"Woven from the Back"</h1><Help/></header>
     <Stage/>
     <div class="panel">
       if cutting.is_down { <Finished/> } else { <Workbench/> }

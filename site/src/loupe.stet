@@ -16,7 +16,7 @@ pub view Loupe() {
   live strands = routes.loose_strands(work.woven, 7.0)
 
   // Until there's something to follow, a hook is the most interesting thing to look at.
-  live middle = hand.last_crossing else a_hook(work.woven) else Crossing { warp: 32, row: 36 }
+  live middle = hand.last_crossing else a_hook(work.woven) else cartoon.middle
 
   task draw {
     restart on @pen is none, @face, @strands, @middle

@@ -7,6 +7,7 @@ import ./drawing/layout { stage_height, stage_width }
 import ./drawing/marks
 import ./drawing/scene { Scenery }
 import ./hand
+import ./keys
 import ./slit_control
 import ./work
 
@@ -84,10 +85,14 @@ pub view Stage() {
       id="stage"
       width={stage_width * sharpness}
       height={stage_height * sharpness}
-      role="img"
+      role="application"
+      tabindex="0"
+      aria-describedby="crossing"
       aria-label="The {cutting.side.name} of the tapestry, {@place}"
       class.paintable={not cutting.is_down}
       on.mount={@pen = element.get_context("2d")}
+      on.keydown={if @painting_pointer is none { keys.steer(event) }}
+      on.blur={if @painting_pointer is none { hand.lift() }}
       on.pointerdown={put_down(event)}
       on.pointermove={follow(event)}
       on.pointerup={let_go(event)}

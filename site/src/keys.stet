@@ -1,0 +1,58 @@
+// The keyboard: painting with the arrows, and the page's shortcuts.
+import widgets/shortcuts { Command }
+import ./cartoon { Crossing, Spot, row_count, warp_count }
+import ./cutting
+import ./hand
+import ./strokes { Tool }
+import ./work
+
+pub type Shortcut = tool(Tool) | undo | redo | drop_stroke
+
+pub const commands: List<Command<Shortcut>> = [
+  Command { id: :tool(:brush), label: "Brush", keys: "b" },
+  Command { id: :tool(:line), label: "Line", keys: "l" },
+  Command { id: :tool(:box), label: "Box", keys: "x" },
+  Command { id: :tool(:oval), label: "Oval", keys: "o" },
+  Command { id: :tool(:fill), label: "Fill", keys: "f" },
+  Command { id: :undo, label: "Undo", keys: "mod+z" },
+  Command { id: :redo, label: "Redo", keys: "mod+shift+z" },
+  Command { id: :drop_stroke, label: "Drop a stroke", keys: "escape" },
+]
+
+var listener = shortcuts.Listener()
+
+pub fn run_shortcut(event: KeyEvent) {
+  if cutting.is_down { return }
+  shortcut = @listener.press(event, commands) else return
+  match shortcut {
+    :tool(tool) => hand.pick_tool(tool)
+    :undo if hand.stroke is none => work.step_back()
+    :undo | :drop_stroke => hand.cancel()
+    :redo => work.step_forward()
+  }
+}
+
+// The arrows move the tool, and Space puts it down or lifts it.
+pub fn steer(event: KeyEvent) {
+  if cutting.is_down or event.ctrl or event.alt or event.meta { return }
+  here = hand.last_crossing else cartoon.middle
+  stride = if event.shift { 5 } else { 1 }
+  match event.key {
+    "ArrowLeft" => move(here, -stride, 0)
+    "ArrowRight" => move(here, stride, 0)
+    "ArrowUp" => move(here, 0, stride)
+    "ArrowDown" => move(here, 0, -stride)
+    " " if event.repeat => {}
+    " " if hand.stroke is none => hand.press(here.spot())
+    " " => hand.lift()
+    else => return
+  }
+
+  event.prevent_default()
+}
+
+fn move(from: Crossing, across: Int, up: Int) {
+  warp = (from.warp + across).clamp(0, warp_count - 1)
+  row = (from.row + up).clamp(0, row_count - 1)
+  hand.move_to(Spot { warp, row })
+}

@@ -1,0 +1,50 @@
+import test_tabs { css, role }
+import ./gestures { dye_shown, loom, open_loom, open_red_box, point }
+
+with test_tabs
+
+test "a box can be painted, undone and redone with the keys alone" {
+  tab = open_loom()
+  for key in ["x", "space", "shift+right", "shift+down", "space"] { tab.press_in(loom(), key) }
+  expect dye_shown(tab, 34, 34) == :madder and dye_shown(tab, 38, 34) != :madder
+  expect tab.has_text(css("#crossing"), "Row 32:") and tab.has_text(css("#crossing"), "warp 38")
+  tab.press("ctrl+z")
+  expect dye_shown(tab, 34, 34) != :madder
+  tab.press("ctrl+shift+z")
+  expect dye_shown(tab, 34, 34) == :madder
+}
+
+test "Escape or Undo in the middle of a stroke drops that stroke, and no other" {
+  tab = open_red_box()
+  for key in ["escape", "ctrl+z"] {
+    point(tab, 30, 30)
+    tab.pointer_down()
+    tab.press(key)
+    point(tab, 40, 40)
+    tab.pointer_up()
+    expect (dye_shown(tab, 12, 24), dye_shown(tab, 30, 30)) == (:madder, :undyed)
+  }
+}
+
+test "leaving the loom lifts a tool that the keyboard had put down" {
+  tab = open_loom()
+  tab.press_in(loom(), "space")
+  tab.press("tab")
+  point(tab, 18, 26)
+  expect tab.is_enabled("Undo") and dye_shown(tab, 18, 26) == :weld
+}
+
+test "no key changes a tapestry that has been cut down" {
+  tab = open_red_box()
+  tab.click("Cut it down")
+  for key in ["ctrl+z", "shift+up", "space", "space"] { tab.press_in(loom(), key) }
+  expect tab.texts(css(".totals div"))[1] == "Bobbins 3"
+}
+
+test "the help lists the shortcuts, and closes" {
+  tab = open_loom()
+  tab.click("How it works")
+  expect tab.has_text(role(:dialog), "Drop a stroke")
+  tab.press("escape")
+  expect not tab.is_visible(role(:dialog))
+}
