@@ -1,4 +1,5 @@
 import icons { Icon }
+import widgets/toasts
 import widgets/tooltips
 import ./cutting
 import ./edits { Edits }
@@ -26,6 +27,7 @@ view Page() {
       if cutting.is_down { <Finished/> } else { <Workbench/> }
       <MainStep/>
     </div>
+    <toasts.ToastList/>
     <tooltips.Tooltips/>
   </main>
 }

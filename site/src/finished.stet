@@ -1,13 +1,25 @@
 // What's shown beside a tapestry that has been cut down.
+import browser
 import icons { Icon }
+import widgets/toasts
 import ./bobbins { row_height, warp_spacing }
 import ./cartoon { row_count, warp_count }
 import ./cutting
+import ./drawing/scene
 import ./tally
 import ./work
 import ./yarn_list { YarnList }
 
 fn in_centimeters(millimeters: Int) -> Text { (F64(millimeters) / 10.0).to_fixed(0) }
+
+fn save_picture() {
+  picture = await scene.portrait(work.woven).convert_to_blob(type: "image/png") catch _ {
+    toasts.show("This browser couldn't make the picture.", kind: :error)
+    return
+  }
+
+  Files.download(File([picture], "tapestry.png", type: "image/png"))
+}
 
 pub view Finished() {
   live size =
@@ -20,6 +32,7 @@ pub view Finished() {
     <button autofocus on.click={cutting.turn_over()}>
       <Icon name={icons.refresh_cw}/>"Turn it over"
     </button>
+    <button on.click={await save_picture()}><Icon name={icons.download}/>"Save a picture"</button>
   </div>
   <dl class="totals">
     <div><dt>"Yarn"</dt><dd>{tally.in_meters(tally.total(work.woven.bobbins))}</dd></div>

@@ -81,6 +81,21 @@ pub fn Scenery.single_out(self, pen: Pen, picked: [Bobbin], side: Side) {
   shown.single_out(pen, picked.flat_map(bobbin => bobbin.passes))
 }
 
+// The front, hanging on a wall, on a canvas of its own.
+pub fn portrait(woven: Tapestry) -> OffscreenCanvas {
+  pen = layer(stage_width, stage_height)
+  pen.fill_style = "#ebe3d6"
+  pen.fill_rect(0, 0, stage_width, stage_height)
+  trimmings.draw(pen)
+  var front = Cloth(:front)
+  lay(pen, front.picture_of(woven))
+
+  // A page test waits for this kind of canvas to be made into a file, but not for the other.
+  picture = OffscreenCanvas(pen.canvas.width, pen.canvas.height)
+  picture.get_context("2d")?.draw_image(pen.canvas, 0, 0)
+  picture
+}
+
 fn lay(pen: Pen, source: Pen, opacity: F64 = 1.0) {
   pen.global_alpha = opacity
   pen.draw_image(source.canvas, 0, 0, stage_width, stage_height)
