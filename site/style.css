@@ -24,7 +24,7 @@
   transition: background-color 0.6s;
 }
 
-.studio.light { --background: #ebe3d6; --border: #d8ccb8; background-color: var(--background) }
+.studio.light { --border: #d8ccb8; background-color: #ebe3d6 }
 
 .studio > header { grid-area: title; display: flex; align-items: center; justify-content: space-between }
 h1 { margin: 0 0 0.3rem; font-size: 2rem; font-weight: 500 }
@@ -56,5 +56,6 @@ h1 { margin: 0 0 0.3rem; font-size: 2rem; font-weight: 500 }
   h1 { font-size: 1.6rem }
   .stage { position: static; height: auto; margin: 0 -0.5rem 0.6rem }
   .panel { justify-self: center; width: min(100%, 26rem) }
-  .main-step { position: sticky; bottom: 0.6rem; z-index: 3 }
+  .main-step { position: sticky; bottom: 0.6rem; z-index: 3; box-shadow: 0 2px 14px #0008 }
+  html { scroll-padding-bottom: 4.5rem }
 }

@@ -18,7 +18,7 @@ pub view Help() {
   if @is_open {
     <dialog.Dialog aria-labelledby="help-title" on.close={@is_open = false}>
       <h2 id="help-title" tabindex="-1" autofocus>"How a tapestry is woven"</h2>
-      <Explanation/>
+      <div class="stack"><Explanation/></div>
       <shortcuts.Sheet commands={keys.commands}/>
       <footer><button class="primary" on.click={@is_open = false}>"Close"</button></footer>
     </dialog.Dialog>

@@ -102,7 +102,7 @@ fn greeting() -> Cartoon {
   var picture = Cartoon(ground: :saxon)
   picture.paint(rectangle(at(3, 4), at(60, 67)), :undyed)
   paint_hello(edit picture)
-  for lobe in [at(27, 26), at(37, 26)] { picture.paint(line(lobe, lobe, 36.0), :madder) }
+  for lobe in [at(27, 26), at(37, 26)] { picture.paint(line(lobe, lobe, 34.5), :madder) }
   picture.paint(
     crossings_where((warp, row) => row < 23 and (warp - 32).abs() * 4 < (row - 7) * 3),
     :madder,

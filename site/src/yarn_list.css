@@ -1,5 +1,15 @@
 .lines { margin: 0; padding: 0 }
-.scroller { height: clamp(12rem, 100dvh - 24.5rem, 25.5rem); margin: 0; padding: 0; font-size: 0.82rem }
+
+.scroller {
+  height: clamp(12rem, 100dvh - 22rem, 25rem);
+  margin: 0;
+  padding: 0;
+  border-radius: 0 0 0.5rem 0.5rem;
+  background: #fbfaf7;
+  font-size: 0.82rem;
+  scrollbar-width: thin;
+}
+
 .scroller :global(:is(td, th)) { height: 1.9rem; padding: 0 0.35rem }
 .scroller :global(tbody tr) { position: relative }
 .scroller :global(tr:has([aria-pressed="true"])) { --row-background: #f3d9a0 }

@@ -35,9 +35,9 @@ pub view YarnList() {
 
 view ByDye() {
   live columns = [
-    column("name", "Yarn", width: 138),
-    column("bobbins", "Bobbins", width: 84),
-    column("centimeters", "Length", width: 72),
+    column("name", "Yarn", width: 136),
+    column("bobbins", "Bobbins", width: 92),
+    column("centimeters", "Length", width: 80),
   ]
   live table = data_table.table(
     tally.by_dye(work.woven.bobbins),
@@ -61,9 +61,9 @@ view ByDye() {
 view ByBobbin() {
   live columns = [
     column("number", "#", width: 48),
-    column("name", "Yarn", width: 138),
-    column("first_row", "Rows", width: 60),
-    column("centimeters", "Length", width: 72),
+    column("name", "Yarn", width: 136),
+    column("first_row", "Rows", width: 68),
+    column("centimeters", "Length", width: 80),
   ]
   live table = data_table.table(
     tally.by_bobbin(work.woven.bobbins),

@@ -1,0 +1,37 @@
+import random
+import test_tabs { css }
+import ./gestures { loom, open_loom, pixel_of }
+
+with test_tabs
+
+test "both screens fit a phone, and cutting down scrolls to the tapestry" {
+  tab = open_loom()
+  tab.resize(360, 560)
+  expect not tab.overflows_horizontally(css("html"))
+  tab.click("Mark")
+  expect tab.bounding_box(loom()).y < -10.0
+  tab.click("Cut it down")
+  expect tab.bounding_box(loom()).y > -1.0
+  tab.click("By bobbin")
+  expect not tab.overflows_horizontally(css("html, .scroller"))
+}
+
+test "the front mirrors a painting that's as busy as can be, crossing for crossing" {
+  set_time_limit(120s)
+  var rng = random.new(1)
+  letters = List.filled_by(64 * 72, _ => if rng.below(2) == 0 { "." } else { "i" })
+  tab = open_loom()
+  tab.store(:local, "painting", "\"{letters.join("")}\"")
+  tab.click("Cut it down")
+  for row in [0, 71] {
+    for warp in 0..64 {
+      (x, y) = pixel_of(tab, warp, row)
+      expect (tab.color_at(loom(), x, y).r > 120) == (letters[row * 64 + 63 - warp] == ".")
+    }
+  }
+}
+
+test "nothing that's done at random makes the page panic" {
+  set_time_limit(120s)
+  open_loom().run_random_steps(40)
+}
