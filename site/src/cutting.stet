@@ -31,6 +31,13 @@ pub fn turn_over() { @side = @side.other() }
 
 pub fn return_to_loom() { (@is_down, @side, @cut, @turn) = (false, :back, 0.0, 0.0) }
 
+// Another tab can change the painting, and the picked yarn may not be in the new one.
+task forget_pick {
+  restart on work.painted
+
+  @picked = none
+}
+
 task move {
   run while @is_moving
 

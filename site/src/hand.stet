@@ -22,6 +22,8 @@ pub fn pick_tool(chosen: Tool) { @tool = chosen }
 pub fn pick_width(chosen: Width) { @width = chosen }
 
 pub fn press(spot: Spot) {
+  // The keyboard may still have a tool down, and its stroke shouldn't be lost.
+  lift()
   point_at(spot)
   @stroke = Stroke(@tool, @width, @dye, spot, work.painted)
 }

@@ -48,3 +48,11 @@ test "the help lists the shortcuts, and closes" {
   tab.press("escape")
   expect not tab.is_visible(role(:dialog))
 }
+
+test "a click keeps a stroke that the keyboard had begun" {
+  tab = open_loom()
+  point(tab, 18, 26)
+  tab.press_in(loom(), "space")
+  gestures.drag(tab, [(18, 60)])
+  expect dye_shown(tab, 18, 26) == :madder
+}

@@ -53,3 +53,11 @@ test "picking a line dims every other yarn, until it's picked again" {
   tab.click("Turn it over")
   expect dye_shown(tab, 60, 24) == :undyed and dye_shown(tab, 4, 24) != :undyed
 }
+
+test "a picked yarn is let go when another tab paints it out" {
+  tab = open_loom()
+  tab.click("Cut it down")
+  tab.click("Trace Indigo")
+  tab.store(:local, "painting", "\"{".".repeat(4608)}\"")
+  expect lines(tab) == ["Undyed 1 32.64 m"] and dye_shown(tab, 30, 30) == :undyed
+}
