@@ -54,14 +54,12 @@ pub fn divide(painted: Cartoon) -> List<Pass> {
 
   var found = List<Pass>()
   for row in 0..row_count {
-    invariant covers_all_before(found, 0, row)
     invariant every pass in found { follows(pass, painted) and reaches_edges(pass, painted) }
 
     var left = 0
     for right in 0..warp_count {
       invariant 0 <= left <= right and (right < warp_count or left == right)
       invariant covers_all_before(found, left, row)
-      invariant every pass in found { follows(pass, painted) and reaches_edges(pass, painted) }
       invariant every warp in left..right { painted.at(warp, row) == painted.at(right, row) }
       invariant if 0 < left < warp_count { painted.at(left - 1, row) != painted.at(left, row) }
 
