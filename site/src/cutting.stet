@@ -1,8 +1,8 @@
 // Whether the work is on the loom or hanging up, and how far it has got between the two.
 import ./hand
 import ./motion
-import ./sides { Side }
-import ./tally { Pick }
+import ./weaving/sides { Side }
+import ./weaving/tally { Pick }
 import ./work
 
 const cutting_seconds = 2.2

@@ -1,7 +1,7 @@
 // The buttons that change the whole painting.
 import icons { Icon }
 import widgets/menus
-import ./patterns { Pattern }
+import ./weaving/patterns { Pattern }
 import ./work
 
 pub view Edits() {

@@ -2,11 +2,11 @@
 import browser
 import icons { Icon }
 import widgets/toasts
-import ./bobbins { row_height, warp_spacing }
-import ./cartoon { row_count, warp_count }
+import ./weaving/bobbins { row_height, warp_spacing }
+import ./weaving/cartoon { row_count, warp_count }
 import ./cutting
 import ./drawing/scene
-import ./tally
+import ./weaving/tally
 import ./work
 import ./yarn_list { YarnList }
 

@@ -1,7 +1,7 @@
 // Ways for page tests to use the loom, and to read what its canvas shows. The positions are worked
 // out here and not taken from drawing/layout, so that a mistake there can't cancel itself out.
 import test_tabs { BrowserTab, TestColor, css, open_blank_tab }
-import ./dyes { Dye }
+import ./weaving/dyes { Dye }
 
 pub fn loom() -> Text { css("#stage") }
 

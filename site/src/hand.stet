@@ -1,7 +1,7 @@
 // What the weaver is holding, where it's pointing, and the stroke that's under way.
-import ./cartoon { Crossing, Spot }
-import ./dyes { Dye }
-import ./strokes { Stroke, Tool, Width }
+import ./weaving/cartoon { Crossing, Spot }
+import ./weaving/dyes { Dye }
+import ./weaving/strokes { Stroke, Tool, Width }
 import ./work
 
 pub var dye = Dye.madder

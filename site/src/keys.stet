@@ -1,9 +1,9 @@
 // The keyboard: painting with the arrows, and the page's shortcuts.
 import widgets/shortcuts { Command }
-import ./cartoon { Crossing, Spot, row_count, warp_count }
+import ./weaving/cartoon { Crossing, Spot, row_count, warp_count }
 import ./cutting
 import ./hand
-import ./strokes { Tool }
+import ./weaving/strokes { Tool }
 import ./work
 
 pub type Shortcut = tool(Tool) | undo | redo | drop_stroke

@@ -1,13 +1,13 @@
 // A magnifier for the crossing that was last pointed at, with a sentence about its yarn.
 import browser
-import ./cartoon { Crossing }
+import ./weaving/cartoon { Crossing }
 import ./drawing/close_up
 import ./drawing/layers { Pen, sharpness }
 import ./drawing/routes
 import ./hand
-import ./passes { runs_right }
-import ./sides
-import ./tapestry { Tapestry }
+import ./weaving/passes { runs_right }
+import ./weaving/sides
+import ./weaving/tapestry { Tapestry }
 import ./work
 
 pub view Loupe() {

@@ -1,5 +1,5 @@
 import test_tabs { BrowserTab, css }
-import ./dyes { Dye }
+import ./weaving/dyes { Dye }
 import ./gestures { nearest_dye, open_red_box, point }
 
 with test_tabs

@@ -1,8 +1,8 @@
 // The controls for choosing a yarn and a tool.
 import icons { Icon }
-import ./dyes { Dye }
+import ./weaving/dyes { Dye }
 import ./hand
-import ./strokes { Tool, Width }
+import ./weaving/strokes { Tool, Width }
 
 pub view YarnPicker() {
   <fieldset class="yarns">

@@ -1,5 +1,5 @@
 // The limit on slits, and what it does to the work.
-import ./seams { SlitLimit, max_slit_limit }
+import ./weaving/seams { SlitLimit, max_slit_limit }
 import ./work
 
 var is_marking = false

@@ -1,6 +1,6 @@
 // The canvas that shows the loom, and takes the weaver's strokes.
 import browser
-import ./cartoon { Spot }
+import ./weaving/cartoon { Spot }
 import ./cutting
 import ./drawing/layers { Pen, sharpness }
 import ./drawing/layout { stage_height, stage_width }

@@ -1,14 +1,14 @@
 // The work that's on the loom, and the ways to change it.
 import storage
 import extra/undo
-import ./backlog { Backlog }
-import ./cartoon { Cartoon, Crossing, crossings_where }
-import ./letters
+import ./weaving/backlog { Backlog }
+import ./weaving/cartoon { Cartoon, Crossing, crossings_where }
+import ./weaving/letters
 import ./motion
-import ./patterns { Pattern }
-import ./seams { SlitLimit }
-import ./strokes { Stroke }
-import ./tapestry
+import ./weaving/patterns { Pattern }
+import ./weaving/seams { SlitLimit }
+import ./weaving/strokes { Stroke }
+import ./weaving/tapestry
 
 const usual_limit: SlitLimit = 4
 

@@ -2,8 +2,8 @@
 import extra/data_table { column }
 import widgets/tabs
 import ./cutting
-import ./dyes { Dye }
-import ./tally { Pick, in_meters }
+import ./weaving/dyes { Dye }
+import ./weaving/tally { Pick, in_meters }
 import ./work
 
 type Grouping = color | bobbin

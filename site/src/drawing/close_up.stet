@@ -1,8 +1,8 @@
 // A few crossings, magnified, with the yarn drawn thin so that its whole path can be followed.
 import browser
-import ../cartoon { Crossing, warp_count }
-import ../passes { Pass }
-import ../sides
+import ../weaving/cartoon { Crossing, warp_count }
+import ../weaving/passes { Pass }
+import ../weaving/sides
 import ./layers { Pen, sharpness }
 import ./layout { row_step, row_y, stage_height, warp_step, warp_x }
 import ./routes { Point, Strand }

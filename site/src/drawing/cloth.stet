@@ -1,10 +1,10 @@
 // Draws one whole side of a tapestry.
 import browser
-import ../cartoon { Cartoon }
-import ../passes { Pass }
-import ../seams { SlitLimit }
-import ../sides { Side }
-import ../tapestry { Slit, Tapestry }
+import ../weaving/cartoon { Cartoon }
+import ../weaving/passes { Pass }
+import ../weaving/seams { SlitLimit }
+import ../weaving/sides { Side }
+import ../weaving/tapestry { Slit, Tapestry }
 import ./layers { Pen }
 import ./layout { cloth_height, cloth_left, cloth_top, cloth_width, gap_x, row_step, row_y }
 import ./routes

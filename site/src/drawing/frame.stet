@@ -1,6 +1,6 @@
 // The wooden loom, and the warp that's strung on it.
 import browser
-import ../cartoon { warp_count }
+import ../weaving/cartoon { warp_count }
 import ./layers { Pen }
 import ./layout { stage_height, stage_width, warp_x, wobble }
 import ./wool { linen }

@@ -1,6 +1,6 @@
 // Where things are on the canvas. All drawing is in these units, whatever the size of the screen.
-import ../cartoon { Spot, row_count, warp_count }
-import ../passes { Pass }
+import ../weaving/cartoon { Spot, row_count, warp_count }
+import ../weaving/passes { Pass }
 
 pub const stage_width = 900.0
 pub const stage_height = 760.0

@@ -1,9 +1,9 @@
 // Lines that are drawn over the cloth to point something out.
 import browser
 import math { tau }
-import ../bobbins { warp_spacing }
-import ../cartoon { Crossing }
-import ../tapestry { Tapestry }
+import ../weaving/bobbins { warp_spacing }
+import ../weaving/cartoon { Crossing }
+import ../weaving/tapestry { Tapestry }
 import ./layers { Pen, trace_path }
 import ./layout { gap_x, row_y }
 

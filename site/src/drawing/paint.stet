@@ -1,8 +1,8 @@
 // Paint that hasn't been woven yet, which is flat color behind the bare warp.
 import browser
-import ../cartoon { Crossing }
-import ../dyes { Dye }
-import ../passes { Pass }
+import ../weaving/cartoon { Crossing }
+import ../weaving/dyes { Dye }
+import ../weaving/passes { Pass }
 import ./frame
 import ./layers { Pen, layer }
 import ./layout { row_step, row_y, stage_width, warp_step, warp_x }

@@ -1,9 +1,9 @@
 // The weaver's tools, as they're drawn over the cloth.
 import browser
 import math { tau }
-import ../cartoon { Crossing }
-import ../dyes { Dye }
-import ../passes { runs_right }
+import ../weaving/cartoon { Crossing }
+import ../weaving/dyes { Dye }
+import ../weaving/passes { runs_right }
 import ./layers { Pen, trace_path }
 import ./layout { row_y, warp_x }
 import ./wool { shade }

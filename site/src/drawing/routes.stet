@@ -1,8 +1,8 @@
 // Where a yarn goes between its passes: its turns, its hooks and its two loose tails.
-import ../bobbins { Bobbin }
-import ../dyes { Dye }
-import ../passes { Pass, runs_right }
-import ../tapestry { Hook, Tapestry }
+import ../weaving/bobbins { Bobbin }
+import ../weaving/dyes { Dye }
+import ../weaving/passes { Pass, runs_right }
+import ../weaving/tapestry { Hook, Tapestry }
 import ./layout { row_y, warp_x, wobble }
 
 pub data Point { x: F64, y: F64 }

@@ -1,5 +1,5 @@
-import ../sketches { sketch }
-import ../tapestry { weave }
+import ../weaving/sketches { sketch }
+import ../weaving/tapestry { weave }
 
 // A red bar that's two warps wide, from x = 66 to 90. Its rows are at y = 664, 656 and 648.
 fn red_bar(limit: Int) -> Tapestry { weave(sketch(["rr", "rr", "rr"]), limit) }

@@ -1,11 +1,11 @@
 // Puts the parts of the picture together.
 import browser
 import math { pi }
-import ../bobbins { Bobbin }
-import ../cartoon { Crossing }
-import ../sides { Side }
-import ../strokes { Stroke }
-import ../tapestry { Tapestry }
+import ../weaving/bobbins { Bobbin }
+import ../weaving/cartoon { Crossing }
+import ../weaving/sides { Side }
+import ../weaving/strokes { Stroke }
+import ../weaving/tapestry { Tapestry }
 import ./cloth { Cloth }
 import ./frame
 import ./layers { Pen, layer, sharpness }

@@ -1,7 +1,7 @@
 // What a finished tapestry hangs from, and the tassels that its warp is knotted into.
 import browser
 import math { tau }
-import ../cartoon { warp_count }
+import ../weaving/cartoon { warp_count }
 import ./frame
 import ./layers { Pen, trace_path }
 import ./layout {

@@ -1,9 +1,9 @@
 // The look of wool. Each dye has a short strip of woven yarn, which is repeated along its passes.
 import browser
 import math { tau }
-import ../dyes { Dye }
-import ../passes { Pass }
-import ../sides { Side }
+import ../weaving/dyes { Dye }
+import ../weaving/passes { Pass }
+import ../weaving/sides { Side }
 import ./layers { Pen, layer, sharpness, trace_path }
 import ./layout { cloth_left, row_y, warp_step, warp_x, wobble }
 import ./routes { Strand }
