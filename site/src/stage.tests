@@ -1,4 +1,4 @@
-import test_tabs { wait }
+import test_tabs { BrowserTab, wait }
 import ./gestures { drag, dye_shown, is_bare, loom, open_loom, pixel_of, point }
 
 with test_tabs
@@ -72,4 +72,23 @@ test "the page weaves its picture from the bottom up, and a stroke once it's lif
   expect is_bare(tab, 19, 25) and not is_bare(tab, 22, 26)
   wait(1s)
   expect not is_bare(tab, 19, 25) and dye_shown(tab, 18, 26) == :madder
+}
+
+// Looks some way right of and below a crossing's middle. Madder has little green in it, while the
+// linen warp and undyed wool have a lot.
+fn is_red(tab: BrowserTab, warp: Int, row: Int, right: F64 = 0.0, down: F64 = 0.0) -> Bool {
+  (x, y) = pixel_of(tab, warp, row)
+  tab.color_at(loom(), x + right, y + down).g < 90
+}
+
+test "the back shows yarn going over and under, a hook across the gap, and a loose tail" {
+  tab = gestures.open_red_box()
+  expect [11, 12, 13].map(warp => is_red(tab, warp, 24)) == [false, true, false]
+  expect [11, 12, 13].map(warp => is_red(tab, warp, 25)) == [true, false, true]
+  expect is_red(tab, 15, 22, right: -3.0) and not is_red(tab, 15, 24, right: -3.0)
+
+  // The yarn begins at the box's bottom left corner, so no tail hangs from its bottom right.
+  offsets = List.filled_by(12, step => F64(step) - 10.0)
+  expect offsets.any(offset => is_red(tab, 10, 20, right: offset, down: 16.0))
+  expect not offsets.any(offset => is_red(tab, 15, 20, right: offset, down: 16.0))
 }
