@@ -16,6 +16,13 @@ test "both screens fit a phone, and cutting down scrolls to the tapestry" {
   expect not tab.overflows_horizontally(css("html, .scroller"))
 }
 
+test "all the controls fit a small laptop" {
+  tab = open_loom()
+  tab.resize(1366, 640)
+  last = tab.bounding_box("Cut it down")
+  expect last.y + last.height <= 640.0
+}
+
 test "the front mirrors a painting that's as busy as can be, crossing for crossing" {
   set_time_limit(120s)
   var rng = random.new(1)
