@@ -30,7 +30,7 @@ These are proved for every painting and every limit.
 |-|-|
 | Every crossing in every row holds exactly one yarn, of the color that was painted there. | tapestry.stet |
 | No slit runs for more rows than the limit. A gap between two warps counts as open unless a yarn is woven across it or hooked there. | tapestry.stet, seams.stet |
-| A slit that's no longer than the limit gets no hook. | tapestry.stet, seams.stet |
+| A seam, where two colors meet along a vertical line, gets no hook unless it's longer than the limit. | tapestry.stet, seams.stet |
 | The front is the exact mirror image of the painted grid, with one yarn at each crossing. | sides.stet |
 | A row is divided between yarns only where its color changes. | passes.stet |
 | Over and under alternate along each row and up each warp, and are swapped on the other side. | sides.stet |

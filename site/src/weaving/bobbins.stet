@@ -26,10 +26,16 @@ fn leads_to(below: Pass, above: Pass) -> Bool {
     and float_between(below, above) <= max_float
 }
 
+// This says what touching means without the code's own test, so that a slip there would be caught.
+spec fn touches(below: Pass, above: Pass) -> Bool {
+  above.row - below.row == 1 and max(below.left, above.left) - min(below.right, above.right) <= 1
+}
+
 pub type Bobbin { pub readonly dye: Dye, pub readonly passes: List<Pass> }
   // A bobbin is one unbroken yarn of one color.
   claim @passes.size > 0
   claim every pass in @passes { pass.dye == @dye }
+  claim every index in 1..@passes.size { touches(@passes[index - 1], @passes[index]) }
   claim every index in 1..@passes.size { leads_to(@passes[index - 1], @passes[index]) }
 
 pub fn Bobbin.first_pass(self) -> Pass { @passes[0] }
