@@ -2,7 +2,7 @@
 // Tapestry that breaks them.
 import ./bobbins { Bobbin, yarns_at }
 import ./cartoon { Cartoon, Crossing, Row, row_count, warp_count }
-import ./passes { follows }
+import ./passes { follows, reaches_edges }
 import ./seams { Join, SlitLimit, has_no_long_slit, leaves_short_slits }
 
 const gap_count = warp_count - 1
@@ -26,6 +26,10 @@ pub type Tapestry {
   claim every bobbin in @bobbins {
     every pass in bobbin.passes { follows(pass, @painted) }
   }
+  // A row is divided between yarns only where its color changes.
+  claim every bobbin in @bobbins {
+    every pass in bobbin.passes { reaches_edges(pass, @painted) }
+  }
   // No slit runs for more rows than the limit, and shorter slits are left alone.
   claim @gaps.size == gap_count and every joins in @gaps { joins.size == row_count }
   claim every joins in @gaps {
@@ -39,6 +43,16 @@ pub type Tapestry {
       }
     }
   }
+  // So there's a slit or a hook wherever two colors meet, and nowhere else.
+  claim every gap in 0..gap_count {
+    every row in 0..row_count {
+      (@gaps[gap][row] != :woven) == colors_meet(@painted, gap, row)
+    }
+  }
+
+spec fn colors_meet(painted: Cartoon, gap: Int, row: Int) -> Bool {
+  0 <= gap < gap_count and 0 <= row < row_count and painted.at(gap, row) != painted.at(gap + 1, row)
+}
 
 pub fn weave(painted: Cartoon, limit: SlitLimit) -> Tapestry {
   claim result.painted == painted and result.limit == limit
