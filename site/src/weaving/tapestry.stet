@@ -66,15 +66,53 @@ fn join_gap(painted: Cartoon, gap: Gap, limit: SlitLimit) -> List<Join> {
   seams.join(differs, limit)
 }
 
+spec fn Tapestry.has_hook(self, gap: Int, row: Int) -> Bool {
+  colors_meet(@painted, gap, row) and @gaps[gap][row] == :hooked
+}
+
+// Nothing holds two warps together here.
+spec fn Tapestry.is_open(self, gap: Int, row: Int) -> Bool {
+  colors_meet(@painted, gap, row) and not @has_hook(gap, row)
+}
+
+spec fn Slit.covers(self, gap: Int, row: Int) -> Bool {
+  @gap == gap and @bottom <= row < @bottom + @rows
+}
+
 // This takes any number, since a pass at the edge of the cloth has no gap beyond it.
 pub fn Tapestry.is_hooked(self, gap: Int, row: Row) -> Bool {
+  claim result == @has_hook(gap, row)
+
   0 <= gap < gap_count and @gaps[gap][row] == :hooked
 }
 
 pub fn Tapestry.hooks(self) -> List<Hook> {
+  // Each hook is listed once, and nothing else is.
+  claim every gap in 0..gap_count {
+    every row in 0..row_count {
+      result.count(hook => hook.gap == gap and hook.row == row)
+        == if @has_hook(gap, row) { 1 } else { 0 }
+    }
+  }
+
+  // A hook is where two colors meet, and they go on meeting for more rows than the limit.
+  claim every hook in result { colors_meet(@painted, hook.gap, hook.row) }
+  claim every hook in result {
+    every below in -1..hook.row {
+      every above in hook.row + 1..=row_count {
+        if not colors_meet(@painted, hook.gap, below)
+            and not colors_meet(@painted, hook.gap, above) {
+          above - below - 1 > @limit
+        }
+      }
+    }
+  }
+
   var found = List<Hook>()
   for gap, joins in @gaps {
     for row, join in joins {
+      invariant lists_hooks_before(self, found, gap, row)
+
       if join == :hooked { found.push(Hook { gap, row }) }
     }
   }
@@ -82,14 +120,45 @@ pub fn Tapestry.hooks(self) -> List<Hook> {
   found
 }
 
+spec fn lists_hooks_before(cloth: Tapestry, found: [Hook], next_gap: Int, next_row: Int) -> Bool {
+  every gap in 0..gap_count {
+    every row in 0..row_count {
+      is_done = gap < next_gap or (gap == next_gap and row < next_row)
+      found.count(hook => hook.gap == gap and hook.row == row)
+        == if is_done and cloth.has_hook(gap, row) { 1 } else { 0 }
+    }
+  }
+}
+
 pub fn Tapestry.slits(self) -> List<Slit> {
+  // Each open place is in one slit, and no other place is in any.
+  claim every gap in 0..gap_count {
+    every row: Int {
+      result.count(slit => slit.covers(gap, row)) == if @is_open(gap, row) { 1 } else { 0 }
+    }
+  }
+
+  // No slit is too long, and a long one can't pass as several short ones.
+  claim every slit in result { 1 <= slit.rows <= @limit }
+  claim every slit in result {
+    not @is_open(slit.gap, slit.bottom - 1) and not @is_open(slit.gap, slit.bottom + slit.rows)
+  }
+
   var found = List<Slit>()
   for gap, joins in @gaps {
     var bottom = 0
     for row, join in joins {
+      invariant 0 <= bottom <= row and not @is_open(gap, bottom - 1)
+      invariant every below in bottom..row { joins[below] == :open }
+      invariant every slit in found { 1 <= slit.rows <= @limit }
+      invariant lists_slits_before(self, found, gap, if @is_open(gap, row) { bottom } else { row })
+
       if join != :open {
         bottom = row + 1
       } else if joins.get(row + 1) != :open {
+        prove has_no_long_slit(joins, @limit)
+        prove joins[bottom] == :open
+        prove row - bottom < @limit
         found.push(Slit { gap, bottom, rows: row + 1 - bottom })
       }
     }
@@ -98,10 +167,31 @@ pub fn Tapestry.slits(self) -> List<Slit> {
   found
 }
 
-pub fn Tapestry.longest_slit(self) -> Int { @slits().map(slit => slit.rows).max() else 0 }
+spec fn lists_slits_before(cloth: Tapestry, found: [Slit], next_gap: Int, next_row: Int) -> Bool {
+  every gap in 0..gap_count {
+    every row: Int {
+      is_done = gap < next_gap or (gap == next_gap and row < next_row)
+      found.count(slit => slit.covers(gap, row))
+        == if is_done and cloth.is_open(gap, row) { 1 } else { 0 }
+    }
+  }
+}
+
+pub fn Tapestry.longest_slit(self) -> Int {
+  claim 0 <= result <= @limit
+  claim every slit in @slits() { slit.rows <= result }
+  claim result == 0 or any slit in @slits() { slit.rows == result }
+
+  @slits().map(slit => slit.rows).max() else 0
+}
 
 // The index of the bobbin whose yarn is at a crossing.
 pub fn Tapestry.bobbin_at(self, crossing: Crossing) -> Int {
+  claim 0 <= result < @bobbins.size
+  claim any pass in @bobbins[result].passes { pass.covers(crossing.warp, crossing.row) }
+  claim never panics
+
+  prove yarns_at(@bobbins, crossing.warp, crossing.row) == 1
   @bobbins.find_where(bobbin => bobbin.passes.any(pass => pass.covers(crossing.warp, crossing.row)))
     else panic("every crossing holds a yarn")
 }
