@@ -1,7 +1,7 @@
 // Strings passes together into lengths of yarn. A bobbin weaves a pass, turns at the edge of its
 // color, and comes back in the row above, for as long as the area goes on.
 import ./dyes { Dye }
-import ./passes { Pass }
+import ./passes { Pass, goes_upward }
 
 // To reach the start of its next pass, a yarn may lie loose on the back for this many warps. A
 // longer float would snag, so a new bobbin starts there.
@@ -31,12 +31,28 @@ spec fn touches(below: Pass, above: Pass) -> Bool {
   above.row - below.row == 1 and max(below.left, above.left) - min(below.right, above.right) <= 1
 }
 
+// These two also stand apart from the code and its constants. The bottom row runs right, so a yarn
+// turns at its right end after an even row.
+spec fn warps_floated(below: Pass, above: Pass) -> Int {
+  if below.row % 2 == 0 {
+    (above.right - below.right).abs()
+  } else {
+    (above.left - below.left).abs()
+  }
+}
+
+spec fn could_go_on(below: Pass, above: Pass) -> Bool {
+  below.dye == above.dye and touches(below, above) and warps_floated(below, above) <= 6
+}
+
 pub type Bobbin { pub readonly dye: Dye, pub readonly passes: List<Pass> }
   // A bobbin is one unbroken yarn of one color.
   claim @passes.size > 0
   claim every pass in @passes { pass.dye == @dye }
   claim every index in 1..@passes.size { touches(@passes[index - 1], @passes[index]) }
   claim every index in 1..@passes.size { leads_to(@passes[index - 1], @passes[index]) }
+  // No float is long enough to snag.
+  claim every index in 1..@passes.size { warps_floated(@passes[index - 1], @passes[index]) <= 6 }
 
 pub fn Bobbin.first_pass(self) -> Pass { @passes[0] }
 
@@ -56,9 +72,18 @@ pub spec fn yarns_at(wound: [Bobbin], warp: Int, row: Int) -> Int {
   wound.sum(bobbin => bobbin.passes.count(pass => pass.covers(warp, row)))
 }
 
+// No bobbin starts at a pass that a yarn which has ended could have gone on to.
+pub spec fn goes_on_where_it_can(wound: [Bobbin]) -> Bool {
+  every ended in wound {
+    every started in wound { not could_go_on(ended.last_pass(), started.first_pass()) }
+  }
+}
+
 // Gives each pass to the nearest bobbin that can reach it, or else to a new one. The passes should
 // come in the order that they're woven.
 pub fn wind(all_passes: [Pass]) -> List<Bobbin> {
+  proved require goes_upward(all_passes)
+  claim goes_on_where_it_can(result)
   claim every warp: Int {
     every row: Int {
       yarns_at(result, warp, row) == all_passes.count(pass => pass.covers(warp, row))
@@ -70,7 +95,12 @@ pub fn wind(all_passes: [Pass]) -> List<Bobbin> {
   }
 
   var wound = List<Bobbin>()
-  for pass in all_passes {
+  for done, pass in all_passes {
+    invariant goes_on_where_it_can(wound)
+    invariant every bobbin in wound {
+      every later in done..all_passes.size { bobbin.first_pass().row <= all_passes[later].row }
+    }
+
     if nearest(wound, pass) is some(index) {
       wound[index].passes.push(pass)
     } else {
@@ -86,8 +116,28 @@ fn nearest(wound: [Bobbin], pass: Pass) -> Int? {
     0 <= index < wound.size and leads_to(wound[index].last_pass(), pass)
   }
 
+  claim (result is none) == every bobbin in wound { not could_go_on(bobbin.last_pass(), pass) }
+  claim if result is some(index) {
+    every other in wound {
+      if could_go_on(other.last_pass(), pass) {
+        warps_floated(wound[index].last_pass(), pass) <= warps_floated(other.last_pass(), pass)
+      }
+    }
+  }
+
   var found: Int? = none, shortest = max_float + 1
   for index, bobbin in wound {
+    invariant shortest
+      == if found is some(best) {
+        warps_floated(wound[best].last_pass(), pass)
+      } else {
+        max_float + 1
+      }
+
+    invariant every other in wound[..index] {
+      if could_go_on(other.last_pass(), pass) { shortest <= warps_floated(other.last_pass(), pass) }
+    }
+
     below = bobbin.last_pass()
     if leads_to(below, pass) and float_between(below, pass) < shortest {
       found = index

@@ -1,5 +1,5 @@
 import ./cartoon { Cartoon }
-import ./sketches { sketch }
+import ./sketches { ragged, sketch }
 
 fn red_bobbins(lines: [Str]) -> List<Bobbin> {
   wind(passes.divide(sketch(lines))).filter(bobbin => bobbin.dye == :madder)
@@ -38,4 +38,60 @@ test "a slanting line is one yarn, but areas that don't touch are two" {
 test "a yarn floats past six warps, but not seven" {
   expect red_bobbins(["r", "rrrrrrr"]).size == 1
   expect red_bobbins(["r", "rrrrrrrr"]).size == 2
+}
+
+// A slow weaver who has only the painting and the README, and shares no code with the real one.
+data Yarn { passes: List<Pass>, millimeters: Int }
+
+fn weave_by_hand(painted: Cartoon) -> List<Yarn> {
+  var yarns = List<Yarn>()
+  for row in 0..72 {
+    for pass in row_by_hand(painted, row) {
+      choices = List.filled_by(yarns.size, index => (float_by_hand(yarns[index], pass), index))
+      crossings = pass.right - pass.left + 1
+      if choices.filter_map(((float, index)) => (try float, index)).min() is some((float, index)) {
+        yarns[index].passes.push(pass)
+        yarns[index].millimeters += 4 + 6 * float + 7 * crossings
+      } else {
+        yarns.push(Yarn { passes: [pass], millimeters: 50 + 7 * crossings + 50 })
+      }
+    }
+  }
+
+  yarns
+}
+
+fn row_by_hand(painted: Cartoon, row: Int) -> List<Pass> {
+  var found = List<Pass>()
+  for warp in 0..64 {
+    dye = painted.at(warp, row)
+    if edit found.last() is some(pass) and pass.dye == dye {
+      pass.right = warp
+    } else {
+      found.push(Pass { dye, row, left: warp, right: warp })
+    }
+  }
+
+  if row % 2 == 0 { found } else { found.reversed() }
+}
+
+// This is none if the yarn can't go on to the pass.
+fn float_by_hand(yarn: Yarn, pass: Pass) -> Int? {
+  below = try yarn.passes.last()
+  if below.row != pass.row - 1 or below.dye != pass.dye { return none }
+  if pass.right < below.left - 1 or pass.left > below.right + 1 { return none }
+  float = (if pass.row % 2 == 0 { pass.left - below.left } else { pass.right - below.right }).abs()
+  if float <= 6 { float } else { none }
+}
+
+test "each bobbin has the passes and the length that weaving by hand gives" (seed: u16) {
+  painted = ragged(seed)
+  wound = wind(passes.divide(painted))
+  expect wound.map(bobbin => Yarn { passes: bobbin.passes, millimeters: bobbin.millimeters() })
+    == weave_by_hand(painted)
+}
+
+test "where two yarns are equally near, the older one goes on" {
+  // The top pass starts at the middle warp, and each of the others ends one warp from it.
+  expect red_bobbins([".r.", "r.r"]).map(bobbin => bobbin.passes.size) == [2, 1]
 }

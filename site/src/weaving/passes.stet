@@ -35,6 +35,12 @@ pub spec fn reaches_edges(pass: Pass, painted: Cartoon) -> Bool {
     and (pass.right == warp_count - 1 or painted.at(pass.right + 1, pass.row) != pass.dye)
 }
 
+pub spec fn goes_upward(woven: [Pass]) -> Bool {
+  every later in 0..woven.size {
+    every earlier in 0..later { woven[earlier].row <= woven[later].row }
+  }
+}
+
 spec fn covers_all_before(found: [Pass], next_warp: Int, next_row: Int) -> Bool {
   every row in 0..row_count {
     every warp in 0..warp_count {
@@ -51,6 +57,7 @@ pub fn divide(painted: Cartoon) -> List<Pass> {
   }
 
   claim every pass in result { follows(pass, painted) and reaches_edges(pass, painted) }
+  claim goes_upward(result)
 
   var found = List<Pass>()
   for row in 0..row_count {

@@ -1,6 +1,6 @@
 // The woven cloth. The rules of the whole page are claims on this type, so nothing can make a
 // Tapestry that breaks them.
-import ./bobbins { Bobbin, yarns_at }
+import ./bobbins { Bobbin, goes_on_where_it_can, yarns_at }
 import ./cartoon { Cartoon, Crossing, Row, row_count, warp_count }
 import ./passes { follows, reaches_edges }
 import ./seams { Join, SlitLimit, has_no_long_slit, leaves_short_slits }
@@ -30,6 +30,8 @@ pub type Tapestry {
   claim every bobbin in @bobbins {
     every pass in bobbin.passes { reaches_edges(pass, @painted) }
   }
+  // A yarn turns at the edge of its color and goes on, wherever it can.
+  claim goes_on_where_it_can(@bobbins)
   // No slit runs for more rows than the limit, and shorter slits are left alone.
   claim @gaps.size == gap_count and every joins in @gaps { joins.size == row_count }
   claim every joins in @gaps {
