@@ -58,10 +58,26 @@ pub fn Bobbin.first_pass(self) -> Pass { @passes[0] }
 
 pub fn Bobbin.last_pass(self) -> Pass { @passes[@passes.size - 1] }
 
+// The README's estimate, with its own figures: two tails, the crossings, the turns and the floats.
+pub spec fn estimated_millimeters(bobbin: Bobbin) -> Int {
+  woven = bobbin.passes
+  2 * 50
+    + woven.sum(pass => 7 * (pass.right - pass.left + 1))
+    + range_list(1, woven.size).sum(index => 4 + 6 * warps_floated(woven[index - 1], woven[index]))
+}
+
 // All the yarn that this bobbin uses: its passes, its turns and floats, and a tail at each end.
 pub fn Bobbin.millimeters(self) -> Int {
+  claim result == estimated_millimeters(self)
+
   var total = 2 * tail_length + @passes.sum(pass => pass.width() * yarn_per_crossing)
+  spec unturned = total
+  prove unturned == 2 * 50 + @passes.sum(pass => 7 * (pass.right - pass.left + 1))
   for index in 1..@passes.size {
+    invariant total
+      == unturned
+        + range_list(1, index).sum(at => 4 + 6 * warps_floated(@passes[at - 1], @passes[at]))
+
     total += row_height + float_between(@passes[index - 1], @passes[index]) * warp_spacing
   }
 

@@ -1,7 +1,7 @@
 // How much yarn a tapestry took. Each bobbin is rounded up to a whole centimeter before anything is
 // added, so the figures that people see add up exactly.
 import fields
-import ./bobbins { Bobbin }
+import ./bobbins { Bobbin, estimated_millimeters }
 import ./dyes { Dye }
 
 pub data BobbinLine {
@@ -18,18 +18,35 @@ pub data DyeLine { dye: Dye, name: Text, bobbins: Int, centimeters: Int }
 pub BobbinLine is fields.Fields
 pub DyeLine is fields.Fields
 
+spec fn estimated_centimeters(bobbin: Bobbin) -> Int { estimated_millimeters(bobbin).ceil_div(10) }
+
 fn centimeters(bobbin: Bobbin) -> Int {
   // Someone who cuts the listed length never runs short, and wastes less than a centimeter.
   claim 0 <= result * 10 - bobbin.millimeters() < 10
+  claim result == estimated_centimeters(bobbin)
 
   bobbin.millimeters().ceil_div(10)
 }
 
-pub fn total(wound: [Bobbin]) -> Int { wound.sum(centimeters) }
+pub fn total(wound: [Bobbin]) -> Int {
+  claim result == wound.sum(estimated_centimeters)
+
+  wound.sum(centimeters)
+}
 
 // People count bobbins and rows from 1.
+spec fn describes(line: BobbinLine, bobbin: Bobbin, index: Int) -> Bool {
+  line.number == index + 1
+    and line.dye == bobbin.dye
+    and line.name == bobbin.dye.label
+    and line.first_row == bobbin.passes[0].row + 1
+    and line.last_row == bobbin.passes[bobbin.passes.size - 1].row + 1
+    and line.centimeters == estimated_centimeters(bobbin)
+}
+
 pub fn by_bobbin(wound: [Bobbin]) -> List<BobbinLine> {
   claim result.size == wound.size and result.sum(line => line.centimeters) == total(wound)
+  claim every index in 0..wound.size { describes(result[index], wound[index], index) }
 
   var lines = List<BobbinLine>()
   for index, bobbin in wound {
@@ -47,10 +64,30 @@ pub fn by_bobbin(wound: [Bobbin]) -> List<BobbinLine> {
 }
 
 pub fn by_dye(wound: [Bobbin]) -> List<DyeLine> {
+  // Each color that was used has one line, which counts and adds up just its own bobbins.
+  claim every dye: Dye {
+    result.count(line => line.dye == dye) == min(wound.count(bobbin => bobbin.dye == dye), 1)
+  }
+
+  claim every line in result {
+    dyed = wound.filter(bobbin => bobbin.dye == line.dye)
+    line.name == line.dye.label
+      and line.bobbins == dyed.size
+      and line.centimeters == dyed.sum(estimated_centimeters)
+  }
+
   lines = Dye.all.map(dye => {
     dyed = wound.filter(bobbin => bobbin.dye == dye)
     DyeLine { dye, name: dye.label, bobbins: dyed.size, centimeters: total(dyed) }
   })
+
+  prove every dye: Dye {
+    lines.count(line => line.bobbins > 0 and line.dye == dye)
+      == min(wound.count(bobbin => bobbin.dye == dye), 1)
+  } by {
+    prove every index in 0..lines.size { (lines[index].dye == dye) == (index == Int(dye)) }
+    prove lines[Int(dye)].bobbins == wound.count(bobbin => bobbin.dye == dye)
+  }
 
   lines.filter(line => line.bobbins > 0)
 }
@@ -61,6 +98,11 @@ pub fn in_meters(length: Int) -> Text { "{length / 100}.{(length % 100).zero_pad
 pub type Pick = dye(Dye) | bobbin(number: Int)
 
 pub fn Pick.among(self, wound: [Bobbin]) -> List<Bobbin> {
+  claim if self is :dye(dye) { result == wound.filter(bobbin => bobbin.dye == dye) }
+  claim if self is :bobbin(number) {
+    if 1 <= number <= wound.size { result == [wound[number - 1]] } else { result.is_empty() }
+  }
+
   var picked = List<Bobbin>()
   for index, bobbin in wound {
     if self == :dye(bobbin.dye) or self == :bobbin(index + 1) { picked.push(bobbin) }
