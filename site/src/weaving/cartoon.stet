@@ -33,12 +33,22 @@ pub type Cartoon { dyes: List<Dye> }
   claim @dyes.size == warp_count * row_count
 
 pub fn Cartoon.new(ground: Dye = :undyed) -> Cartoon {
+  claim every row in 0..row_count {
+    every warp in 0..warp_count { result.at(warp, row) == ground }
+  }
+
   Cartoon { dyes: List.filled(warp_count * row_count, ground) }
 }
 
 pub fn Cartoon.at(self, warp: Warp, row: Row) -> Dye { @dyes[row * warp_count + warp] }
 
 pub fn Cartoon.paint(edit self, crossings: [Crossing], dye: Dye) {
+  // Every other rule reads the painting by `at`, so this ties them to what was really painted.
+  claim every crossing: Crossing {
+    @at(crossing.warp, crossing.row)
+      == if crossings.has(crossing) { dye } else { (old self).at(crossing.warp, crossing.row) }
+  }
+
   for crossing in crossings { @dyes[crossing.row * warp_count + crossing.warp] = dye }
 }
 

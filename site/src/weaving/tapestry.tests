@@ -1,4 +1,4 @@
-import ./sketches { Patch, patchwork, sketch }
+import ./sketches { Patch, patchwork, ragged, sketch }
 
 test "plain cloth has no slits and no hooks" {
   cloth = weave(Cartoon(), 0)
@@ -42,4 +42,38 @@ test "each meeting of two colors is one hook or one row of a slit" (
   )
   expect cloth.hooks().size + cloth.slits().sum(slit => slit.rows) == meetings.size
   expect cloth.longest_slit() <= limit
+}
+
+// Each seam of one gap, as its bottom row and the row above its top.
+fn seams_of(painted: Cartoon, gap: Int) -> List<(Int, Int)> {
+  var found = List<(Int, Int)>()
+  for row in 0..72 {
+    if painted.at(gap, row) == painted.at(gap + 1, row) { continue }
+    if edit found.last() is some(seam) and seam.1 == row {
+      seam.1 += 1
+    } else {
+      found.push((row, row + 1))
+    }
+  }
+
+  found
+}
+
+test "each seam of a painting has the fewest hooks that will do, evenly spaced and centered" (
+  seed: u16,
+  limit: SlitLimit,
+) {
+  painted = ragged(seed)
+  hooks = weave(painted, limit).hooks()
+  for gap in 0..63 {
+    for (bottom, end) in seams_of(painted, gap) {
+      rows =
+        hooks.filter(hook => hook.gap == gap and bottom <= hook.row < end).map(hook => hook.row)
+      expect rows.size == (end - bottom) / (limit + 1)
+      for index in 1..rows.size { expect rows[index] - rows[index - 1] == limit + 1 }
+      if (rows.first(), rows.last()) is (some(first), some(last)) {
+        expect ((first - bottom) - (end - 1 - last)).abs() <= 1
+      }
+    }
+  }
 }
