@@ -1,5 +1,9 @@
 import test_tabs { becomes_true }
-import ./gestures { open_loom }
+import ./weaving/cartoon { crossings_where }
+import ./gestures { is_hole, nearest_dye, open_loom, open_painting }
+import ./pictures { Picture }
+import ./weaving/sketches { ragged, ragged_dyes }
+import ./weaving/tapestry
 
 test "the saved picture is of the whole front, whatever is showing" with test_tabs {
   set_time_limit(120s)
@@ -17,4 +21,31 @@ test "the saved picture is of the whole front, whatever is showing" with test_ta
 
   // This is where a PNG file keeps its width and height.
   expect first.body.be32(16) == 1800 and first.body.be32(20) == 1520
+}
+
+test "the saved picture mirrors every crossing and slit, and no tail hides one" with test_tabs {
+  set_time_limit(120s)
+  painted = ragged(1)
+  tab = open_painting(painted)
+  tab.click("Cut it down")
+  tab.click("Save a picture")
+  expect becomes_true(10s, () => tab.downloads().size == 1)
+  picture = Picture(tab.downloads()[0].body)
+
+  // The middle of the painting's bottom left crossing is at (1656, 1328), on the picture's right.
+  wrong_crossings = crossings_where((warp, row) => {
+    seen = picture.color_at(1656 - 24 * warp, 1328 - 16 * row)
+    nearest_dye(seen, among: ragged_dyes) != painted.at(warp, row)
+  })
+
+  expect wrong_crossings == []
+
+  // A slit of one row doesn't gape.
+  slits = tapestry.weave(painted, 4).slits().filter(slit => slit.rows > 1)
+  wrong_gaps = crossings_where((gap, row) => {
+    gapes = is_hole(picture.color_at(1644 - 24 * gap, 1328 - 16 * row))
+    gapes != slits.any(slit => slit.gap == gap and slit.bottom <= row < slit.bottom + slit.rows)
+  })
+
+  expect slits.size > 100 and wrong_gaps == []
 }

@@ -1,7 +1,9 @@
 // Ways for page tests to use the loom, and to read what its canvas shows. The positions are worked
 // out here and not taken from drawing/layout, so that a mistake there can't cancel itself out.
 import test_tabs { BrowserTab, TestColor, css, open_blank_tab }
+import ./weaving/cartoon { Cartoon }
 import ./weaving/dyes { Dye }
+import ./weaving/letters
 
 pub fn loom() -> Text { css("#stage") }
 
@@ -11,6 +13,12 @@ pub fn open_loom(is_still: Bool = true) -> BrowserTab {
   tab.set_reduced_motion(is_still)
   tab.set_frame_rate(5)
   tab.visit("/")
+  tab
+}
+
+pub fn open_painting(painted: Cartoon) -> BrowserTab {
+  tab = open_loom()
+  tab.store(:local, "painting", "\"{letters.write(painted)}\"")
   tab
 }
 
@@ -49,8 +57,11 @@ pub fn drag(tab: BrowserTab, path: [(Int, Int)]) {
   tab.pointer_up()
 }
 
-pub fn nearest_dye(seen: TestColor) -> Dye {
-  Dye.all.min_by(
+// A slit is nearly black, even at its tips, where it's blended with the wool.
+pub fn is_hole(seen: TestColor) -> Bool { max(seen.r, seen.b) < 40 }
+
+pub fn nearest_dye(seen: TestColor, among: [Dye] = Dye.all) -> Dye {
+  among.min_by(
     dye => (seen.r - dye.red).pow(2) + (seen.g - dye.green).pow(2) + (seen.b - dye.blue).pow(2)
   ) else panic("there are dyes")
 }

@@ -29,13 +29,15 @@ pub fn patchwork(patches: [Patch]) -> Cartoon {
   painted
 }
 
+pub const ragged_dyes = [Dye.undyed, :madder, :indigo]
+
 // Each row is the one below with two stretches repainted, in one of just three colors. That covers
 // the loom with areas that fork, join and touch at corners, and with floats of every length.
 pub fn ragged(seed: u16) -> Cartoon {
   var rng = random.new(seed), painted = Cartoon(), line = [Dye.undyed; 64]
   for row in 0..72 {
     for _ in 0..2 {
-      (left, dye) = (rng.below(70) - 6, [Dye.undyed, :madder, :indigo][rng.below(3)])
+      (left, dye) = (rng.below(70) - 6, ragged_dyes[rng.below(3)])
       for warp in max(left, 0)..=min(left + rng.below(10), 63) { line[warp] = dye }
     }
 
