@@ -1,5 +1,5 @@
 import test_tabs { BrowserTab, TestColor, css, wait }
-import ./gestures { loom, open_loom, open_red_box, pixel_of, start_from }
+import ./gestures { color_near, loom, open_red_box, pixel_of, rows_by_box }
 
 with test_tabs
 
@@ -32,4 +32,44 @@ test "slits are marked for a moment when the limit changes, and for as long as M
   tab.click("Mark")
   wait(3s)
   expect is_marked(tab, 20)
+}
+
+// The rows in which a gap has a white ring around it.
+fn ringed_rows(tab: BrowserTab, gap: Int) -> List<Int> {
+  white = TestColor { r: 255, g: 255, b: 255, a: 255 }
+  rows_by_box.filter(row => [-3.0, 15.0].all(it => color_near(tab, gap, row, right: it) == white))
+}
+
+test "Mark rings each hook, and no place beside it or across the loom from it" {
+  set_time_limit(120s)
+  tab = open_red_box()
+  expect ringed_rows(tab, 9) == []
+  tab.click("Mark")
+  for gap in [9, 14] { expect ringed_rows(tab, gap) == [22, 27] }
+  for gap in [8, 10, 13, 15, 48, 53] { expect ringed_rows(tab, gap) == [] }
+
+  tab.type("Slit limit", "9")
+  expect ringed_rows(tab, 9) == [24]
+  tab.type("Slit limit", "10")
+  expect ringed_rows(tab, 9) == []
+  expect rows_by_box.filter(row => not is_marked(tab, row)) == [19, 30]
+}
+
+// The rows in which the box's red yarn reaches across the gap on its right.
+fn hooked_rows(tab: BrowserTab) -> List<Int> {
+  rows_by_box.filter(row => color_near(tab, 15, row, right: -3.0).g < 90)
+}
+
+test "the back's hooks move when the limit changes, and only a seam has holes" {
+  set_time_limit(120s)
+  tab = open_red_box()
+  tab.hover("Mark")
+  expect hooked_rows(tab) == [22, 27]
+  tab.type("Slit limit", "9")
+  wait(3s)
+  expect hooked_rows(tab) == [24]
+
+  // The turns hide most of a slit on this side, but not its top row.
+  holed = [8, 9, 10, 53].filter(gap => gestures.is_hole(color_near(tab, gap, 29, right: 6.0)))
+  expect holed == [9]
 }
