@@ -25,3 +25,50 @@ test "the close-up shows red yarn over one warp, and under the next" {
   tab.click("Undo")
   expect seen_at(tab, 172.0) == :undyed
 }
+
+// The yarn some way right of and above the loupe's middle, or none where nothing is drawn. In here,
+// warps are 48 pixels apart, and rows 32.
+fn yarn_near(tab: BrowserTab, right: Int, up: Int) -> Dye? {
+  seen = tab.color_at(css("#loupe"), F64(172 + right), F64(88 - up))
+  if seen.a == 0 { none } else { nearest_dye(seen) }
+}
+
+test "the close-up shows all five of its rows, with over and under alternating up a warp" {
+  tab = open_red_box()
+  point(tab, 12, 24)
+  expect [-64, -32, 0, 32, 64].map(up => yarn_near(tab, 0, up))
+    == [:madder, :undyed, :madder, :undyed, :madder]
+  point(tab, 12, 28)
+  expect [-64, -32, 32, 64].map(up => yarn_near(tab, 24, up))
+    == [:madder, :madder, :madder, :undyed]
+}
+
+test "the close-up shows two yarns turning back from a slit, in alternate rows" {
+  tab = open_red_box()
+  tab.type("Slit limit", "10")
+
+  // The slit is 72 pixels right of the middle, and the red yarn is heading for it in this row.
+  point(tab, 13, 24)
+  between_rows = [-80, -48, -16, 16, 48, 80]
+  expect between_rows.map(up => yarn_near(tab, 66, up))
+    == [none, :madder, none, :madder, none, :madder]
+  expect between_rows.map(up => yarn_near(tab, 78, up))
+    == [:undyed, none, :undyed, none, :undyed, none]
+}
+
+test "the close-up shows each yarn of a hook across the gap, until a higher limit opens it" {
+  tab = open_red_box()
+  point(tab, 13, 22)
+  expect (yarn_near(tab, 82, 8), yarn_near(tab, 62, -8)) == (:madder, :undyed)
+  tab.type("Slit limit", "10")
+  expect (yarn_near(tab, 82, 8), yarn_near(tab, 62, -8)) == (none, none)
+  expect tab.texts(css("#crossing")) == ["Row 23: bobbin 2 goes right under warp 14."]
+}
+
+test "the close-up shows a tail where a yarn begins, and none at the other end of that pass" {
+  tab = open_red_box()
+  point(tab, 12, 20)
+  outward = List.filled_by(8, step => 104 + 4 * step)
+  expect outward.any(it => yarn_near(tab, -it, -20) == :madder)
+  expect not outward.any(it => yarn_near(tab, it, -20) == :madder)
+}
