@@ -43,7 +43,13 @@ pub fn pixel_of(tab: BrowserTab, warp: Int, row: Int) -> (F64, F64) {
 }
 
 // The color some way right of and below a crossing's middle. Warps are 12 apart, and rows 8.
-pub fn color_near(tab: BrowserTab, warp: Int, row: Int, right: F64 = 0.0, down: F64 = 0.0) -> TestColor {
+pub fn color_near(
+  tab: BrowserTab,
+  warp: Int,
+  row: Int,
+  right: F64 = 0.0,
+  down: F64 = 0.0,
+) -> TestColor {
   scale = tab.bounding_box(loom()).width / 900.0
   tab.color_at(loom(), (F64(72 + 12 * warp) + right) * scale, (F64(664 - 8 * row) + down) * scale)
 }

@@ -56,3 +56,25 @@ test "a click keeps a stroke that the keyboard had begun" {
   gestures.drag(tab, [(18, 60)])
   expect dye_shown(tab, 18, 26) == :madder
 }
+
+test "each tool's key picks that tool" {
+  tab = open_loom()
+  for (key, tool) in [("l", "Line"), ("x", "Box"), ("o", "Oval"), ("f", "Fill"), ("b", "Brush")] {
+    tab.press_in(loom(), key)
+    expect tab.attribute(tool, "aria-pressed") == "true"
+  }
+}
+
+test "each arrow moves its own way, and stops at the edge of the cloth" {
+  tab = open_red_box()
+  point(tab, 2, 69)
+  steps = [
+    ("left", 70, 2), ("up", 71, 2), ("shift+left", 71, 1), ("shift+up", 72, 1), ("right", 72, 2),
+    ("down", 71, 2),
+  ]
+  for (key, row, warp) in steps {
+    tab.press_in(loom(), key)
+    expect tab.has_text(css("#crossing"), "Row {row}:")
+    expect tab.has_text(css("#crossing"), "warp {warp}.")
+  }
+}

@@ -1,5 +1,6 @@
-import test_tabs
-import ./gestures { drag, dye_shown, open_loom, open_red_box }
+import test_tabs { css }
+import ./gestures { color_near, drag, dye_shown, is_hole, open_loom, open_red_box }
+import ./weaving/sketches { sketch }
 
 with test_tabs
 
@@ -40,4 +41,28 @@ test "two tabs share one loom, and neither can undo the other's work" {
   for tab in [first, second] {
     expect [(18, 26), (4, 26), (18, 60)].all(((warp, row)) => dye_shown(tab, warp, row) == :madder)
   }
+}
+
+test "undo goes back 200 changes, and starts afresh after a reload" {
+  set_time_limit(5m)
+  tab = gestures.open_painting(sketch(["rrr", "rrr", "rrr"]))
+  for _ in 0..201 { tab.click("Mirror") }
+  for _ in 0..199 { tab.press("ctrl+z") }
+  tab.click("Undo")
+  expect tab.is_disabled("Undo") and tab.is_enabled("Redo")
+  expect (dye_shown(tab, 1, 1), dye_shown(tab, 62, 2)) == (:undyed, :madder)
+
+  tab.click("Redo")
+  tab.reload()
+  expect tab.is_disabled("Undo") and tab.is_disabled("Redo")
+}
+
+test "the highest limit, set in one tab, reaches a tapestry that's hanging in another" {
+  (hanging, other) = (open_red_box(), open_loom())
+  hanging.click("Cut it down")
+  expect not is_hole(color_near(hanging, 53, 22, right: 6.0))
+  other.press_in("Slit limit", "end")
+  expect other.is_visible("24 rows")
+  expect hanging.texts(css(".totals div"))[2] == "Hooks 0"
+  expect is_hole(color_near(hanging, 53, 22, right: 6.0))
 }
