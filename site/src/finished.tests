@@ -40,6 +40,16 @@ test "the saved picture mirrors every crossing and slit, and no tail hides one" 
 
   expect wrong_crossings == []
 
+  // What went over a warp on the back goes under it here. That shades these dyes to 80% or less,
+  // which is darker than any fiber on top.
+  wrong_levels = crossings_where((warp, row) => {
+    (seen, dye) = (picture.color_at(1656 - 24 * warp, 1328 - 16 * row), painted.at(warp, row))
+    is_under = 100 * max(seen.r, seen.b) < 82 * Int(max(dye.red, dye.blue))
+    is_under != ((warp + row) % 2 == 0)
+  })
+
+  expect wrong_levels == []
+
   // A slit of one row doesn't gape.
   slits = tapestry.weave(painted, 4).slits().filter(slit => slit.rows > 1)
   wrong_gaps = crossings_where((gap, row) => {

@@ -16,8 +16,8 @@ pub fn open_loom(is_still: Bool = true) -> BrowserTab {
   tab
 }
 
-pub fn open_painting(painted: Cartoon) -> BrowserTab {
-  tab = open_loom()
+pub fn open_painting(painted: Cartoon, is_still: Bool = true) -> BrowserTab {
+  tab = open_loom(is_still: is_still)
   tab.store(:local, "painting", "\"{letters.write(painted)}\"")
   tab
 }

@@ -72,3 +72,12 @@ test "the close-up shows a tail where a yarn begins, and none at the other end o
   expect outward.any(it => yarn_near(tab, -it, -20) == :madder)
   expect not outward.any(it => yarn_near(tab, it, -20) == :madder)
 }
+
+test "until something is pointed at, the loupe looks at a hook, or else at the middle" {
+  tab = open_red_box()
+  tab.hover("Mark")
+  tab.reload()
+  expect tab.texts(css("#crossing")) == ["Row 23: bobbin 2 goes right over warp 15, with a hook."]
+  tab.type("Slit limit", "10")
+  expect tab.texts(css("#crossing")) == ["Row 37: bobbin 1 goes right over warp 33."]
+}

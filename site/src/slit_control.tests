@@ -1,5 +1,5 @@
 import test_tabs { BrowserTab, TestColor, css, wait }
-import ./gestures { color_near, loom, open_red_box, pixel_of, rows_by_box }
+import ./gestures { color_near, open_red_box, rows_by_box }
 
 with test_tabs
 
@@ -17,10 +17,10 @@ test "the figures follow the limit" {
   expect figures(tab) == ["0 rows", "20 hooks, no slits"]
 }
 
-// Whether the gap on the left of the box has a slit's mark in this row.
-fn is_marked(tab: BrowserTab, row: Int) -> Bool {
-  ((left, y), (right, _)) = (pixel_of(tab, 9, row), pixel_of(tab, 10, row))
-  tab.color_at(loom(), (left + right) / 2.0, y) == TestColor { r: 143, g: 240, b: 255, a: 255 }
+// Whether a gap has a slit's mark in this row. Gap 9 is on the left of the box, and 14 on its
+// right.
+fn is_marked(tab: BrowserTab, row: Int, gap: Int = 9) -> Bool {
+  color_near(tab, gap, row, right: 6.0) == TestColor { r: 143, g: 240, b: 255, a: 255 }
 }
 
 test "slits are marked for a moment when the limit changes, and for as long as Mark is on" {
@@ -40,7 +40,7 @@ fn ringed_rows(tab: BrowserTab, gap: Int) -> List<Int> {
   rows_by_box.filter(row => [-3.0, 15.0].all(it => color_near(tab, gap, row, right: it) == white))
 }
 
-test "Mark rings each hook, and no place beside it or across the loom from it" {
+test "Mark shows each hook and slit, and no place beside one or across the loom from it" {
   set_time_limit(120s)
   tab = open_red_box()
   expect ringed_rows(tab, 9) == []
@@ -53,6 +53,7 @@ test "Mark rings each hook, and no place beside it or across the loom from it" {
   tab.type("Slit limit", "10")
   expect ringed_rows(tab, 9) == []
   expect rows_by_box.filter(row => not is_marked(tab, row)) == [19, 30]
+  expect [8, 9, 10, 13, 14, 15, 48, 53].filter(gap => is_marked(tab, 24, gap: gap)) == [9, 14]
 }
 
 // The rows in which the box's red yarn reaches across the gap on its right.

@@ -1,5 +1,7 @@
-import test_tabs { BrowserTab, wait }
+import test_tabs { BrowserTab, TestColor, wait }
+import ./weaving/dyes { Dye }
 import ./gestures { drag, dye_shown, is_bare, loom, open_loom, pixel_of, point }
+import ./weaving/sketches { sketch }
 
 with test_tabs
 
@@ -91,4 +93,31 @@ test "the back shows yarn going over and under, a hook across the gap, and a loo
   offsets = List.filled_by(12, step => F64(step) - 10.0)
   expect offsets.any(offset => is_red(tab, 10, 20, right: offset, down: 16.0))
   expect not offsets.any(offset => is_red(tab, 15, 20, right: offset, down: 16.0))
+}
+
+// This blends a light fiber with a dark one, since a light fiber of black wool can pass for brown.
+fn blended_dye(tab: BrowserTab, warp: Int, row: Int) -> Dye {
+  seen = [-2.0, -3.0].map(it => gestures.color_near(tab, warp, row, right: it))
+  gestures.nearest_dye(TestColor {
+    r: seen.sum(it => it.r) / 2,
+    g: seen.sum(it => it.g) / 2,
+    b: seen.sum(it => it.b) / 2,
+  })
+}
+
+test "each dye shows its own color as paint, on the back and on the front" {
+  set_time_limit(120s)
+  stripes = Dye.all.map(dye => "{dye.letter}".repeat(5)).join("")
+  tab = gestures.open_painting(sketch(List.filled(72, stripes[..])), is_still: false)
+
+  // Dye n has warp 5n + 2 in the middle of its stripe. These rows have its yarn on top.
+  numbers = Dye.all.map(dye => Int(dye))
+  expect is_bare(tab, 2, 60)
+  expect numbers.map(n => blended_dye(tab, 5 * n + 2, 60 + n % 2)) == Dye.all
+  tab.set_reduced_motion(true)
+  tab.click("Cut it down")
+  expect numbers.map(n => blended_dye(tab, 61 - 5 * n, 61 + n % 2)) == Dye.all
+  tab.click("Back to the loom")
+  expect not is_bare(tab, 2, 60)
+  expect numbers.map(n => blended_dye(tab, 5 * n + 2, 60 + n % 2)) == Dye.all
 }

@@ -1,5 +1,6 @@
 import test_tabs { BrowserTab, css }
 import ./gestures { dye_shown, open_loom, open_red_box, start_from }
+import ./weaving/sketches { sketch }
 
 with test_tabs
 
@@ -60,4 +61,12 @@ test "a picked yarn is let go when another tab paints it out" {
   tab.click("Trace Indigo")
   tab.store(:local, "painting", "\"{".".repeat(4608)}\"")
   expect lines(tab) == ["Undyed 1 32.64 m"] and dye_shown(tab, 30, 30) == :undyed
+}
+
+// The red yarn takes 64 * 7 + 100 = 548 mm, and the ground's two take 1,000 and 31,284.
+test "a stripe of one row is listed with just that row, and parts the ground in two" {
+  tab = gestures.open_painting(sketch(["r".repeat(64), ".", "."]))
+  tab.click("Cut it down")
+  tab.click("By bobbin")
+  expect lines(tab) == ["1 Undyed 1–2 1.00 m", "2 Madder red 3 0.55 m", "3 Undyed 4–72 31.29 m"]
 }
