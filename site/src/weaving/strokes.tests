@@ -1,4 +1,4 @@
-import ./sketches { sketch }
+import ./sketches { ragged, sketch }
 
 // Paints a red stroke through some (warp, row) points.
 fn drawn(
@@ -49,4 +49,30 @@ test "a quick stroke skips no row and no warp" (from: Crossing, to: Crossing) {
 test "a stroke that strays off the cloth leaves no smear along its edge" {
   expect drawn(:brush, [(1, 0), (-5, 0), (-5, 2), (1, 2)]) == sketch(["rr", "..", "rr"])
   expect drawn(:fill, [(-1, 0)]) == Cartoon()
+}
+
+// Lets yellow, which a ragged painting lacks, soak from one crossing into the color around it.
+fn soaked(painted: Cartoon, start: Crossing) -> Cartoon {
+  ground = painted.at(start.warp, start.row)
+  var wet = painted, reached: List<Crossing> = [start]
+  while not reached.is_empty() {
+    wet.paint(reached, :weld)
+    reached = cartoon.crossings_where((warp, row) => {
+      wet.at(warp, row) == ground
+        and ((warp > 0 and wet.at(warp - 1, row) == :weld)
+          or (warp < 63 and wet.at(warp + 1, row) == :weld)
+          or (row > 0 and wet.at(warp, row - 1) == :weld)
+          or (row < 71 and wet.at(warp, row + 1) == :weld))
+    })
+  }
+
+  wet
+}
+
+test "a fill covers just what dye would soak into" (seed: u16, start: Crossing) {
+  var painted = ragged(seed)
+  expected = soaked(painted, start)
+  stroke = Stroke(:fill, :fine, :weld, start.spot(), painted)
+  painted.paint(stroke.covered, stroke.dye)
+  expect painted == expected
 }
