@@ -72,7 +72,6 @@ pub fn Bobbin.millimeters(self) -> Int {
 
   var total = 2 * tail_length + @passes.sum(pass => pass.width() * yarn_per_crossing)
   spec unturned = total
-  prove unturned == 2 * 50 + @passes.sum(pass => 7 * (pass.right - pass.left + 1))
   for index in 1..@passes.size {
     invariant total
       == unturned
@@ -95,7 +94,7 @@ pub spec fn goes_on_where_it_can(wound: [Bobbin]) -> Bool {
   }
 }
 
-// Gives each pass to the nearest bobbin that can reach it, or else to a new one. The passes should
+// Gives each pass to the nearest bobbin that can reach it, or else to a new one. The passes have to
 // come in the order that they're woven.
 pub fn wind(all_passes: [Pass]) -> List<Bobbin> {
   proved require goes_upward(all_passes)
@@ -150,6 +149,7 @@ fn nearest(wound: [Bobbin], pass: Pass) -> Int? {
         max_float + 1
       }
 
+    // No yarn that has been tried so far is nearer.
     invariant every other in wound[..index] {
       if could_go_on(other.last_pass(), pass) { shortest <= warps_floated(other.last_pass(), pass) }
     }

@@ -159,7 +159,6 @@ pub fn Tapestry.slits(self) -> List<Slit> {
         bottom = row + 1
       } else if joins.get(row + 1) != :open {
         prove has_no_long_slit(joins, @limit)
-        prove joins[bottom] == :open
         prove row - bottom < @limit
         found.push(Slit { gap, bottom, rows: row + 1 - bottom })
       }
