@@ -28,22 +28,32 @@ These are proved for every painting and every limit.
 
 | Rule | In site/src/weaving |
 |-|-|
+| Painting some crossings gives them the chosen color, and changes no others. | cartoon.stet |
 | Every crossing in every row holds exactly one yarn, of the color that was painted there. | tapestry.stet |
-| No slit runs for more rows than the limit. A gap between two warps counts as open unless a yarn is woven across it or hooked there. | tapestry.stet, seams.stet |
+| A row is divided between yarns only where its color changes. | tapestry.stet |
+| Each place where two colors meet in a row is listed once, as a hook or as part of a slit. No other place is listed. | tapestry.stet |
+| No slit runs for more rows than the limit. Each is listed whole, and the "longest slit" is the longest in that list. | tapestry.stet, seams.stet |
 | A seam, where two colors meet along a vertical line, gets no hook unless it's longer than the limit. | tapestry.stet, seams.stet |
 | The front is the exact mirror image of the painted grid, with one yarn at each crossing. | sides.stet |
-| A row is divided between yarns only where its color changes. | passes.stet |
 | Over and under alternate along each row and up each warp, and are swapped on the other side. | sides.stet |
-| A bobbin has one color, and each of its passes touches the one in the row below. | bobbins.stet |
-| The bobbins' listed lengths add up to the total. | tally.stet |
+| A bobbin has one color. Each of its passes touches the one in the row below, after a float of six warps at most. | bobbins.stet |
+| No bobbin starts where a yarn that ends in the row below could have gone on. | tapestry.stet, bobbins.stet |
+| The bobbin that's looked up for a crossing is the one whose yarn is there. | tapestry.stet |
+| Each bobbin is listed with its own color and rows, and with the length that the estimate below gives. Those lengths add up to the total. | bobbins.stet, tally.stet |
+| Each color that was used is listed once, with the count and length of its own bobbins. Picking a line of either list gives just its bobbins. | tally.stet |
 
-The proofs end at the list of yarn that's handed to the canvas. These are only tested:
+The proofs end at the lists of passes, hooks, slits and yarn that are handed to the canvas and the
+views. They're about calls that return, and so they don't rule out a panic. These are only tested:
 
-- All that's drawn and shown. Page tests read back pixels, figures and lists, but of the saved
-  picture they check just its size, and that it doesn't depend on what's showing.
-- Each bobbin's length, which bobbin takes which pass, and the totals for each color.
-- That a seam gets the fewest hooks that will do, and the lists of hooks and slits.
-- The painting tools, undo, saving and the keyboard.
+- **What's drawn.** Page tests read every crossing and gap of one saved picture. From the loom, the
+  hanging work, *Mark* and the loupe, they read chosen pixels. No test looks at the frame, the
+  scissors, the moving bobbin, the tool's outline or the cloth in mid-turn.
+- **The path of each turn, hook and tail.** Each yarn is followed from end to end, on generated
+  paintings.
+- **Which yarn goes on, when several could.** That's compared with a slow model.
+- **That a seam gets the fewest hooks that will do,** evenly spaced and centered.
+- **The figures and lists as they're shown,** and the loupe's caption.
+- **Which crossings each tool covers,** and undo, saving and the keyboard.
 
 ## Where the brief was silent
 
@@ -51,9 +61,11 @@ The proofs end at the list of yarn that's handed to the canvas. These are only t
 - A long seam isn't hooked in every row. It gets the fewest hooks that keep to the limit, evenly
   spaced and centered. A limit of 0 hooks every row.
 - A seam goes on for as long as the colors on its two sides differ, even if those colors change.
+- The longer a slit is, the wider it gapes. One of a single row shows only under *Mark*.
 - All the yarns in a row travel the same way. A yarn goes on into the next row if its color touches
   there, even at a corner, and it can get to the start by floating past six warps at most. Otherwise
-  a new bobbin starts.
+  a new bobbin starts. A row's passes are taken in the order that they're woven, and each goes to
+  the nearest yarn that's still free, or to the older one in a tie.
 - Warps are 6 mm apart, and rows 4 mm. A bobbin uses 7 mm for each crossing, 4 mm for each turn, 6 mm
   for each warp that it floats past and 50 mm for each of its two tails, rounded up to a centimeter.
   A hook counts as an ordinary turn. These are estimates, and weren't measured on a real loom.
@@ -63,6 +75,8 @@ The proofs end at the list of yarn that's handed to the canvas. These are only t
 - **site/src/weaving** has the rules, with no vars or views. Start at tapestry.stet.
 - **site/src/drawing** draws on the canvas. Start at scene.stet.
 - **site/src** has the state, in work.stet, hand.stet and cutting.stet, and the views.
+- The tests share three files of helpers. gestures.tests works the page, weaving/sketches.tests makes
+  paintings, and pictures.tests reads a PNG file, which this copy of Stet has no library for.
 
 Of Stet's parts, it uses the look, icons, data_table, undo, tabs, menus, dialog, tooltips, toasts
 and shortcuts. It leaves out extra/zoomable, which takes drags and the arrow keys for panning. Here
