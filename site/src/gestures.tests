@@ -22,6 +22,11 @@ pub fn open_painting(painted: Cartoon, is_still: Bool = true) -> BrowserTab {
   tab
 }
 
+pub fn saved_painting(tab: BrowserTab) -> Cartoon {
+  saved = tab.stored(:local, "painting") else panic("no painting is saved")
+  letters.read(saved.replace("\"", "")) else panic("the saved painting can't be read")
+}
+
 pub fn start_from(tab: BrowserTab, pattern: Str) {
   tab.click("Start from")
   tab.click(pattern)

@@ -78,3 +78,11 @@ test "each arrow moves its own way, and stops at the edge of the cloth" {
     expect tab.has_text(css("#crossing"), "warp {warp}.")
   }
 }
+
+test "a mouse that's nudged doesn't drag the keyboard's brush across the painting" {
+  tab = open_loom()
+  tab.press_in(loom(), "space")
+  point(tab, 18, 26)
+  tab.press("space")
+  expect (dye_shown(tab, 32, 36), dye_shown(tab, 18, 26)) == (:madder, :weld)
+}
