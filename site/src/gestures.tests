@@ -4,6 +4,7 @@ import test_tabs { BrowserTab, TestColor, css, open_blank_tab }
 import ./weaving/cartoon { Cartoon }
 import ./weaving/dyes { Dye }
 import ./weaving/letters
+import ./weaving/strokes { Width }
 
 pub fn loom() -> Text { css("#stage") }
 
@@ -99,4 +100,12 @@ pub fn is_bare(tab: BrowserTab, warp: Int, row: Int) -> Bool {
 
   (x, y) = pixel_of(tab, warp, row)
   tab.color_at(loom(), x, y) == TestColor { r: 217, g: 203, b: 168, a: 255 }
+}
+
+// Whether the tool's white ring is around a crossing. A millimeter is two units, and no wool has
+// this much blue in it.
+pub fn is_outlined(tab: BrowserTab, warp: Int, row: Int, width: Width) -> Bool {
+  reach = 2.0 * width.radius
+  [(reach, 0.0), (-reach, 0.0), (0.0, reach), (0.0, -reach)]
+    .all(((right, down)) => color_near(tab, warp, row, right: right, down: down).b > 230)
 }

@@ -1,0 +1,75 @@
+import test_tabs { BrowserTab }
+import ./gestures { is_outlined, loom, open_painting, pixel_of, point, saved_painting }
+import ./weaving/sketches { sketch }
+
+with test_tabs
+
+type Device = keyboard | mouse | finger | second_finger
+
+// Takes a device to a crossing of the bottom row, and puts the tool down there.
+fn Device.put_down(self, tab: BrowserTab, warp: Int) {
+  (x, y) = pixel_of(tab, warp, 0)
+  point(tab, warp, 0)
+  tab.focus(loom())
+  match self {
+    :keyboard => tab.press("space")
+    :mouse => tab.pointer_down()
+    :finger | :second_finger => tab.finger_down(loom(), x, y, finger: Int(self))
+  }
+}
+
+fn Device.go_five_right(self, tab: BrowserTab, from_warp: Int) {
+  (x, y) = pixel_of(tab, from_warp + 5, 0)
+  match self {
+    :keyboard => tab.press("shift+right")
+    :mouse => tab.point_at(loom(), x, y)
+    :finger | :second_finger => tab.finger_move(loom(), x, y, finger: Int(self))
+  }
+}
+
+fn Device.let_go(self, tab: BrowserTab) {
+  match self {
+    :keyboard => tab.press("space")
+    :mouse => tab.pointer_up()
+    :finger | :second_finger => tab.finger_up(finger: Int(self))
+  }
+}
+
+// What a device might do by accident, while another one is painting.
+fn Device.wander(self, tab: BrowserTab) {
+  (x, y) = pixel_of(tab, 40, 40)
+  match self {
+    :keyboard => for key in ["shift+up", "space"] { tab.press(key) }
+    :mouse => {
+      tab.point_at(loom(), x, y)
+      tab.hover("Mark")
+    }
+    :finger | :second_finger => {
+      tab.finger_down(loom(), x, y, finger: Int(self))
+      tab.finger_move(loom(), x + 40.0, y, finger: Int(self))
+      tab.finger_up(finger: Int(self))
+    }
+  }
+}
+
+test "a stroke and its outline follow only the device that began it" {
+  set_time_limit(120s)
+
+  // A press takes the tool over from the keyboard, which keys.tests covers.
+  (holder, other) = each(
+    (Device.keyboard, Device.mouse),
+    (Device.mouse, Device.keyboard),
+    (Device.mouse, Device.finger),
+    (Device.finger, Device.keyboard),
+    (Device.finger, Device.mouse),
+    (Device.finger, Device.second_finger),
+  )
+  tab = open_painting(sketch([]))
+  tab.click("Fine")
+  holder.put_down(tab, 1)
+  other.wander(tab)
+  expect is_outlined(tab, 1, 0, Width.fine)
+  holder.go_five_right(tab, 1)
+  holder.let_go(tab)
+  expect saved_painting(tab) == sketch([".rrrrrr"]) and not is_outlined(tab, 1, 0, Width.fine)
+}
