@@ -16,6 +16,11 @@ var painting_pointer: Int? = none
 
 fn is_intruder(event: PointerEvent) -> Bool { @painting_pointer is some(id) and id != event.id }
 
+// While the keyboard has the tool down, a mouse that's nudged mustn't drag it along.
+fn may_steer(event: PointerEvent) -> Bool {
+  if @painting_pointer is some(id) { id == event.id } else { hand.stroke is none }
+}
+
 fn spot_of(event: PointerEvent) -> Spot {
   layout.spot_at(event.x * stage_width / event.width, event.y * stage_height / event.height)
 }
@@ -27,7 +32,7 @@ fn put_down(event: PointerEvent) {
 }
 
 fn follow(event: PointerEvent) {
-  if not is_intruder(event) { hand.move_to(spot_of(event)) }
+  if may_steer(event) { hand.move_to(spot_of(event)) }
 }
 
 fn let_go(event: PointerEvent, is_canceled: Bool = false) {
@@ -96,7 +101,7 @@ pub view Stage() {
       on.pointerdown={put_down(event)}
       on.pointermove={follow(event)}
       on.pointerup={let_go(event)}
-      on.pointerleave={hand.move_away()}
+      on.pointerleave={if may_steer(event) { hand.move_away() }}
       on.pointercancel={let_go(event, is_canceled: true)}
     ></canvas>
   </div>
