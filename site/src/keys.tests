@@ -86,3 +86,11 @@ test "a mouse that's nudged doesn't drag the keyboard's brush across the paintin
   tab.press("space")
   expect (dye_shown(tab, 32, 36), dye_shown(tab, 18, 26)) == (:madder, :weld)
 }
+
+test "a fill that's being held doesn't flood a box that Redo brings back" {
+  tab = open_red_box()
+  for button in ["Undo", "Indigo", "Fill"] { tab.click(button) }
+  point(tab, 40, 40)
+  for key in ["space", "ctrl+shift+z", "space"] { tab.press_in(loom(), key) }
+  expect (dye_shown(tab, 30, 30), dye_shown(tab, 12, 24)) == (:indigo, :madder)
+}
