@@ -19,8 +19,13 @@ pub fn open_loom(is_still: Bool = true) -> BrowserTab {
 
 pub fn open_painting(painted: Cartoon, is_still: Bool = true) -> BrowserTab {
   tab = open_loom(is_still: is_still)
-  tab.store(:local, "painting", "\"{letters.write(painted)}\"")
+  save_elsewhere(tab, painted)
   tab
+}
+
+// Saves a painting as another tab would.
+pub fn save_elsewhere(tab: BrowserTab, painted: Cartoon) {
+  tab.store(:local, "painting", "\"{letters.write(painted)}\"")
 }
 
 pub fn saved_painting(tab: BrowserTab) -> Cartoon {

@@ -1,6 +1,8 @@
 import test_tabs { BrowserTab }
-import ./gestures { is_outlined, loom, open_painting, pixel_of, point, saved_painting }
-import ./weaving/sketches { sketch }
+import ./gestures {
+  is_outlined, loom, open_painting, pixel_of, point, save_elsewhere, saved_painting,
+}
+import ./weaving/sketches { ragged, sketch }
 
 with test_tabs
 
@@ -72,4 +74,26 @@ test "a stroke and its outline follow only the device that began it" {
   holder.go_five_right(tab, 1)
   holder.let_go(tab)
   expect saved_painting(tab) == sketch([".rrrrrr"]) and not is_outlined(tab, 1, 0, Width.fine)
+}
+
+test "each tool gives the same result whether the painting changed before its stroke or during it" {
+  set_time_limit(120s)
+  tab = open_painting(ragged(1))
+  tab.click("Weld yellow")
+  tab.click(Tool.all[each(0..Tool.all.size)].label)
+  gestures.drag(tab, [(20, 20), (30, 30)])
+  expected = saved_painting(tab)
+  expect expected != ragged(1)
+
+  save_elsewhere(tab, sketch([]))
+  point(tab, 20, 20)
+  tab.pointer_down()
+  point(tab, 30, 30)
+  save_elsewhere(tab, ragged(1))
+  for warp in 0..64 by 4 {
+    expect gestures.is_bare(tab, warp, 20) == (expected.at(warp, 20) == :weld)
+  }
+
+  tab.pointer_up()
+  expect saved_painting(tab) == expected
 }
