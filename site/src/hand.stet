@@ -25,12 +25,12 @@ pub fn press(spot: Spot) {
   // The keyboard may still have a tool down, and its stroke shouldn't be lost.
   lift()
   point_at(spot)
-  @stroke = Stroke(@tool, @width, @dye, spot, work.painted)
+  @stroke = Stroke(@tool, @width, @dye, spot)
 }
 
 pub fn move_to(spot: Spot) {
   point_at(spot)
-  if edit @stroke is some(stroke) { stroke.move_to(spot, work.painted) }
+  if edit @stroke is some(stroke) { stroke.move_to(spot) }
 }
 
 fn point_at(spot: Spot) {

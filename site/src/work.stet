@@ -25,7 +25,8 @@ pub live can_undo = @history.can_undo()
 pub live can_redo = @history.can_redo()
 
 pub fn add_stroke(stroke: Stroke) {
-  reweave(() => @history.change(edit @painted, it => it.paint(stroke.covered, stroke.dye)))
+  covered = stroke.covered(@painted)
+  reweave(() => @history.change(edit @painted, it => it.paint(covered, stroke.dye)))
 }
 
 pub fn replace_with(take picture: Cartoon) {

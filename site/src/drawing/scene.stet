@@ -38,7 +38,7 @@ pub fn Scenery.draw_on_loom(
   lay(pen, @loom)
   lay(pen, @back.picture_of(woven))
   @paint.draw(pen, unwoven, it => woven.painted.at(it.warp, it.row))
-  if stroke is some(wet) { @paint.draw(pen, wet.covered, _ => wet.dye) }
+  if stroke is some(wet) { @paint.draw(pen, wet.covered(woven.painted), _ => wet.dye) }
   if unwoven.first() is some(tip) {
     props.draw_bobbin(pen, tip, woven.painted.at(tip.warp, tip.row))
   }

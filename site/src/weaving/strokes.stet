@@ -18,29 +18,36 @@ pub table Width | label: Str | radius: F64 {
   broad         | "Broad"    | 21.0
 }
 
+// A stroke keeps nothing from the painting, which Redo or another tab may change before it ends.
 pub type Stroke {
   tool: Tool,
   width: Width,
   start: Spot,
   latest: Spot,
+  brushed: List<Crossing> = [],
   pub readonly dye: Dye,
-  pub readonly covered: List<Crossing> = [],
 }
 
-pub fn Stroke.new(tool: Tool, width: Width, dye: Dye, start: Spot, painted: Cartoon) -> Stroke {
+pub fn Stroke.new(tool: Tool, width: Width, dye: Dye, start: Spot) -> Stroke {
   var stroke = Stroke { tool, width, dye, start, latest: start }
-  stroke.move_to(start, painted)
+  stroke.move_to(start)
   stroke
 }
 
-pub fn Stroke.move_to(edit self, next: Spot, painted: Cartoon) {
-  @covered = match @tool {
-    :brush => cartoon.union(@covered, shapes.line(@latest, next, @width.radius))
-    :line => shapes.line(@start, next, @width.radius)
-    :box => shapes.rectangle(@start, next)
-    :oval => shapes.oval(@start, next)
-    :fill => if @start.crossing() is some(start) { shapes.area(painted, start) } else { [] }
+pub fn Stroke.move_to(edit self, next: Spot) {
+  if @tool == :brush {
+    @brushed = cartoon.union(@brushed, shapes.line(@latest, next, @width.radius))
   }
 
   @latest = next
+}
+
+pub fn Stroke.covered(self, painted: Cartoon) -> List<Crossing> {
+  match @tool {
+    :brush => @brushed
+    :line => shapes.line(@start, @latest, @width.radius)
+    :box => shapes.rectangle(@start, @latest)
+    :oval => shapes.oval(@start, @latest)
+    :fill => if @start.crossing() is some(start) { shapes.area(painted, start) } else { [] }
+  }
 }

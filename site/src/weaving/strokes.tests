@@ -8,9 +8,9 @@ fn drawn(
   take over: Cartoon = Cartoon(),
 ) -> Cartoon {
   points = path.map(((warp, row)) => Spot { warp, row })
-  var stroke = Stroke(tool, width, :madder, points[0], over)
-  for point in points[1..] { stroke.move_to(point, over) }
-  over.paint(stroke.covered, stroke.dye)
+  var stroke = Stroke(tool, width, :madder, points[0])
+  for point in points[1..] { stroke.move_to(point) }
+  over.paint(stroke.covered(over), stroke.dye)
   over
 }
 
@@ -72,7 +72,7 @@ fn soaked(painted: Cartoon, start: Crossing) -> Cartoon {
 test "a fill covers just what dye would soak into" (seed: u16, start: Crossing) {
   var painted = ragged(seed)
   expected = soaked(painted, start)
-  stroke = Stroke(:fill, :fine, :weld, start.spot(), painted)
-  painted.paint(stroke.covered, stroke.dye)
+  stroke = Stroke(:fill, :fine, :weld, start.spot())
+  painted.paint(stroke.covered(painted), stroke.dye)
   expect painted == expected
 }
