@@ -94,3 +94,10 @@ test "a fill that's being held doesn't flood a box that Redo brings back" {
   for key in ["space", "ctrl+shift+z", "space"] { tab.press_in(loom(), key) }
   expect (dye_shown(tab, 30, 30), dye_shown(tab, 12, 24)) == (:indigo, :madder)
 }
+
+test "a reload keeps what the keyboard has painted, though its tool is still down" {
+  tab = open_loom()
+  for key in ["space", "shift+right", "shift+right"] { tab.press_in(loom(), key) }
+  tab.reload()
+  expect dye_shown(tab, 38, 36) == :madder
+}
