@@ -97,3 +97,23 @@ test "each tool gives the same result whether the painting changed before its st
   tab.pointer_up()
   expect saved_painting(tab) == expected
 }
+
+// A phone may discard a hidden tab without telling it.
+type Leaving = reload | close | hide
+
+test "a stroke that's under way is kept, however the page is left" {
+  set_time_limit(120s)
+  (holder, leaving) =
+    (each(Device.keyboard, Device.mouse), each(Leaving.reload, Leaving.close, Leaving.hide))
+  tab = open_painting(sketch([]))
+  tab.click("Fine")
+  holder.put_down(tab, 1)
+  holder.go_five_right(tab, 1)
+  match leaving {
+    :reload => tab.reload()
+    :close => tab.close()
+    :hide => tab.hide()
+  }
+
+  expect saved_painting(gestures.open_loom()) == sketch([".rrrrrr"])
+}
