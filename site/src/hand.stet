@@ -45,3 +45,11 @@ pub fn lift() {
 }
 
 pub fn cancel() { @stroke = none }
+
+// The tool may still be down when the page goes. A hidden tab can be discarded with no warning.
+task lift_on_leaving {
+  loop {
+    await Window.wait_for(["pagehide", "visibilitychange"])
+    lift()
+  }
+}
