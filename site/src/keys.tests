@@ -101,3 +101,9 @@ test "a reload keeps what the keyboard has painted, though its tool is still dow
   tab.reload()
   expect dye_shown(tab, 38, 36) == :madder
 }
+
+test "tabbing to the loom moves the loupe to the middle, where Space will paint" {
+  tab = open_loom()
+  tab.press_in("How it works", "tab")
+  expect tab.has_text(css("#crossing"), "Row 37:") and tab.has_text(css("#crossing"), "warp 33.")
+}
