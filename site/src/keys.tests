@@ -1,5 +1,7 @@
 import test_tabs { css, role }
-import ./gestures { dye_shown, loom, open_loom, open_red_box, point }
+import ./weaving/cartoon { Crossing }
+import ./gestures { dye_shown, is_outlined, loom, open_loom, open_red_box, point }
+import ./weaving/sketches { ragged }
 
 with test_tabs
 
@@ -106,4 +108,23 @@ test "tabbing to the loom moves the loupe to the middle, where Space will paint"
   tab = open_loom()
   tab.press_in("How it works", "tab")
   expect tab.has_text(css("#crossing"), "Row 37:") and tab.has_text(css("#crossing"), "warp 33.")
+}
+
+test "however the keyboard comes to the loom, Space paints where the outline and the loupe are" {
+  set_time_limit(120s)
+  tab = gestures.open_painting(ragged(1))
+  if each(false, true) { point(tab, 7, 50) }
+  for button in ["Weld yellow", "Fine"] { tab.click(button) }
+  (neighbor, key) = each(("How it works", "tab"), ("Weld yellow", "shift+tab"))
+  tab.press_in(neighbor, key)
+
+  caption = tab.texts(css("#crossing"))[0].replace(":", "").replace(",", "").replace(".", "")
+  [row, _, warp] = caption.words().list().filter_map(word => (try word.to_int()) - 1)
+    else panic("a caption has a row, a bobbin and a warp")
+  expect is_outlined(tab, warp, row, :fine)
+
+  for next in ["space", "space", "tab"] { tab.press(next) }
+  var expected = ragged(1)
+  expected.paint([Crossing { warp, row }], :weld)
+  expect gestures.saved_painting(tab) == expected and not is_outlined(tab, warp, row, :fine)
 }
