@@ -1,6 +1,6 @@
 // The keyboard: painting with the arrows, and the page's shortcuts.
 import widgets/shortcuts { Command }
-import ./weaving/cartoon { Crossing, Spot, row_count, warp_count }
+import ./weaving/cartoon { Spot, row_count, warp_count }
 import ./cutting
 import ./hand
 import ./weaving/strokes { Tool }
@@ -32,18 +32,22 @@ pub fn run_shortcut(event: KeyEvent) {
   }
 }
 
+live here = hand.last_crossing else cartoon.middle
+
+// Shows where Space would put the tool down.
+pub fn show_tool() { hand.move_to(@here.spot()) }
+
 // The arrows move the tool, and Space puts it down or lifts it.
 pub fn steer(event: KeyEvent) {
   if cutting.is_down or event.ctrl or event.alt or event.meta { return }
-  here = hand.last_crossing else cartoon.middle
   stride = if event.shift { 5 } else { 1 }
   match event.key {
-    "ArrowLeft" => move(here, -stride, 0)
-    "ArrowRight" => move(here, stride, 0)
-    "ArrowUp" => move(here, 0, stride)
-    "ArrowDown" => move(here, 0, -stride)
+    "ArrowLeft" => move(-stride, 0)
+    "ArrowRight" => move(stride, 0)
+    "ArrowUp" => move(0, stride)
+    "ArrowDown" => move(0, -stride)
     " " if event.repeat => {}
-    " " if hand.stroke is none => hand.press(here.spot())
+    " " if hand.stroke is none => hand.press(@here.spot())
     " " => hand.lift()
     else => return
   }
@@ -51,8 +55,8 @@ pub fn steer(event: KeyEvent) {
   event.prevent_default()
 }
 
-fn move(from: Crossing, across: Int, up: Int) {
-  warp = (from.warp + across).clamp(0, warp_count - 1)
-  row = (from.row + up).clamp(0, row_count - 1)
+fn move(across: Int, up: Int) {
+  warp = (@here.warp + across).clamp(0, warp_count - 1)
+  row = (@here.row + up).clamp(0, row_count - 1)
   hand.move_to(Spot { warp, row })
 }

@@ -41,6 +41,19 @@ fn let_go(event: PointerEvent, is_canceled: Bool = false) {
   if is_canceled { hand.cancel() } else { hand.lift() }
 }
 
+// A click or a touch gives the focus too, but not visibly.
+fn take_focus() {
+  if hand.stroke is none and document.query_selector("#stage:focus-visible") is not none {
+    keys.show_tool()
+  }
+}
+
+fn lose_focus() {
+  if @painting_pointer is not none { return }
+  hand.lift()
+  hand.move_away()
+}
+
 pub view Stage() {
   var scenery = Scenery()
   var pen: Pen? = none
@@ -97,7 +110,8 @@ pub view Stage() {
       class.paintable={not cutting.is_down}
       on.mount={@pen = element.get_context("2d")}
       on.keydown={if @painting_pointer is none { keys.steer(event) }}
-      on.blur={if @painting_pointer is none { hand.lift() }}
+      on.focus={take_focus()}
+      on.blur={lose_focus()}
       on.pointerdown={put_down(event)}
       on.pointermove={follow(event)}
       on.pointerup={let_go(event)}
