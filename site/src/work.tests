@@ -22,6 +22,18 @@ test "what can't be read is replaced by the lighthouse" {
   expect dye_shown(tab, 18, 26) == :weld and tab.value("Slit limit") == "4"
 }
 
+test "a painting that can't be read is set aside, and not painted over" {
+  set_time_limit(120s)
+
+  // A later version of the page might have another dye, or a larger loom.
+  unreadable = each("\"{"i".repeat(4607)}z\"", "\"{"i".repeat(5120)}\"", `{"rows":72}`)
+  tab = open_loom()
+  tab.store(:local, "painting", unreadable)
+  drag(tab, [(18, 26)])
+  expect tab.stored(:local, "painting.unread") == unreadable
+  expect gestures.saved_painting(tab).at(18, 26) == :madder
+}
+
 test "weaving goes on when nothing can be saved" {
   tab = open_loom()
   tab.set_storage_full(true)
