@@ -1,4 +1,5 @@
 // The work that's on the loom, and the ways to change it.
+import json
 import storage
 import extra/undo
 import ./weaving/backlog { Backlog }
@@ -12,7 +13,13 @@ import ./weaving/tapestry
 
 const usual_limit: SlitLimit = 4
 
-live saved_painting = storage.slot<Text>("painting", "", on.outside_change: follow_other_tab())
+live saved_painting = storage.slot<Text>(
+  "painting",
+  "",
+  from_text: readable_letters,
+  on.outside_change: follow_other_tab(),
+)
+
 live saved_limit = storage.slot<SlitLimit>("slit_limit", usual_limit)
 
 pub var painted = last_saved()
@@ -38,6 +45,12 @@ pub fn set_limit(rows: SlitLimit) { @saved_limit.set(rows) }
 pub fn step_back() { reweave(() => @history.undo(edit @painted)) }
 
 pub fn step_forward() { reweave(() => @history.redo(edit @painted)) }
+
+// The slot sets aside what this refuses, as "painting.unread", before it saves over it.
+fn readable_letters(saved: Str) -> Text? {
+  text = try json.try_decode<Text>(saved)
+  if letters.read(text) is none { none } else { text }
+}
 
 fn last_saved() -> Cartoon {
   letters.read(@saved_painting.value) else Pattern.lighthouse.painted()
