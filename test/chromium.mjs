@@ -1,0 +1,105 @@
+// Drives the built page in a real Chromium, for the crashes that a page test can't cause.
+import { spawn, spawnSync } from "node:child_process";
+import { once } from "node:events";
+import fs from "node:fs";
+import http from "node:http";
+import os from "node:os";
+import path from "node:path";
+import { setTimeout as sleep } from "node:timers/promises";
+
+const program = process.env.CHROME_PATH ?? process.env.CHROME ?? "chromium";
+if (spawnSync(program, ["--version"]).error) throw new Error("Chromium wasn't found: set CHROME_PATH");
+
+const contentTypes = { ".html": "text/html", ".js": "text/javascript", ".css": "text/css" };
+const server = http.createServer((request, response) => {
+  const file = path.join(process.env.SITE, request.url === "/" ? "index.html" : request.url);
+  fs.readFile(file, (error, body) => {
+    const type = contentTypes[path.extname(file)] ?? "application/octet-stream";
+    response.writeHead(error ? 404 : 200, { "content-type": type }).end(body);
+  });
+});
+await once(server.listen(0, "127.0.0.1").unref(), "listening");
+
+// Every browser that one script opens has the same profile, and so the same storage.
+const profile = fs.mkdtempSync(path.join(os.tmpdir(), "loom-"));
+const running = new Set();
+process.on("exit", () => {
+  for (const browser of running) process.kill(-browser.pid, "SIGKILL");
+  fs.rmSync(profile, { recursive: true, force: true, maxRetries: 10 });
+});
+setTimeout(() => {
+  throw new Error("this script has hung");
+}, 180_000).unref();
+
+export async function waitUntil(what, isTrue) {
+  const deadline = Date.now() + 30_000;
+  while (!(await isTrue())) {
+    if (Date.now() > deadline) throw new Error(`expected that ${what}`);
+    await sleep(200);
+  }
+}
+
+// Gives a function that sends a command of the DevTools protocol, and waits for its answer.
+function connect(browser) {
+  const waiting = [];
+  let unread = "";
+  browser.stdio[4].setEncoding("utf8").on("data", (text) => {
+    const messages = (unread + text).split("\0");
+    unread = messages.pop();
+    for (const { id, result } of messages.map((it) => JSON.parse(it))) waiting[id]?.(result);
+  });
+
+  // Killing the browser breaks its pipes.
+  for (const pipe of browser.stdio.slice(3)) pipe.on("error", () => {});
+  return (method, params, sessionId) =>
+    new Promise((resolve) => {
+      const id = waiting.push(resolve) - 1;
+      browser.stdio[3].write(`${JSON.stringify({ id, method, params, sessionId })}\0`);
+    });
+}
+
+export async function openLoom(extraFlags = []) {
+  const flags = [
+    "--headless",
+    "--remote-debugging-pipe",
+    "--disable-background-networking",
+    "--window-size=1280,900",
+    "--force-prefers-reduced-motion",
+    `--user-data-dir=${profile}`,
+    // Chromium's own sandbox doesn't start for root.
+    ...(process.getuid() === 0 ? ["--no-sandbox"] : []),
+    ...extraFlags,
+  ];
+  const stdio = ["ignore", "ignore", "ignore", "pipe", "pipe"];
+  const browser = spawn(program, flags, { detached: true, stdio });
+  running.add(browser);
+
+  const send = connect(browser);
+  const url = `http://127.0.0.1:${server.address().port}/`;
+  const { targetId } = await send("Target.createTarget", { url });
+  const { sessionId } = await send("Target.attachToTarget", { targetId, flatten: true });
+  const evaluate = async (expression) =>
+    (await send("Runtime.evaluate", { expression, returnByValue: true }, sessionId))?.result.value;
+  await waitUntil("the page opens", () => evaluate("!!window.stage"));
+
+  return {
+    send,
+    evaluate,
+
+    // Clicks on a crossing. As in gestures.tests, the stage is 900 units wide.
+    async dab(warp, row) {
+      const box = await evaluate("stage.getBoundingClientRect().toJSON()");
+      const x = box.x + ((72 + 12 * warp) * box.width) / 900;
+      const y = box.y + ((664 - 8 * row) * box.width) / 900;
+      for (const type of ["mousePressed", "mouseReleased"]) {
+        await send("Input.dispatchMouseEvent", { type, x, y, button: "left" }, sessionId);
+      }
+    },
+
+    async kill() {
+      running.delete(browser);
+      process.kill(-browser.pid, "SIGKILL");
+      await once(browser, "exit");
+    },
+  };
+}

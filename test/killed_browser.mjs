@@ -1,0 +1,30 @@
+#!/usr/bin/env node
+// The painting and the limit outlast a browser that's killed a few seconds after they change.
+import { setTimeout as sleep } from "node:timers/promises";
+import { openLoom, waitUntil } from "./chromium.mjs";
+
+// These crossings are in the lighthouse's blue beam.
+const [row, warps] = [58, [4, 12]];
+
+async function isRed(loom, warp) {
+  const pixel = `stage.getContext("2d").getImageData(${140 + 24 * warp}, ${1328 - 16 * row}, 1, 1)`;
+  const [red, , blue] = await loom.evaluate(`[...${pixel}.data]`);
+  return red > blue;
+}
+
+// Chromium writes localStorage to disk five seconds after a first change, and then once a minute.
+const before = await openLoom();
+await before.dab(warps[0], row);
+await sleep(7000);
+await before.dab(warps[1], row);
+await before.evaluate(`limit.value = 9; limit.dispatchEvent(new Event("input", { bubbles: true }))`);
+await waitUntil("the last stroke shows", () => isRed(before, warps[1]));
+await sleep(5000);
+await before.kill();
+
+const after = await openLoom();
+for (const warp of warps) {
+  await waitUntil(`the stroke at warp ${warp} was kept`, () => isRed(after, warp));
+}
+await waitUntil("the limit was kept", () => after.evaluate(`limit.value === "9"`));
+await after.kill();
