@@ -1,5 +1,5 @@
 import random
-import test_tabs { css }
+import test_tabs { TabStorageArea, css }
 import ./gestures { loom, open_loom, pixel_of }
 
 with test_tabs
@@ -41,4 +41,14 @@ test "the front mirrors a painting that's as busy as can be, crossing for crossi
 test "nothing that's done at random makes the page panic" {
   set_time_limit(120s)
   open_loom().run_random_steps(40)
+}
+
+test "all that the page saves is in the one area that outlasts a crash" {
+  set_time_limit(120s)
+  tab = gestures.open_red_box()
+  tab.type("Slit limit", "9")
+  tab.run_random_steps(20)
+  other_areas = TabStorageArea.all.filter(area => area != :unsent)
+  expect other_areas.flat_map(area => tab.stored_keys(area)) == []
+  expect tab.stored_keys(:unsent) == ["painting", "slit_limit"]
 }
