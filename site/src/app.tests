@@ -28,7 +28,7 @@ test "the front mirrors a painting that's as busy as can be, crossing for crossi
   var rng = random.new(1)
   letters = List.filled_by(64 * 72, _ => if rng.below(2) == 0 { "." } else { "i" })
   tab = open_loom()
-  tab.store(:local, "painting", "\"{letters.join("")}\"")
+  tab.store(:unsent, "painting", "\"{letters.join("")}\"")
   tab.click("Cut it down")
   for row in [0, 71] {
     for warp in 0..64 {

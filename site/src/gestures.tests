@@ -25,11 +25,11 @@ pub fn open_painting(painted: Cartoon, is_still: Bool = true) -> BrowserTab {
 
 // Saves a painting as another tab would.
 pub fn save_elsewhere(tab: BrowserTab, painted: Cartoon) {
-  tab.store(:local, "painting", "\"{letters.write(painted)}\"")
+  tab.store(:unsent, "painting", "\"{letters.write(painted)}\"")
 }
 
 pub fn saved_painting(tab: BrowserTab) -> Cartoon {
-  saved = tab.stored(:local, "painting") else panic("no painting is saved")
+  saved = tab.stored(:unsent, "painting") else panic("no painting is saved")
   letters.read(saved.replace("\"", "")) else panic("the saved painting can't be read")
 }
 
@@ -111,6 +111,7 @@ pub fn is_bare(tab: BrowserTab, warp: Int, row: Int) -> Bool {
 // this much blue in it.
 pub fn is_outlined(tab: BrowserTab, warp: Int, row: Int, width: Width) -> Bool {
   reach = 2.0 * width.radius
-  [(reach, 0.0), (-reach, 0.0), (0.0, reach), (0.0, -reach)]
-    .all(((right, down)) => color_near(tab, warp, row, right: right, down: down).b > 230)
+  [(reach, 0.0), (-reach, 0.0), (0.0, reach), (0.0, -reach)].all(
+    ((right, down)) => color_near(tab, warp, row, right: right, down: down).b > 230
+  )
 }

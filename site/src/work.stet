@@ -13,20 +13,26 @@ import ./weaving/tapestry
 
 const usual_limit: SlitLimit = 4
 
+// Only this area outlasts a browser that's killed.
 live saved_painting = storage.slot<Text>(
   "painting",
   "",
   from_text: readable_letters,
+  area: :unsent,
   on.outside_change: follow_other_tab(),
 )
 
-live saved_limit = storage.slot<SlitLimit>("slit_limit", usual_limit)
+live saved_limit = storage.slot<SlitLimit>("slit_limit", usual_limit, area: :unsent)
+
+// Earlier versions of the page saved here. Each of these stands in until the one above has a value.
+live earlier_painting = storage.slot<Text>("painting", "")
+live earlier_limit = storage.slot<SlitLimit>("slit_limit", usual_limit)
 
 pub var painted = last_saved()
 pub var unwoven = Backlog()
 var history = undo.History<Cartoon>.new(max_steps: 200)
 
-pub live limit = @saved_limit.value
+pub live limit = @saved_limit.found else @earlier_limit.value
 pub live woven = tapestry.weave(@painted, @limit)
 pub live can_undo = @history.can_undo()
 pub live can_redo = @history.can_redo()
@@ -53,7 +59,7 @@ fn readable_letters(saved: Str) -> Text? {
 }
 
 fn last_saved() -> Cartoon {
-  letters.read(@saved_painting.value) else Pattern.lighthouse.painted()
+  letters.read(@saved_painting.found else @earlier_painting.value) else Pattern.lighthouse.painted()
 }
 
 // The history goes, since Undo would otherwise wipe out what the other tab painted.

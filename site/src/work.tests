@@ -14,10 +14,25 @@ test "the painting and the limit are kept after a reload, and so is an undo" {
   expect tab.value("Slit limit") == "9"
 }
 
+test "what an earlier version saved is taken up, and then gives way to newer work" {
+  set_time_limit(120s)
+  tab = open_loom()
+  tab.store(:local, "painting", "\"{"i".repeat(4608)}\"")
+  tab.store(:local, "slit_limit", "9")
+  tab.reload()
+  expect dye_shown(tab, 18, 26) == :indigo and tab.value("Slit limit") == "9"
+
+  drag(tab, [(18, 26)])
+  tab.type("Slit limit", "4")
+  tab.reload()
+  expect (dye_shown(tab, 18, 26), dye_shown(tab, 30, 30)) == (:madder, :indigo)
+  expect tab.value("Slit limit") == "4"
+}
+
 test "what can't be read is replaced by the lighthouse" {
   tab = open_loom()
-  tab.store(:local, "painting", `"moth holes"`)
-  tab.store(:local, "slit_limit", "-3")
+  tab.store(:unsent, "painting", `"moth holes"`)
+  tab.store(:unsent, "slit_limit", "-3")
   tab.reload()
   expect dye_shown(tab, 18, 26) == :weld and tab.value("Slit limit") == "4"
 }
@@ -28,9 +43,9 @@ test "a painting that can't be read is set aside, and not painted over" {
   // A later version of the page might have another dye, or a larger loom.
   unreadable = each("\"{"i".repeat(4607)}z\"", "\"{"i".repeat(5120)}\"", `{"rows":72}`)
   tab = open_loom()
-  tab.store(:local, "painting", unreadable)
+  tab.store(:unsent, "painting", unreadable)
   drag(tab, [(18, 26)])
-  expect tab.stored(:local, "painting.unread") == unreadable
+  expect tab.stored(:unsent, "painting.unread") == unreadable
   expect gestures.saved_painting(tab).at(18, 26) == :madder
 }
 

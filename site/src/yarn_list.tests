@@ -59,7 +59,7 @@ test "a picked yarn is let go when another tab paints it out" {
   tab = open_loom()
   tab.click("Cut it down")
   tab.click("Trace Indigo")
-  tab.store(:local, "painting", "\"{".".repeat(4608)}\"")
+  tab.store(:unsent, "painting", "\"{".".repeat(4608)}\"")
   expect lines(tab) == ["Undyed 1 32.64 m"] and dye_shown(tab, 30, 30) == :undyed
 }
 
