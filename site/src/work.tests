@@ -70,6 +70,15 @@ test "two tabs share one loom, and neither can undo the other's work" {
   }
 }
 
+test "a tab that slept through another's work catches up before it paints" {
+  tab = open_red_box()
+  tab.hide()
+  tab.store(:unsent, "painting", "\"{"i".pad_end(4608, fill: '.')}\"", is_heard: false)
+  tab.show()
+  drag(tab, [(1, 0)])
+  expect gestures.saved_painting(tab) == sketch(["ir"])
+}
+
 test "undo goes back 200 changes, and starts afresh after a reload" {
   set_time_limit(5m)
   tab = gestures.open_painting(sketch(["rrr", "rrr", "rrr"]))
