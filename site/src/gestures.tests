@@ -24,8 +24,8 @@ pub fn open_painting(painted: Cartoon, is_still: Bool = true) -> BrowserTab {
 }
 
 // Saves a painting as another tab would.
-pub fn save_elsewhere(tab: BrowserTab, painted: Cartoon) {
-  tab.store(:unsent, "painting", "\"{letters.write(painted)}\"")
+pub fn save_elsewhere(tab: BrowserTab, painted: Cartoon, is_heard: Bool = true) {
+  tab.store(:unsent, "painting", "\"{letters.write(painted)}\"", is_heard: is_heard)
 }
 
 pub fn saved_painting(tab: BrowserTab) -> Cartoon {

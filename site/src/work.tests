@@ -1,6 +1,6 @@
 import test_tabs { css }
 import ./gestures { color_near, drag, dye_shown, is_hole, open_loom, open_red_box }
-import ./weaving/sketches { sketch }
+import ./weaving/sketches { ragged, sketch }
 
 with test_tabs
 
@@ -73,10 +73,41 @@ test "two tabs share one loom, and neither can undo the other's work" {
 test "a tab that slept through another's work catches up before it paints" {
   tab = open_red_box()
   tab.hide()
-  tab.store(:unsent, "painting", "\"{"i".pad_end(4608, fill: '.')}\"", is_heard: false)
+  gestures.save_elsewhere(tab, sketch(["i"]), is_heard: false)
   tab.show()
   drag(tab, [(1, 0)])
   expect gestures.saved_painting(tab) == sketch(["ir"])
+}
+
+type Change = stroke | fill | press_on_frame | mirror | start_over | undo | redo
+
+// What's saved after a change, and then after an Undo, in a tab that another has just overtaken.
+fn saves_after(change: Change, is_heard: Bool) -> (Cartoon, Cartoon) {
+  tab = gestures.open_painting(sketch(["r"]))
+  for button in ["Mirror", "Mirror", "Undo", "Weld yellow"] { tab.click(button) }
+  if change == :fill { tab.click("Fill") }
+  gestures.save_elsewhere(tab, ragged(1), is_heard: is_heard)
+  match change {
+    :stroke | :fill => drag(tab, [(20, 20)])
+    :press_on_frame => drag(tab, [(30, 78)])
+    :mirror => tab.click("Mirror")
+    :start_over => gestures.start_from(tab, "Plain cloth")
+    :undo => tab.press("ctrl+z")
+    :redo => tab.press("ctrl+shift+z")
+  }
+
+  changed = gestures.saved_painting(tab)
+  tab.press("ctrl+z")
+  undone = gestures.saved_painting(tab)
+  tab.close()
+  (changed, undone)
+}
+
+test "every change starts from the newest painting, whether or not the tab had heard of it" {
+  set_time_limit(5m)
+  change = Change.all[each(0..Change.all.size)]
+  (changed, undone) = saves_after(change, false)
+  expect undone == ragged(1) and (changed, undone) == saves_after(change, true)
 }
 
 test "undo goes back 200 changes, and starts afresh after a reload" {
