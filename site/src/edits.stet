@@ -27,7 +27,7 @@ pub view Edits() {
     <button
       class="ghost"
       data-tip="Reverse the painting, so that words read from the front"
-      on.click={work.replace_with(work.painted.mirrored())}
+      on.click={work.mirror()}
     >
       <Icon name={icons.arrow_left_right}/>"Mirror"
     </button>

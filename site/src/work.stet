@@ -38,12 +38,15 @@ pub live can_undo = @history.can_undo()
 pub live can_redo = @history.can_redo()
 
 pub fn add_stroke(stroke: Stroke) {
-  covered = stroke.covered(@painted)
-  reweave(() => @history.change(edit @painted, it => it.paint(covered, stroke.dye)))
+  reweave(() => @history.change(edit @painted, it => it.paint(stroke.covered(it), stroke.dye)))
 }
 
 pub fn replace_with(take picture: Cartoon) {
   reweave(() => @history.change(edit @painted, it => it = copy picture))
+}
+
+pub fn mirror() {
+  reweave(() => @history.change(edit @painted, it => it = it.mirrored()))
 }
 
 pub fn set_limit(rows: SlitLimit) { @saved_limit.set(rows) }
@@ -70,6 +73,8 @@ fn follow_other_tab() {
 
 // Changes the painting, saves it, and sends the bobbin to each crossing that has a new color.
 fn reweave(change: fn()) {
+  // A tab that was asleep may not have heard what another one saved.
+  @saved_painting.read_again()
   before = copy @painted
   change()
   @saved_painting.set(letters.write(@painted))

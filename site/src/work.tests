@@ -57,6 +57,17 @@ test "weaving goes on when nothing can be saved" {
   expect dye_shown(tab, 18, 26) == :madder and tab.is_visible("9 rows")
 }
 
+test "strokes that couldn't be saved can still be undone, and are saved once there's room" {
+  tab = gestures.open_painting(sketch(["i"]))
+  tab.click("Fine")
+  tab.set_storage_full(true)
+  for warp in [1, 2, 3] { drag(tab, [(warp, 0)]) }
+  expect tab.has_text(css("body"), "couldn't be saved")
+  tab.set_storage_full(false)
+  tab.click("Undo")
+  expect gestures.saved_painting(tab) == sketch(["irr"])
+}
+
 test "two tabs share one loom, and neither can undo the other's work" {
   (first, second) = (open_loom(), open_loom())
   drag(first, [(18, 26)])
