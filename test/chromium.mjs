@@ -96,6 +96,10 @@ export async function openLoom(extraFlags = []) {
       }
     },
 
+    async screenshot() {
+      return (await send("Page.captureScreenshot", {}, sessionId))?.data;
+    },
+
     async kill() {
       running.delete(browser);
       process.kill(-browser.pid, "SIGKILL");
