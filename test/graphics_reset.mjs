@@ -32,7 +32,20 @@ async function resetGraphics() {
 const expectScreen = (what, screen) =>
   waitUntil(`${what} looks as it did`, async () => (await loom.screenshot()) === screen);
 
+const takeMainStep = () => loom.evaluate(`document.querySelector(".main-step").click()`);
+
 const onLoom = await settledScreen();
+await takeMainStep();
+await waitUntil("the work is hanging", () => loom.evaluate(`!!document.querySelector(".light")`));
+const hanging = await settledScreen();
+
+// Each screen has to come back whether or not it was the one showing.
+await resetGraphics();
+await expectScreen("the hanging work", hanging);
+await takeMainStep();
+await expectScreen("the loom that was out of sight", onLoom);
 await resetGraphics();
 await expectScreen("the loom", onLoom);
+await takeMainStep();
+await expectScreen("the front that was out of sight", hanging);
 await loom.kill();
