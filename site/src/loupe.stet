@@ -18,10 +18,14 @@ pub view Loupe() {
   // Until there's something to follow, a hook is the most interesting thing to look at.
   live middle = hand.last_crossing else a_hook(work.woven) else cartoon.middle
 
-  task draw {
+  fn draw() {
+    if @pen is some(pen) { close_up.draw(pen, @face, @strands, @middle) }
+  }
+
+  task redraw {
     restart on @pen is none, @face, @strands, @middle
 
-    if @pen is some(pen) { close_up.draw(pen, @face, @strands, @middle) }
+    draw()
   }
 
   <figure>
@@ -31,7 +35,10 @@ pub view Loupe() {
       height={close_up.height * sharpness}
       role="img"
       aria-label="A close-up of the weave"
-      on.mount={@pen = element.get_context("2d")}
+      on.mount={
+        @pen = element.get_context("2d")
+        element.on_contextrestored(_ => draw())
+      }
     ></canvas>
     <figcaption class="muted" id="crossing">{describe(work.woven, @middle)}</figcaption>
   </figure>

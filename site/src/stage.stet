@@ -57,11 +57,19 @@ fn lose_focus() {
 pub view Stage() {
   var scenery = Scenery()
   var pen: Pen? = none
+  var graphics_resets = 0
   live place = if cutting.is_down { "hanging up" } else { "on the loom" }
+
+  // A reset of the browser's graphics wipes every canvas, including the scenery's own.
+  fn start_afresh() {
+    @scenery = Scenery()
+    @graphics_resets += 1
+  }
 
   task draw_on_loom {
     run while @pen is not none and not cutting.is_down
-    restart on work.painted,
+    restart on @graphics_resets,
+      work.painted,
       work.limit,
       work.unwoven.waiting.size,
       hand.stroke,
@@ -78,7 +86,8 @@ pub view Stage() {
 
   task draw_cut_down {
     run while @pen is not none and cutting.is_down
-    restart on work.painted,
+    restart on @graphics_resets,
+      work.painted,
       work.limit,
       cutting.cut,
       cutting.turn,
@@ -108,7 +117,10 @@ pub view Stage() {
       aria-describedby="crossing"
       aria-label="The {cutting.side.name} of the tapestry, {@place}"
       class.paintable={not cutting.is_down}
-      on.mount={@pen = element.get_context("2d")}
+      on.mount={
+        @pen = element.get_context("2d")
+        element.on_contextrestored(_ => start_afresh())
+      }
       on.keydown={if @painting_pointer is none { keys.steer(event) }}
       on.focus={take_focus()}
       on.blur={lose_focus()}
