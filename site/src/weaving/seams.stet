@@ -27,16 +27,29 @@ pub spec fn leaves_short_slits(joins: [Join], limit: Int) -> Bool {
   }
 }
 
+// Two hooks in one seam are more than `limit` rows apart, so neither of them could be left out.
+pub spec fn keeps_hooks_apart(joins: [Join], limit: Int) -> Bool {
+  every upper in 0..joins.size {
+    every lower in 0..upper {
+      if joins[lower] == :hooked and joins[upper] == :hooked and upper - lower <= limit {
+        any row in lower..upper { joins[row] == :woven }
+      }
+    }
+  }
+}
+
 // Joins one gap from the bottom up, given whether its two colors differ in each row.
 pub fn join(differs: [Bool], limit: SlitLimit) -> List<Join> {
   claim result.size == differs.size
   claim every row in 0..result.size { (result[row] != :woven) == differs[row] }
   claim has_no_long_slit(result, limit)
   claim leaves_short_slits(result, limit)
+  claim keeps_hooks_apart(result, limit)
 
   var joins = List<Join>()
   while joins.size < differs.size {
     invariant has_no_long_slit(joins, limit) and leaves_short_slits(joins, limit)
+    invariant keeps_hooks_apart(joins, limit)
     invariant if 0 < joins.size < differs.size {
       not (differs[joins.size - 1] and differs[joins.size])
     }
@@ -57,12 +70,14 @@ fn hook_seam(length: Size, limit: SlitLimit) -> List<Join> {
   }
 
   claim has_no_long_slit(result, limit)
+  claim keeps_hooks_apart(result, limit)
 
   var joins = List<Join>()
   var next_hook: Int = if length <= limit { length } else { (limit + length % (limit + 1)) / 2 }
   for row in 0..length {
     invariant has_no_long_slit(joins, limit) and row <= next_hook <= row + limit
     invariant next_hook <= limit or joins[next_hook - limit - 1] == :hooked
+    invariant every below in 0..row { joins[below] != :hooked or next_hook - below > limit }
 
     if row == next_hook {
       joins.push(:hooked)

@@ -3,7 +3,7 @@
 import ./bobbins { Bobbin, goes_on_where_it_can, yarns_at }
 import ./cartoon { Cartoon, Crossing, Row, row_count, warp_count }
 import ./passes { follows, reaches_edges }
-import ./seams { Join, SlitLimit, has_no_long_slit, leaves_short_slits }
+import ./seams { Join, SlitLimit, has_no_long_slit, keeps_hooks_apart, leaves_short_slits }
 
 const gap_count = warp_count - 1
 
@@ -37,6 +37,7 @@ pub type Tapestry {
   claim every joins in @gaps {
     has_no_long_slit(joins, @limit) and leaves_short_slits(joins, @limit)
   }
+  claim every joins in @gaps { keeps_hooks_apart(joins, @limit) }
   // No hole escapes that limit, since a gap counts as woven only where a yarn really crosses it.
   claim every bobbin in @bobbins {
     every pass in bobbin.passes {
@@ -106,6 +107,15 @@ pub fn Tapestry.hooks(self) -> List<Hook> {
             and not colors_meet(@painted, hook.gap, above) {
           above - below - 1 > @limit
         }
+      }
+    }
+  }
+
+  // Nor is a long seam crowded with hooks: if two are within the limit, they're in different seams.
+  claim every lower in result {
+    every upper in result {
+      if lower.gap == upper.gap and 0 < upper.row - lower.row <= @limit {
+        any row in lower.row..upper.row { not colors_meet(@painted, lower.gap, row) }
       }
     }
   }
