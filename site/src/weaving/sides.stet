@@ -7,6 +7,8 @@ import ./tapestry { Tapestry }
 pub type Side = back | front
 
 pub fn Side.other(self) -> Side {
+  claim result != self
+
   if self == :back { :front } else { :back }
 }
 
@@ -31,6 +33,20 @@ pub proof fn is_plain_weave(warp: Warp, row: Row, side: Side) {
 }
 
 pub fn seen_from(side: Side, woven: [Pass]) -> List<Pass> {
+  // A picked yarn is drawn from this, without going through `face`.
+  claim result.size == woven.size
+  claim every index in 0..woven.size {
+    (pass, seen) = (woven[index], result[index])
+    if side == :back {
+      seen == pass
+    } else {
+      seen.dye == pass.dye
+        and seen.row == pass.row
+        and seen.left + pass.right == warp_count - 1
+        and seen.right + pass.left == warp_count - 1
+    }
+  }
+
   var seen = List<Pass>()
   for done, pass in woven {
     invariant every row in 0..row_count {
