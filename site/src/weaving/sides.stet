@@ -67,6 +67,7 @@ pub fn seen_from(side: Side, woven: [Pass]) -> List<Pass> {
 
 // The yarn that's drawn for one side.
 pub fn face(cloth: Tapestry, side: Side) -> List<Pass> {
+  claim never panics
   claim every row in 0..row_count {
     every warp in 0..warp_count { result.count(pass => pass.covers(warp, row)) == 1 }
   }

@@ -59,6 +59,8 @@ spec fn colors_meet(painted: Cartoon, gap: Int, row: Int) -> Bool {
 
 pub fn weave(painted: Cartoon, limit: SlitLimit) -> Tapestry {
   claim result.painted == painted and result.limit == limit
+  claim never panics
+  claim terminates
 
   gaps = List.filled_by(gap_count, gap => join_gap(painted, gap, limit))
   Tapestry { painted, limit, bobbins: bobbins.wind(passes.divide(painted)), gaps }
@@ -90,6 +92,8 @@ pub fn Tapestry.is_hooked(self, gap: Int, row: Row) -> Bool {
 }
 
 pub fn Tapestry.hooks(self) -> List<Hook> {
+  claim never panics
+
   // Each hook is listed once, and nothing else is.
   claim every gap in 0..gap_count {
     every row in 0..row_count {
@@ -189,6 +193,7 @@ spec fn lists_slits_before(cloth: Tapestry, found: [Slit], next_gap: Int, next_r
 }
 
 pub fn Tapestry.longest_slit(self) -> Int {
+  claim never panics
   claim 0 <= result <= @limit
   claim every slit in @slits() { slit.rows <= result }
   claim result == 0 or any slit in @slits() { slit.rows == result }
