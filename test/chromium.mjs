@@ -1,4 +1,4 @@
-// Drives the built page in a real Chromium, for the crashes that a page test can't cause.
+// Drives the built page in a real Chromium, for what a page test can't cause or can't see.
 import { spawn, spawnSync } from "node:child_process";
 import { once } from "node:events";
 import fs from "node:fs";
@@ -58,13 +58,14 @@ function connect(browser) {
     });
 }
 
-export async function openLoom(extraFlags = []) {
+// With reduced motion, strokes are woven at once.
+export async function openLoom(extraFlags = [], { isStill = true } = {}) {
   const flags = [
     "--headless",
     "--remote-debugging-pipe",
     "--disable-background-networking",
     "--window-size=1280,900",
-    "--force-prefers-reduced-motion",
+    ...(isStill ? ["--force-prefers-reduced-motion"] : []),
     `--user-data-dir=${profile}`,
     // Chromium's own sandbox doesn't start for root.
     ...(process.getuid() === 0 ? ["--no-sandbox"] : []),
