@@ -1,25 +1,35 @@
 #!/usr/bin/env node
-// The space below a short list of yarn matches its rows, before the lights come up and after.
+// The list of yarn is dark until the lights come up, and light afterward.
 import assert from "node:assert/strict";
 import { openLoom, waitUntil } from "./chromium.mjs";
 
+// This runs in the page, at every frame, since the room is only dark for two seconds.
+function noteColors() {
+  const pen = new OffscreenCanvas(1, 1).getContext("2d");
+  const colorOf = (part) => {
+    pen.reset();
+    pen.fillStyle = getComputedStyle(part).backgroundColor;
+    pen.fillRect(0, 0, 1, 1);
+    return [...pen.getImageData(0, 0, 1, 1).data];
+  };
+
+  const room = document.querySelector(".studio.dark") ? "dark" : "light";
+  if (document.querySelector(".yarn[aria-pressed=true]")) {
+    colors[room] = [...document.querySelectorAll(".scroller, th, td")].map(colorOf);
+  } else {
+    document.querySelector(".yarn")?.click();
+  }
+  requestAnimationFrame(noteColors);
+}
+
 const loom = await openLoom([], { isStill: false });
-
-// The room is only dark for two seconds, so the page notes the colors itself, at every frame.
-await loom.evaluate(`
-  colors = {};
-  (function look() {
-    const parts = document.querySelectorAll(".scroller, .scroller th:first-child");
-    const room = document.querySelector(".studio.dark") ? "dark" : "light";
-    if (parts.length > 0) colors[room] = [...parts].map((it) => getComputedStyle(it).backgroundColor);
-    requestAnimationFrame(look);
-  })();
-  document.querySelector(".main-step").click();
-`);
-
+await loom.evaluate(`colors = {}; (${noteColors})(); document.querySelector(".main-step").click()`);
 await waitUntil("the lights come up", () => loom.evaluate(`"light" in colors`));
 for (const room of ["dark", "light"]) {
-  const [space, heading] = await loom.evaluate(`colors.${room}`);
-  assert.equal(space, heading, `in the ${room}, the list is ${heading} above and ${space} below`);
+  const [space, ...cells] = await loom.evaluate(`colors.${room}`);
+  assert.deepEqual(space, cells[0], `in the ${room}, the list is ${cells[0]} above and ${space} below`);
+  for (const color of cells) {
+    assert.equal(color[1] > 128, room === "light", `in the ${room}, a cell is ${color}`);
+  }
 }
 await loom.kill();
