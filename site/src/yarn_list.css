@@ -5,14 +5,14 @@
   margin: 0;
   padding: 0;
   border-radius: 0 0 0.5rem 0.5rem;
-  background: #fbfaf7;
+  background: var(--background);
   font-size: 0.82rem;
   scrollbar-width: thin;
 }
 
 .scroller :global(:is(td, th)) { height: 1.9rem; padding: 0 0.35rem }
 .scroller :global(tbody tr) { position: relative }
-.scroller :global(tr:has([aria-pressed="true"])) { --row-background: #f3d9a0 }
+.scroller :global(tr:has([aria-pressed="true"])) { --row-background: light-dark(#f3d9a0, #5c4516) }
 
 /* The button reaches across its whole row. */
 .yarn { position: static; display: flex; align-items: center; gap: 0.5rem; background: none }
