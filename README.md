@@ -8,6 +8,18 @@ has only been tried in Chromium.
     stet prove --thorough             # proves the claims
     stet test --thorough --scripts    # runs the tests, which need Node 22.15 and Chromium
 
+## Questions for the owner
+
+1. **Should *Start from* ask first, or Undo outlast a reload?** Today it replaces the painting at
+   once. Undo brings that back, but not after a reload or a stroke in another tab.
+2. **Should an interrupted touch keep its stroke?** Today it's dropped. That suits a palm that the
+   device rejects, but an incoming call loses the stroke too.
+3. **Does the work have to hold together on a real loom?** The rules allow a yarn of one crossing
+   that only lies on the back of its warp, and would fall off. The lengths allow nothing for a hook,
+   so yarn that's cut to them may run short. The alternative is a wrap, and a length for each hook.
+4. **Should every slit show without *Mark*?** One of a single row has no width, and on the back the
+   turns hide most of any slit. They could be drawn wider, which would speckle each slanting edge.
+
 ## Using it
 
 1. **Paint.** Pick a yarn and a tool, and drag on the loom. When you let go, a bobbin weaves the
@@ -22,6 +34,11 @@ the **?** button lists the keys. The painting and the limit are kept in the brow
 its tabs. Undo goes back 200 changes to the painting, and starts afresh after a reload or when
 another tab paints.
 
+A stroke follows only the device that began it. If it's under way when the page is hidden or left,
+it's finished and saved. If the browser has no room, the page says so, and tries again only at the
+next change. A saved painting that can't be read gives way to the lighthouse, and is kept in the
+browser's storage as `painting.unread`.
+
 ## The rules, and what's proved
 
 These are proved for every painting and every limit.
@@ -34,6 +51,7 @@ These are proved for every painting and every limit.
 | Each place where two colors meet in a row is listed once, as a hook or as part of a slit. No other place is listed. | tapestry.stet |
 | No slit runs for more rows than the limit. Each is listed whole, and the "longest slit" is the longest in that list. | tapestry.stet, seams.stet |
 | A seam, where two colors meet along a vertical line, gets no hook unless it's longer than the limit. | tapestry.stet, seams.stet |
+| Two hooks in one seam are more rows apart than the limit, so no hook could be left out. | tapestry.stet, seams.stet |
 | The front is the exact mirror image of the painted grid, with one yarn at each crossing. | sides.stet |
 | Over and under alternate along each row and up each warp, and are swapped on the other side. | sides.stet |
 | A bobbin has one color. Each of its passes touches the one in the row below, after a float of six warps at most. | bobbins.stet |
@@ -41,19 +59,23 @@ These are proved for every painting and every limit.
 | The bobbin that's looked up for a crossing is the one whose yarn is there. | tapestry.stet |
 | Each bobbin is listed with its own color and rows, and with the length that the estimate below gives. Those lengths add up to the total. | bobbins.stet, tally.stet |
 | Each color that was used is listed once, with the count and length of its own bobbins. Picking a line of either list gives just its bobbins. | tally.stet |
+| A picked yarn's passes are mirrored on the front, and unchanged on the back. | sides.stet |
+| Weaving always ends, and never panics. Nor does listing a side's passes, the hooks or the slits panic. | tapestry.stet, sides.stet |
 
 The proofs end at the lists of passes, hooks, slits and yarn that are handed to the canvas and the
-views. They're about calls that return, and so they don't rule out a panic. These are only tested:
+views. They don't rule out a panic in the tools, the lists of yarn or the drawing. These are only
+tested:
 
 - **What's drawn.** Page tests read every crossing and gap of one saved picture. From the loom, the
-  hanging work, *Mark* and the loupe, they read chosen pixels. No test looks at the frame, the
-  scissors, the moving bobbin, the tool's outline or the cloth in mid-turn.
+  hanging work, *Mark*, the tool's outline and the loupe, they read chosen pixels. No test says how
+  the frame, the scissors, the moving bobbin or the cloth in mid-turn should look.
 - **The path of each turn, hook and tail.** Each yarn is followed from end to end, on generated
   paintings.
 - **Which yarn goes on, when several could.** That's compared with a slow model.
-- **That a seam gets the fewest hooks that will do,** evenly spaced and centered.
+- **That a seam gets the fewest hooks that will do,** and that they're centered.
 - **The figures and lists as they're shown,** and the loupe's caption.
 - **Which crossings each tool covers,** and undo, saving and the keyboard.
+- **That the work outlasts a killed browser, and is drawn again after a reset of its graphics.**
 
 ## Where the brief was silent
 
@@ -77,6 +99,7 @@ views. They're about calls that return, and so they don't rule out a panic. Thes
 - **site/src** has the state, in work.stet, hand.stet and cutting.stet, and the views.
 - The tests share three files of helpers. gestures.tests works the page, weaving/sketches.tests makes
   paintings, and pictures.tests reads a PNG file, which this copy of Stet has no library for.
+- **test** has Node scripts that drive a real Chromium, for what a page test can't cause or see.
 
 Of Stet's parts, it uses the look, icons, data_table, undo, tabs, menus, dialog, tooltips, toasts
 and shortcuts. It leaves out extra/zoomable, which takes drags and the arrow keys for panning. Here

@@ -21,7 +21,7 @@ pub DyeLine is fields.Fields
 spec fn estimated_centimeters(bobbin: Bobbin) -> Int { estimated_millimeters(bobbin).ceil_div(10) }
 
 fn centimeters(bobbin: Bobbin) -> Int {
-  // Someone who cuts the listed length never runs short, and wastes less than a centimeter.
+  // The listed length is never below the estimate, and is above it by less than a centimeter.
   claim 0 <= result * 10 - bobbin.millimeters() < 10
   claim result == estimated_centimeters(bobbin)
 
