@@ -48,6 +48,7 @@ pub fn join(differs: [Bool], limit: SlitLimit) -> List<Join> {
 
   var joins = List<Join>()
   while joins.size < differs.size {
+    // The rules hold of the rows so far, and those never end partway up a seam.
     invariant has_no_long_slit(joins, limit) and leaves_short_slits(joins, limit)
     invariant keeps_hooks_apart(joins, limit)
     invariant if 0 < joins.size < differs.size {

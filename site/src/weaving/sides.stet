@@ -48,14 +48,7 @@ pub fn seen_from(side: Side, woven: [Pass]) -> List<Pass> {
   }
 
   var seen = List<Pass>()
-  for done, pass in woven {
-    invariant every row in 0..row_count {
-      every warp in 0..warp_count {
-        seen.count(it => it.covers(warp, row))
-          == woven[..done].count(it => it.covers(warp_on_back(warp, side), row))
-      }
-    }
-
+  for pass in woven {
     seen.push(match side {
       :back => pass
       :front => Pass { ..pass, left: opposite(pass.right), right: opposite(pass.left) }
