@@ -36,8 +36,8 @@ another tab paints.
 
 A stroke follows only the device that began it. If it's under way when the page is hidden or left,
 it's finished and saved. If the browser has no room, the page says so, and tries again only at the
-next change. A saved painting that can't be read gives way to the lighthouse, and is kept in the
-browser's storage as `painting.unread`.
+next change. A saved painting that can't be read is set aside before it's saved over, under a key
+that ends in `painting.unread`.
 
 ## The rules, and what's proved
 
