@@ -1,5 +1,5 @@
-import test_tabs
-import ./gestures { dye_shown, open_loom, start_from }
+import test_tabs { BrowserTab, css }
+import ./gestures { drag, dye_shown, open_loom, open_red_box, saved_painting, start_from }
 
 with test_tabs
 
@@ -16,4 +16,48 @@ test "Mirror moves the sun to the other side" {
   tab = open_loom()
   tab.click("Mirror")
   expect (dye_shown(tab, 16, 30), dye_shown(tab, 46, 26)) == (:madder, :weld)
+}
+
+fn is_asking(tab: BrowserTab) -> Bool { tab.is_visible("Replace it") }
+
+fn boxes_shown(tab: BrowserTab) -> List<Bool> {
+  [(12, 24), (35, 35)].map(((warp, row)) => dye_shown(tab, warp, row) == :madder)
+}
+
+test "Start from asks before it replaces two boxes, and only Replace it does so" {
+  set_time_limit(120s)
+  tab = open_red_box()
+  drag(tab, [(30, 30), (40, 40)])
+  tab.click("Undo")
+  start_from(tab, "Kilim")
+  expect is_asking(tab)
+  expect tab.has_text(css("dialog"), "Kilim") and tab.is_focused("Keep mine")
+  if each(false, true) { tab.press("escape") } else { tab.click("Keep mine") }
+  expect not is_asking(tab) and boxes_shown(tab) == [true, false]
+  tab.click("Redo")
+  expect boxes_shown(tab) == [true, true]
+
+  start_from(tab, "Kilim")
+  tab.reload()
+  expect not is_asking(tab) and boxes_shown(tab) == [true, true]
+
+  start_from(tab, "Kilim")
+  tab.click("Replace it")
+  expect saved_painting(tab) == Pattern.kilim.painted() and dye_shown(tab, 32, 36) == :weld
+  tab.click("Undo")
+  expect boxes_shown(tab) == [true, true] and tab.is_disabled("Undo")
+}
+
+test "Start from doesn't ask on a first visit, but does once the lighthouse is mirrored" {
+  set_time_limit(120s)
+  tab = open_loom()
+  for label in ["Kilim", "Plain cloth", "Lighthouse"] {
+    start_from(tab, label)
+    expect not is_asking(tab)
+  }
+
+  tab.click("Mirror")
+  tab.reload()
+  start_from(tab, "Plain cloth")
+  expect is_asking(tab)
 }
