@@ -1,4 +1,5 @@
 import test_tabs { BrowserTab, css }
+import ./weaving/cartoon { Crossing }
 import ./gestures { drag, dye_shown, open_loom, open_red_box, saved_painting, start_from }
 
 with test_tabs
@@ -59,5 +60,36 @@ test "Start from doesn't ask on a first visit, but does once the lighthouse is m
   tab.click("Mirror")
   tab.reload()
   start_from(tab, "Plain cloth")
+  expect is_asking(tab)
+}
+
+// One crossing makes a painting someone's own. It's saved by another tab while this one shows a
+// pattern, so a tab that judged by what it had last heard would see nothing to lose.
+test "a painting of one's own stays saved until Replace it is pressed, whatever is chosen" {
+  set_time_limit(5m)
+  (index, is_heard) = (each(0..Pattern.all.size), each(true, false))
+  var own = Pattern.all[index].painted()
+  own.paint([Crossing { warp: 63 * (index % 2), row: 71 * (index / 2) }], :cochineal)
+  tab = open_loom()
+  for chosen in Pattern.all {
+    gestures.save_elsewhere(tab, own, is_heard: is_heard)
+    start_from(tab, chosen.label)
+    expect saved_painting(tab) == own
+    expect tab.has_text(css("dialog"), chosen.label)
+
+    // This may be the key that chose from the menu, pressed once too often.
+    tab.press("enter")
+    expect not is_asking(tab) and saved_painting(tab) == own and tab.is_disabled("Undo")
+    start_from(tab, chosen.label)
+    tab.click("Replace it")
+    expect saved_painting(tab) == chosen.painted()
+  }
+}
+
+test "a painting that there's no room to save is asked about too" {
+  tab = gestures.open_painting(Pattern.plain.painted())
+  tab.set_storage_full(true)
+  drag(tab, [(12, 24)])
+  start_from(tab, "Kilim")
   expect is_asking(tab)
 }
