@@ -34,6 +34,9 @@ the **?** button lists the keys. The painting and the limit are kept in the brow
 its tabs. Undo goes back 200 changes to the painting, and starts afresh after a reload or when
 another tab paints.
 
+*Start from* asks before it replaces the painting, unless that's exactly one of its own four. *Keep
+mine*, or Escape, changes nothing. *Replace it* is one step to undo.
+
 A stroke follows only the device that began it. If it's under way when the page is hidden or left,
 it's finished and saved. If the browser has no room, the page says so, and tries again only at the
 next change. A saved painting that can't be read is set aside before it's saved over, under a key

@@ -1,4 +1,5 @@
 import icons { Icon }
+import widgets/dialog
 import widgets/toasts
 import widgets/tooltips
 import ./cutting
@@ -10,6 +11,12 @@ import ./loupe { Loupe }
 import ./paint_box { ToolPicker, YarnPicker }
 import ./slit_control { SlitControl }
 import ./stage { Stage }
+import ./work
+
+// Undo doesn't outlast a reload, so nobody's own painting is replaced unless they agree.
+claim before work.replace_with(_) {
+  work.is_own_work returned false or dialog.confirm returned true
+}
 
 view Page() {
   // The lights come up once the work is hanging.
@@ -27,6 +34,7 @@ view Page() {
       if cutting.is_down { <Finished/> } else { <Workbench/> }
       <MainStep/>
     </div>
+    <dialog.ConfirmDialog/>
     <toasts.ToastList/>
     <tooltips.Tooltips/>
   </main>

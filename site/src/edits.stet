@@ -34,9 +34,7 @@ pub view Edits() {
     <menus.Menu class="ghost end">
       view label() { "Start from" <Icon name={icons.chevron_down}/> }
       for pattern in Pattern.all {
-        <menus.MenuItem on.click={work.replace_with(pattern.painted())}>
-          {pattern.label}
-        </menus.MenuItem>
+        <menus.MenuItem on.click={work.start_from(pattern)}>{pattern.label}</menus.MenuItem>
       }
     </menus.Menu>
   </div>

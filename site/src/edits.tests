@@ -93,3 +93,15 @@ test "a painting that there's no room to save is asked about too" {
   start_from(tab, "Kilim")
   expect is_asking(tab)
 }
+
+test "no shortcut works behind the question, and what another tab paints meanwhile isn't lost" {
+  tab = open_red_box()
+  box = saved_painting(tab)
+  start_from(tab, "Plain cloth")
+  tab.press("ctrl+z")
+  expect saved_painting(tab) == box
+
+  gestures.save_elsewhere(tab, box.mirrored(), is_heard: each(true, false))
+  for button in ["Replace it", "Undo"] { tab.click(button) }
+  expect saved_painting(tab) == box.mirrored()
+}

@@ -2,6 +2,7 @@
 import json
 import storage
 import extra/undo
+import widgets/dialog
 import ./weaving/backlog { Backlog }
 import ./weaving/cartoon { Cartoon, Crossing, crossings_where }
 import ./weaving/letters
@@ -41,7 +42,29 @@ pub fn add_stroke(stroke: Stroke) {
   reweave(() => @history.change(edit @painted, it => it.paint(stroke.covered(it), stroke.dye)))
 }
 
-pub fn replace_with(take picture: Cartoon) {
+pub action start_from(pattern: Pattern) {
+  skip if running
+
+  if is_own_work() {
+    is_agreed = await dialog.confirm(
+      "Start from {pattern.label}?",
+      detail: "This replaces your painting. Undo can bring it back, but not after a reload.",
+      accept: "Replace it",
+      decline: "Keep mine",
+      is_destructive: true,
+    )
+    if not is_agreed { return }
+  }
+
+  replace_with(pattern.painted())
+}
+
+fn is_own_work() -> Bool {
+  catch_up()
+  Pattern.all.all(pattern => pattern.painted() != @painted)
+}
+
+fn replace_with(take picture: Cartoon) {
   reweave(() => @history.change(edit @painted, it => it = copy picture))
 }
 
@@ -71,10 +94,12 @@ fn follow_other_tab() {
   @history.clear()
 }
 
+// A tab that was asleep may not have heard what another one saved.
+fn catch_up() { @saved_painting.read_again() }
+
 // Changes the painting, saves it, and sends the bobbin to each crossing that has a new color.
 fn reweave(change: fn()) {
-  // A tab that was asleep may not have heard what another one saved.
-  @saved_painting.read_again()
+  catch_up()
   before = copy @painted
   change()
   @saved_painting.set(letters.write(@painted))

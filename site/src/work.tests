@@ -102,7 +102,10 @@ fn saves_after(change: Change, is_heard: Bool) -> (Cartoon, Cartoon) {
     :stroke | :fill => drag(tab, [(20, 20)])
     :press_on_frame => drag(tab, [(30, 78)])
     :mirror => tab.click("Mirror")
-    :start_over => gestures.start_from(tab, "Plain cloth")
+    :start_over => {
+      gestures.start_from(tab, "Plain cloth")
+      tab.click("Replace it")
+    }
     :undo => tab.press("ctrl+z")
     :redo => tab.press("ctrl+shift+z")
   }
