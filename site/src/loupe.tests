@@ -1,6 +1,6 @@
 import test_tabs { BrowserTab, css }
 import ./weaving/dyes { Dye }
-import ./gestures { nearest_dye, open_red_box, point }
+import ./gestures { nearest_dye, open_red, open_red_box, point }
 
 with test_tabs
 
@@ -80,4 +80,21 @@ test "until something is pointed at, the loupe looks at a hook, or else at the m
   expect tab.texts(css("#crossing")) == ["Row 23: bobbin 2 goes right over warp 15, with a hook."]
   tab.type("Slit limit", "10")
   expect tab.texts(css("#crossing")) == ["Row 37: bobbin 1 goes right over warp 33."]
+}
+
+test "a dot wraps its warp, whether it would have gone over or under" {
+  warp = each(11, 22)
+  tab = open_red((warp, warp), (21, 21))
+  point(tab, warp - 1, 20)
+  expect tab.texts(css("#crossing")) == ["Row 21: bobbin 2 wraps warp {warp}."]
+  tab.type("Slit limit", "0")
+  expect tab.texts(css("#crossing")) == ["Row 21: bobbin 2 wraps warp {warp}, with a hook."]
+}
+
+test "two crossings of one warp are one bobbin, with no wrap" {
+  tab = open_red((11, 11), (21, 22))
+  point(tab, 10, 20)
+  expect tab.texts(css("#crossing")) == ["Row 21: bobbin 2 goes right over warp 11."]
+  point(tab, 10, 21)
+  expect tab.texts(css("#crossing")) == ["Row 22: bobbin 2 goes left under warp 11."]
 }

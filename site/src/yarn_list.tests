@@ -1,5 +1,5 @@
 import test_tabs { BrowserTab, css }
-import ./gestures { dye_shown, open_loom, open_red_box, start_from }
+import ./gestures { dye_shown, open_loom, open_red, open_red_box, start_from }
 import ./weaving/sketches { sketch }
 
 with test_tabs
@@ -69,4 +69,26 @@ test "a stripe of one row is listed with just that row, and parts the ground in 
   tab.click("Cut it down")
   tab.click("By bobbin")
   expect lines(tab) == ["1 Undyed 1–2 1.00 m", "2 Madder red 3 0.55 m", "3 Undyed 4–72 31.29 m"]
+}
+
+// Cuts the work down at a limit, and reads its totals and then its bobbins.
+fn figures_at(tab: BrowserTab, limit: Int) -> List<Text> {
+  tab.type("Slit limit", "{limit}")
+  tab.click("Cut it down")
+  tab.click("By bobbin")
+  figures = tab.texts(css(".totals div")) + lines(tab)
+  tab.click("Back to the loom")
+  figures
+}
+
+test "a dot is listed with the yarn for its wrap" {
+  tab = open_red((11, 11), (21, 21))
+  expect figures_at(tab, 4) == [
+    "Yarn 32.86 m",
+    "Bobbins 3",
+    "Hooks 0",
+    "1 Undyed 1–21 9.21 m",
+    "2 Madder red 21 0.12 m",
+    "3 Undyed 21–72 23.53 m",
+  ]
 }
