@@ -1,5 +1,6 @@
 import test_tabs { BrowserTab, wait }
-import ./gestures { drag, dye_shown, loom, open_loom, open_red_box, pixel_of, point }
+import ./weaving/cartoon { Cartoon, Crossing }
+import ./gestures { color_near, drag, dye_shown, loom, open_loom, open_red_box, pixel_of, point }
 
 with test_tabs
 
@@ -65,4 +66,43 @@ test "a double click cuts the work down, and doesn't put it back" {
   tab = open_loom()
   tab.double_click("Cut it down")
   expect tab.name_of(loom()) == "The front of the tapestry, hanging up"
+}
+
+// Whether bright red yarn hides a warp for the height of a row. Yarn that's under one is darker.
+fn is_covered(tab: BrowserTab, warp: Int, row: Int) -> Bool {
+  seen = [-3.0, 0.0, 3.0].map(down => color_near(tab, warp, row, down: down))
+  seen.all(it => it.r > 2 * it.g) and seen[1].r > 150
+}
+
+test "a dot covers its warp on both sides, wherever it is, and whether or not it's picked" {
+  set_time_limit(120s)
+
+  // These would go over and under, in rows that run each way, and the last two are in corners.
+  dots = [(10, 20), (21, 20), (30, 41), (41, 41), (0, 0), (63, 71)]
+  var painted = Cartoon()
+  painted.paint(dots.map(((warp, row)) => Crossing { warp, row }), :madder)
+  tab = gestures.open_painting(painted)
+  expect dots.filter(((warp, row)) => not is_covered(tab, warp, row)) == []
+  for button in ["Cut it down", "Trace Madder red"] {
+    tab.click(button)
+    expect dots.filter(((warp, row)) => not is_covered(tab, 63 - warp, row)) == []
+  }
+
+  tab.click("Turn it over")
+  expect dots.filter(((warp, row)) => not is_covered(tab, warp, row)) == []
+}
+
+test "dots at warps 11 and 22 look equally full on the front" {
+  set_time_limit(120s)
+  [first, second] = [11, 22].map(warp => {
+    tab = gestures.open_red((warp, warp), (21, 21))
+    tab.click("Cut it down")
+    offsets = [-4.0, -2.0, 0.0, 2.0, 4.0]
+    offsets.flat_map(right => offsets.map(down => {
+      seen = color_near(tab, 64 - warp, 20, right: right, down: down)
+      seen.r > 2 * seen.g
+    }))
+  }) else panic("there are two")
+
+  expect first == second and not first.has(false)
 }

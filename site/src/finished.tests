@@ -1,5 +1,5 @@
 import test_tabs { becomes_true }
-import ./weaving/cartoon { crossings_where }
+import ./weaving/cartoon { Crossing, crossings_where }
 import ./gestures { is_hole, nearest_dye, open_loom, open_painting }
 import ./pictures { Picture }
 import ./weaving/sketches { ragged, ragged_dyes }
@@ -25,7 +25,8 @@ test "the saved picture is of the whole front, whatever is showing" with test_ta
 
 test "the saved picture mirrors every crossing and slit, and no tail hides one" with test_tabs {
   set_time_limit(120s)
-  painted = ragged(1)
+  var painted = ragged(1)
+  painted.paint([10, 21, 32, 43, 54].map(warp => Crossing { warp, row: 20 }), :madder)
   tab = open_painting(painted)
   tab.click("Cut it down")
   tab.click("Save a picture")
@@ -41,17 +42,21 @@ test "the saved picture mirrors every crossing and slit, and no tail hides one" 
   expect wrong_crossings == []
 
   // What went over a warp on the back goes under it here. That shades these dyes to 80% or less,
-  // which is darker than any fiber on top.
+  // which is darker than any fiber on top. A yarn of one crossing is on top on both sides.
+  woven = tapestry.weave(painted, 4)
+  lone =
+    woven.bobbins.filter(it => it.passes.sum(pass => pass.width()) == 1).flat_map(it => it.passes)
+  expect Set.of(lone.map(pass => (pass.left + pass.row) % 2)).size == 2
   wrong_levels = crossings_where((warp, row) => {
     (seen, dye) = (picture.color_at(1656 - 24 * warp, 1328 - 16 * row), painted.at(warp, row))
     is_under = 100 * max(seen.r, seen.b) < 82 * Int(max(dye.red, dye.blue))
-    is_under != ((warp + row) % 2 == 0)
+    is_under != ((warp + row) % 2 == 0 and not lone.any(pass => pass.covers(warp, row)))
   })
 
   expect wrong_levels == []
 
   // A slit of one row doesn't gape.
-  slits = tapestry.weave(painted, 4).slits().filter(slit => slit.rows > 1)
+  slits = woven.slits().filter(slit => slit.rows > 1)
   wrong_gaps = crossings_where((gap, row) => {
     gapes = is_hole(picture.color_at(1644 - 24 * gap, 1328 - 16 * row))
     gapes != slits.any(slit => slit.gap == gap and slit.bottom <= row < slit.bottom + slit.rows)

@@ -58,10 +58,15 @@ pub fn Bobbin.first_pass(self) -> Pass { @passes[0] }
 
 pub fn Bobbin.last_pass(self) -> Pass { @passes[@passes.size - 1] }
 
-// The README's estimate, with its own figures: two tails, the crossings, the turns and the floats.
+pub spec fn crossing_count(bobbin: Bobbin) -> Int {
+  bobbin.passes.sum(pass => pass.right - pass.left + 1)
+}
+
+// The README's estimate, with its own figures: tails, a wrap, crossings, turns and floats.
 pub spec fn estimated_millimeters(bobbin: Bobbin) -> Int {
   woven = bobbin.passes
   2 * 50
+    + (if crossing_count(bobbin) < 2 { 10 } else { 0 })
     + woven.sum(pass => 7 * (pass.right - pass.left + 1))
     + range_list(1, woven.size).sum(index => 4 + 6 * warps_floated(woven[index - 1], woven[index]))
 }

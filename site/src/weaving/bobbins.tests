@@ -58,6 +58,10 @@ fn weave_by_hand(painted: Cartoon) -> List<Yarn> {
     }
   }
 
+  for edit yarn in yarns {
+    if yarn.passes.sum(pass => pass.right - pass.left + 1) == 1 { yarn.millimeters += 10 }
+  }
+
   yarns
 }
 
