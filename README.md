@@ -91,6 +91,8 @@ tested:
   there, even at a corner, and it can get to the start by floating past six warps at most. Otherwise
   a new bobbin starts. A row's passes are taken in the order that they're woven, and each goes to
   the nearest yarn that's still free, or to the older one in a tie.
+- A bobbin that has just one crossing in all is wrapped once around its warp, and takes 10 mm more.
+  It covers the warp on both sides, and its tails hang on the back. The loupe shows it as a ring.
 - Warps are 6 mm apart, and rows 4 mm. A bobbin uses 7 mm for each crossing, 4 mm for each turn, 6 mm
   for each warp that it floats past and 50 mm for each of its two tails, rounded up to a centimeter.
   A hook counts as an ordinary turn. These are estimates, and weren't measured on a real loom.

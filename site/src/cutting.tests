@@ -78,7 +78,7 @@ test "a dot covers its warp on both sides, wherever it is, and whether or not it
   set_time_limit(120s)
 
   // These would go over and under, in rows that run each way, and the last two are in corners.
-  dots = [(10, 20), (21, 20), (30, 41), (41, 41), (0, 0), (63, 71)]
+  dots = [(10, 20), (21, 20), (30, 41), (41, 41), (0, 0), (0, 71)]
   var painted = Cartoon()
   painted.paint(dots.map(((warp, row)) => Crossing { warp, row }), :madder)
   tab = gestures.open_painting(painted)

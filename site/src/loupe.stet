@@ -1,5 +1,6 @@
 // A magnifier for the crossing that was last pointed at, with a sentence about its yarn.
 import browser
+import ./weaving/bobbins
 import ./weaving/cartoon { Crossing }
 import ./drawing/close_up
 import ./drawing/layers { Pen, sharpness }
@@ -13,17 +14,18 @@ import ./work
 pub view Loupe() {
   var pen: Pen? = none
   live face = sides.face(work.woven, :back)
+  live wraps = bobbins.wraps(work.woven.bobbins)
   live strands = routes.loose_strands(work.woven, 7.0)
 
   // Until there's something to follow, a hook is the most interesting thing to look at.
   live middle = hand.last_crossing else a_hook(work.woven) else cartoon.middle
 
   fn draw() {
-    if @pen is some(pen) { close_up.draw(pen, @face, @strands, @middle) }
+    if @pen is some(pen) { close_up.draw(pen, @face, @wraps, @strands, @middle) }
   }
 
   task redraw {
-    restart on @pen is none, @face, @strands, @middle
+    restart on @pen is none, @face, @wraps, @strands, @middle
 
     draw()
   }
@@ -52,13 +54,15 @@ fn a_hook(woven: Tapestry) -> Crossing? {
 
 fn describe(woven: Tapestry, crossing: Crossing) -> Text {
   Crossing { warp, row } = crossing
+  index = woven.bobbin_at(crossing)
   way = if runs_right(row) { "right" } else { "left" }
   level = if sides.is_over(warp, row, :back) { "over" } else { "under" }
+  path = if woven.bobbins[index].is_wrapped() { "wraps" } else { "goes {way} {level}" }
   hook = if woven.is_hooked(warp - 1, row) or woven.is_hooked(warp, row) {
     ", with a hook"
   } else {
     ""
   }
 
-  "Row {row + 1}: bobbin {woven.bobbin_at(crossing) + 1} goes {way} {level} warp {warp + 1}{hook}."
+  "Row {row + 1}: bobbin {index + 1} {path} warp {warp + 1}{hook}."
 }

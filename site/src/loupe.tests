@@ -98,3 +98,17 @@ test "two crossings of one warp are one bobbin, with no wrap" {
   point(tab, 10, 21)
   expect tab.texts(css("#crossing")) == ["Row 22: bobbin 2 goes left under warp 11."]
 }
+
+test "the close-up shows a wrap as a ring, which goes over its warp and behind it" {
+  set_time_limit(120s)
+  (warp, row) = each((11, 21), (22, 21), (11, 22))
+  tab = open_red((warp, warp), (row, row))
+  point(tab, warp - 1, row - 1)
+  expect [(0, 0), (15, 12), (0, 18), (-15, 12)].map(((right, up)) => yarn_near(tab, right, up))
+    == [:madder, :madder, :undyed, :madder]
+
+  // A second crossing holds the yarn, so the ring goes.
+  tab.click("Fine")
+  gestures.drag(tab, [(warp, row - 1), (warp - 1, row - 1)])
+  expect [15, -15].all(right => yarn_near(tab, right, 12) != :madder)
+}

@@ -17,7 +17,7 @@ const yarn_thickness = 2.6
 // Nothing that's more rows than this from the middle can be seen.
 const reach = 4
 
-pub fn draw(pen: Pen, woven: [Pass], strands: [Strand], middle: Crossing) {
+pub fn draw(pen: Pen, woven: [Pass], wraps: [Pass], strands: [Strand], middle: Crossing) {
   (x, y) = (warp_x(middle.warp), row_y(middle.row))
   pen.reset()
   pen.translate(width * sharpness / 2.0, height * sharpness / 2.0)
@@ -36,6 +36,11 @@ pub fn draw(pen: Pen, woven: [Pass], strands: [Strand], middle: Crossing) {
       draw_strand(pen, strand, yarn_thickness)
     }
   }
+
+  // These come last, or a float or a hook could hide them.
+  for wrap in wraps {
+    if (wrap.row - middle.row).abs() <= reach { draw_wrap(pen, wrap) }
+  }
 }
 
 fn draw_pass(pen: Pen, pass: Pass) {
@@ -50,6 +55,13 @@ fn draw_pass(pen: Pen, pass: Pass) {
   for warp in pass.left..=pass.right {
     if not sides.is_over(warp, pass.row, :back) { draw_warp(pen, warp, y - 2.0, 4.0) }
   }
+}
+
+fn draw_wrap(pen: Pen, wrap: Pass) {
+  (behind, over) = routes.coil(wrap)
+  draw_strand(pen, behind, yarn_thickness)
+  draw_warp(pen, wrap.left, row_y(wrap.row) - 6.1, 2.9)
+  for strand in over { draw_strand(pen, strand, yarn_thickness) }
 }
 
 fn draw_warp(pen: Pen, warp: Int, top: F64, length: F64) {

@@ -1,5 +1,6 @@
 // Draws one whole side of a tapestry.
 import browser
+import ../weaving/bobbins { Bobbin }
 import ../weaving/cartoon { Cartoon }
 import ../weaving/passes { Pass }
 import ../weaving/seams { SlitLimit }
@@ -32,6 +33,7 @@ fn Cloth.draw(self, woven: Tapestry) {
   face = sides.face(woven, @side)
   for pass in face { draw_depth(@picture, pass) }
   for pass in face { @yarn.draw(@picture, pass) }
+  @draw_wraps(@picture, woven.bobbins)
   for slit in woven.slits() { draw_slit(@picture, slit, @side) }
 
   // This is why weavers work from the back: all the untidy parts stay on their side.
@@ -40,14 +42,20 @@ fn Cloth.draw(self, woven: Tapestry) {
   }
 }
 
-// Dims all that the pen has drawn, and then draws some passes again on top.
-pub fn Cloth.single_out(self, pen: Pen, picked: [Pass]) {
+// Dims all that the pen has drawn, and then draws some yarns again on top.
+pub fn Cloth.single_out(self, pen: Pen, picked: [Bobbin]) {
   pen.save()
   pen.global_composite_operation = :source_atop
   pen.fill_style = "rgb(140 134 126 / 0.82)"
   pen.fill_rect(0, 0, layout.stage_width, layout.stage_height)
   pen.restore()
-  for pass in sides.seen_from(@side, picked) { @yarn.draw(pen, pass) }
+  for pass in sides.seen_from(@side, picked.flat_map(it => it.passes)) { @yarn.draw(pen, pass) }
+  @draw_wraps(pen, picked)
+}
+
+// A wrap stands out from the rows beside it, so it's drawn after them.
+fn Cloth.draw_wraps(self, pen: Pen, wound: [Bobbin]) {
+  for wrap in sides.seen_from(@side, bobbins.wraps(wound)) { @yarn.draw_wrap(pen, wrap) }
 }
 
 // The shadow that's seen between one row and the next.

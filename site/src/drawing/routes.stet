@@ -1,4 +1,4 @@
-// Where a yarn goes between its passes: its turns, its hooks and its two loose tails.
+// Where a yarn goes between its passes: its turns, its hooks, any wrap and its two loose tails.
 import ../weaving/bobbins { Bobbin }
 import ../weaving/dyes { Dye }
 import ../weaving/passes { Pass, runs_right }
@@ -91,4 +91,21 @@ fn loop_from(woven: Tapestry, warp: Int, row: Int, is_right: Bool) -> (Strand, S
       to: end.exit().0,
     },
   )
+}
+
+// A wrap is a ring. This gives the half that's behind the warp, and then the two that cross over
+// it, to the ends of the pass.
+pub fn coil(wrap: Pass) -> (Strand, List<Strand>) {
+  (x, y) = (warp_x(wrap.left), row_y(wrap.row))
+  over = [-1.0, 1.0].map(way => Strand {
+    dye: wrap.dye,
+    from: Point { x: x - 3.8 * way, y: y - 3.0 },
+    first_pull: Point { x: x - 3.8 * way, y: y - 1.0 },
+    second_pull: Point { x: x - way, y },
+    to: Point { x: x + 2.0 * way, y },
+  })
+
+  (from, to) = (over[0].from, over[1].from)
+  (first_pull, second_pull) = (Point { ..from, y: y - 5.2 }, Point { ..to, y: y - 5.2 })
+  (Strand { dye: wrap.dye, from, first_pull, second_pull, to }, over)
 }

@@ -78,7 +78,7 @@ pub fn Scenery.draw_hanging(edit self, pen: Pen, woven: Tapestry, turn: F64) {
 
 pub fn Scenery.single_out(self, pen: Pen, picked: [Bobbin], side: Side) {
   shown = if side == :back { @back } else { @front }
-  shown.single_out(pen, picked.flat_map(bobbin => bobbin.passes))
+  shown.single_out(pen, picked)
 }
 
 // The front, hanging on a wall, on a canvas of its own.

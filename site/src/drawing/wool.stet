@@ -29,12 +29,19 @@ pub fn Wool.new(side: Side) -> Wool { Wool { side, strips: Dye.all.map(dye => st
 pub fn Wool.draw(self, pen: Pen, pass: Pass) {
   // A strip begins over a warp. Each row slides it by some pairs of warps, to hide that it repeats.
   slide = pass.row * pass.row % 11 * 2 + (if sides.is_over(0, pass.row, @side) { 0 } else { 1 })
+  @draw_strip(pen, pass, -slide)
+}
+
+// From either side, a wrap shows as yarn that goes over its warp.
+pub fn Wool.draw_wrap(self, pen: Pen, wrap: Pass) { @draw_strip(pen, wrap, wrap.left) }
+
+fn Wool.draw_strip(self, pen: Pen, pass: Pass, from_warp: Int) {
   (left, _, width) = layout.box_of(pass)
   top = row_y(pass.row) - strip_height / 2.0
   pen.begin_path()
   pen.round_rect(left, top + 1.0, width, strip_height - 2.0, 6.0)
   pen.save()
-  pen.translate(cloth_left - F64(slide) * warp_step, top)
+  pen.translate(cloth_left + F64(from_warp) * warp_step, top)
   pen.scale(1.0 / sharpness, 1.0 / sharpness)
   pen.fill_style = @strips[Int(pass.dye)]
   pen.fill()

@@ -12,6 +12,7 @@ const max_float = 6
 pub const warp_spacing = 6
 pub const row_height = 4
 pub const yarn_per_crossing = 7
+const yarn_per_wrap = 10
 pub const tail_length = 50
 
 // How many warps a yarn passes between the end of one pass and the start of the next.
@@ -62,6 +63,24 @@ pub spec fn crossing_count(bobbin: Bobbin) -> Int {
   bobbin.passes.sum(pass => pass.right - pass.left + 1)
 }
 
+// One crossing wouldn't hold a yarn in the cloth, so that yarn goes once around its warp.
+pub fn Bobbin.is_wrapped(self) -> Bool {
+  claim result == (crossing_count(self) == 1)
+
+  @passes.size == 1 and @first_pass().width() == 1
+}
+
+// The passes that are drawn as wraps, and not as going over or under.
+pub fn wraps(wound: [Bobbin]) -> List<Pass> {
+  // No yarn just lies on the cloth, and no other is wrapped.
+  claim every bobbin in wound { crossing_count(bobbin) >= 2 or result.has(bobbin.passes[0]) }
+  claim every pass in result {
+    any bobbin in wound { crossing_count(bobbin) == 1 and bobbin.passes[0] == pass }
+  }
+
+  wound.filter_map(bobbin => if bobbin.is_wrapped() { bobbin.first_pass() } else { none })
+}
+
 // The README's estimate, with its own figures: tails, a wrap, crossings, turns and floats.
 pub spec fn estimated_millimeters(bobbin: Bobbin) -> Int {
   woven = bobbin.passes
@@ -71,11 +90,12 @@ pub spec fn estimated_millimeters(bobbin: Bobbin) -> Int {
     + range_list(1, woven.size).sum(index => 4 + 6 * warps_floated(woven[index - 1], woven[index]))
 }
 
-// All the yarn that this bobbin uses: its passes, its turns and floats, and a tail at each end.
+// All the yarn that this bobbin uses: its passes, any wrap, its turns and floats, and its tails.
 pub fn Bobbin.millimeters(self) -> Int {
   claim result == estimated_millimeters(self)
 
   var total = 2 * tail_length + @passes.sum(pass => pass.width() * yarn_per_crossing)
+  if @is_wrapped() { total += yarn_per_wrap }
   spec unturned = total
   for index in 1..@passes.size {
     invariant total

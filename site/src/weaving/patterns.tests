@@ -13,3 +13,8 @@ test "the greeting is painted backward, with the H on the right" {
 test "the lighthouse shows off every dye" {
   expect Set.of(tapestry.weave(lighthouse(), 4).bobbins.map(it => it.dye)).size == Dye.all.size
 }
+
+test "six of the lighthouse's 71 bobbins are wrapped" {
+  wound = tapestry.weave(lighthouse(), 4).bobbins
+  expect (wound.count(bobbin => bobbin.is_wrapped()), wound.size) == (6, 71)
+}

@@ -16,7 +16,8 @@ pub fn warp_on_back(warp: Warp, side: Side) -> Warp {
   if side == :back { warp } else { opposite(warp) }
 }
 
-// Whether the yarn lies on top of a warp, where warps are counted from the left of that side.
+// Whether the yarn lies on top of a warp, where warps are counted from the left of that side. A
+// wrap is on top on both sides, whatever this says.
 pub fn is_over(warp: Warp, row: Row, side: Side) -> Bool {
   match side {
     :back => (warp + row) % 2 == 0
