@@ -81,7 +81,7 @@ fn figures_at(tab: BrowserTab, limit: Int) -> List<Text> {
   figures
 }
 
-test "a dot is listed with the yarn for its wrap" {
+test "a dot is listed with the yarn for its wrap, and for a hook on each side" {
   tab = open_red((11, 11), (21, 21))
   expect figures_at(tab, 4) == [
     "Yarn 32.86 m",
@@ -91,4 +91,36 @@ test "a dot is listed with the yarn for its wrap" {
     "2 Madder red 21 0.12 m",
     "3 Undyed 21–72 23.53 m",
   ]
+  expect figures_at(tab, 0) == [
+    "Yarn 32.88 m",
+    "Bobbins 3",
+    "Hooks 2",
+    "1 Undyed 1–21 9.22 m",
+    "2 Madder red 21 0.13 m",
+    "3 Undyed 21–72 23.53 m",
+  ]
+}
+
+test "both halves of the cloth take yarn for each hook between them" {
+  set_time_limit(120s)
+  tab = open_red((1, 32), (1, 72))
+  for (limit, hooks, half, whole) in [
+    (4, 14, "16.60", "33.20"), (0, 72, "16.95", "33.90"), (24, 2, "16.53", "33.06"),
+  ] {
+    expect figures_at(tab, limit) == [
+      "Yarn {whole} m",
+      "Bobbins 2",
+      "Hooks {hooks}",
+      "1 Madder red 1–72 {half} m",
+      "2 Undyed 1–72 {half} m",
+    ]
+  }
+}
+
+test "the lighthouse takes more yarn the more hooks it has" {
+  set_time_limit(120s)
+  tab = open_loom()
+  expect figures_at(tab, 4)[..3] == ["Yarn 42.15 m", "Bobbins 71", "Hooks 17"]
+  expect figures_at(tab, 0)[..3] == ["Yarn 45.25 m", "Bobbins 71", "Hooks 267"]
+  expect figures_at(tab, 24)[..3] == ["Yarn 41.97 m", "Bobbins 71", "Hooks 0"]
 }
