@@ -94,8 +94,9 @@ tested:
 - A bobbin that has just one crossing in all is wrapped once around its warp, and takes 10 mm more.
   It covers the warp on both sides, and its tails hang on the back. The loupe shows it as a ring.
 - Warps are 6 mm apart, and rows 4 mm. A bobbin uses 7 mm for each crossing, 4 mm for each turn, 6 mm
-  for each warp that it floats past and 50 mm for each of its two tails, rounded up to a centimeter.
-  A hook counts as an ordinary turn. These are estimates, and weren't measured on a real loom.
+  for each warp that it floats past and 50 mm for each of its two tails. Each hook adds 6 mm to each
+  of its two bobbins, even at a tail or a wrap. A bobbin is rounded up to a centimeter once, after
+  everything is added. These are estimates, and weren't measured on a real loom.
 
 ## The code
 

@@ -35,7 +35,7 @@ pub view Finished() {
     <button on.click={await save_picture()}><Icon name={icons.download}/>"Save a picture"</button>
   </div>
   <dl class="totals">
-    <div><dt>"Yarn"</dt><dd>{tally.in_meters(tally.total(work.woven.bobbins))}</dd></div>
+    <div><dt>"Yarn"</dt><dd>{tally.in_meters(tally.total(work.woven))}</dd></div>
     <div><dt>"Bobbins"</dt><dd>{work.woven.bobbins.size.with_commas()}</dd></div>
     <div><dt>"Hooks"</dt><dd>{work.woven.hooks().size.with_commas()}</dd></div>
   </dl>

@@ -40,7 +40,7 @@ view ByDye() {
     column("centimeters", "Length", width: 80),
   ]
   live table = data_table.table(
-    tally.by_dye(work.woven.bobbins),
+    tally.by_dye(work.woven),
     line => line.name,
     @columns,
     default_sort: "-centimeters",
@@ -66,7 +66,7 @@ view ByBobbin() {
     column("centimeters", "Length", width: 80),
   ]
   live table = data_table.table(
-    tally.by_bobbin(work.woven.bobbins),
+    tally.by_bobbin(work.woven),
     line => "{line.number}",
     @columns,
     default_sort: "number",

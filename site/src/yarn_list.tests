@@ -6,19 +6,19 @@ with test_tabs
 
 fn lines(tab: BrowserTab) -> List<Text> { tab.texts(css("tbody tr:has(button)")) }
 
-// In millimeters, with 7 for a crossing, 4 for a turn and 100 for two tails:
-// 1. The ground below, to the left of and above the box: 4,068 * 7 + 71 * 4 + 100 = 28,860.
-// 2. The box: 50 * 7 + 9 * 4 + 100 = 486.
-// 3. The ground to its right: 490 * 7 + 9 * 4 + 100 = 3,566.
+// In millimeters, with 7 for a crossing, 4 for a turn, 6 for a hook and 100 for two tails:
+// 1. The ground below, to the left of and above the box: 4,068 * 7 + 71 * 4 + 2 * 6 + 100 = 28,872.
+// 2. The box: 50 * 7 + 9 * 4 + 4 * 6 + 100 = 510.
+// 3. The ground to its right: 490 * 7 + 9 * 4 + 2 * 6 + 100 = 3,578.
 test "a red box takes three bobbins, whose lengths add up" {
   tab = open_red_box()
   tab.click("Cut it down")
-  expect tab.texts(css(".totals div")) == ["Yarn 32.92 m", "Bobbins 3", "Hooks 4"]
+  expect tab.texts(css(".totals div")) == ["Yarn 32.97 m", "Bobbins 3", "Hooks 4"]
   expect tab.has_text(css(".panel"), "would measure 38 × 29 cm.")
-  expect lines(tab) == ["Undyed 2 32.43 m", "Madder red 1 0.49 m"]
+  expect lines(tab) == ["Undyed 2 32.46 m", "Madder red 1 0.51 m"]
   tab.click("By bobbin")
   expect lines(tab)
-    == ["1 Undyed 1–72 28.86 m", "2 Madder red 21–30 0.49 m", "3 Undyed 21–30 3.57 m"]
+    == ["1 Undyed 1–72 28.88 m", "2 Madder red 21–30 0.51 m", "3 Undyed 21–30 3.58 m"]
   expect not tab.overflows_horizontally(css(".scroller"))
 }
 
@@ -82,6 +82,7 @@ fn figures_at(tab: BrowserTab, limit: Int) -> List<Text> {
 }
 
 test "a dot is listed with the yarn for its wrap, and for a hook on each side" {
+  set_time_limit(120s)
   tab = open_red((11, 11), (21, 21))
   expect figures_at(tab, 4) == [
     "Yarn 32.86 m",

@@ -81,7 +81,8 @@ pub fn wraps(wound: [Bobbin]) -> List<Pass> {
   wound.filter_map(bobbin => if bobbin.is_wrapped() { bobbin.first_pass() } else { none })
 }
 
-// The README's estimate, with its own figures: tails, a wrap, crossings, turns and floats.
+// The README's estimate before hooks, with its own figures: tails, a wrap, crossings, turns and
+// floats.
 pub spec fn estimated_millimeters(bobbin: Bobbin) -> Int {
   woven = bobbin.passes
   2 * 50
@@ -90,7 +91,7 @@ pub spec fn estimated_millimeters(bobbin: Bobbin) -> Int {
     + range_list(1, woven.size).sum(index => 4 + 6 * warps_floated(woven[index - 1], woven[index]))
 }
 
-// All the yarn that this bobbin uses: its passes, any wrap, its turns and floats, and its tails.
+// The yarn that this bobbin uses, apart from its hooks, which tally.stet adds.
 pub fn Bobbin.millimeters(self) -> Int {
   claim result == estimated_millimeters(self)
 

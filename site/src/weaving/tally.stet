@@ -3,6 +3,10 @@
 import fields
 import ./bobbins { Bobbin, estimated_millimeters }
 import ./dyes { Dye }
+import ./tapestry { Tapestry }
+
+// Each of a hook's two yarns takes this many millimeters.
+const yarn_per_hook = 6
 
 pub data BobbinLine {
   number: Int,
@@ -18,75 +22,85 @@ pub data DyeLine { dye: Dye, name: Text, bobbins: Int, centimeters: Int }
 pub BobbinLine is fields.Fields
 pub DyeLine is fields.Fields
 
-spec fn estimated_centimeters(bobbin: Bobbin) -> Int { estimated_millimeters(bobbin).ceil_div(10) }
-
-fn centimeters(bobbin: Bobbin) -> Int {
-  // The listed length is never below the estimate, and is above it by less than a centimeter.
-  claim 0 <= result * 10 - bobbin.millimeters() < 10
-  claim result == estimated_centimeters(bobbin)
-
-  bobbin.millimeters().ceil_div(10)
+spec fn estimated_centimeters(woven: Tapestry, bobbin: Bobbin) -> Int {
+  (estimated_millimeters(bobbin) + 6 * woven.hooks_on(bobbin)).ceil_div(10)
 }
 
-pub fn total(wound: [Bobbin]) -> Int {
-  claim result == wound.sum(estimated_centimeters)
+fn centimeters(woven: Tapestry, bobbin: Bobbin) -> Int {
+  // The listed length is never below the estimate, and is above it by less than a centimeter.
+  claim 0 <= result * 10 - bobbin.millimeters() - 6 * woven.hooks_on(bobbin) < 10
+  claim result == estimated_centimeters(woven, bobbin)
 
-  wound.sum(centimeters)
+  (bobbin.millimeters() + woven.hooks_on(bobbin) * yarn_per_hook).ceil_div(10)
+}
+
+fn length_of(woven: Tapestry, wound: [Bobbin]) -> Int {
+  claim result == wound.sum(bobbin => estimated_centimeters(woven, bobbin))
+
+  wound.sum(bobbin => centimeters(woven, bobbin))
+}
+
+pub fn total(woven: Tapestry) -> Int {
+  claim result == woven.bobbins.sum(bobbin => estimated_centimeters(woven, bobbin))
+
+  length_of(woven, woven.bobbins)
 }
 
 // People count bobbins and rows from 1.
-spec fn describes(line: BobbinLine, bobbin: Bobbin, index: Int) -> Bool {
+spec fn describes(line: BobbinLine, woven: Tapestry, index: Int) -> Bool {
+  bobbin = woven.bobbins[index]
   line.number == index + 1
     and line.dye == bobbin.dye
     and line.name == bobbin.dye.label
     and line.first_row == bobbin.passes[0].row + 1
     and line.last_row == bobbin.passes[bobbin.passes.size - 1].row + 1
-    and line.centimeters == estimated_centimeters(bobbin)
+    and line.centimeters == estimated_centimeters(woven, bobbin)
 }
 
-pub fn by_bobbin(wound: [Bobbin]) -> List<BobbinLine> {
-  claim result.size == wound.size and result.sum(line => line.centimeters) == total(wound)
-  claim every index in 0..wound.size { describes(result[index], wound[index], index) }
+pub fn by_bobbin(woven: Tapestry) -> List<BobbinLine> {
+  claim result.size == woven.bobbins.size and result.sum(line => line.centimeters) == total(woven)
+  claim every index in 0..woven.bobbins.size { describes(result[index], woven, index) }
 
   var lines = List<BobbinLine>()
-  for index, bobbin in wound {
+  for index, bobbin in woven.bobbins {
     lines.push(BobbinLine {
       number: index + 1,
       dye: bobbin.dye,
       name: bobbin.dye.label,
       first_row: bobbin.first_pass().row + 1,
       last_row: bobbin.last_pass().row + 1,
-      centimeters: centimeters(bobbin),
+      centimeters: centimeters(woven, bobbin),
     })
   }
 
   lines
 }
 
-pub fn by_dye(wound: [Bobbin]) -> List<DyeLine> {
+pub fn by_dye(woven: Tapestry) -> List<DyeLine> {
   // Each color that was used has one line, which counts and adds up just its own bobbins.
   claim every dye: Dye {
-    result.count(line => line.dye == dye) == min(wound.count(bobbin => bobbin.dye == dye), 1)
+    result.count(line => line.dye == dye)
+      == min(woven.bobbins.count(bobbin => bobbin.dye == dye), 1)
   }
 
   claim every line in result {
-    dyed = wound.filter(bobbin => bobbin.dye == line.dye)
+    dyed = woven.bobbins.filter(bobbin => bobbin.dye == line.dye)
     line.name == line.dye.label
       and line.bobbins == dyed.size
-      and line.centimeters == dyed.sum(estimated_centimeters)
+      and line.centimeters == dyed.sum(bobbin => estimated_centimeters(woven, bobbin))
   }
 
   lines = Dye.all.map(dye => {
-    dyed = wound.filter(bobbin => bobbin.dye == dye)
-    DyeLine { dye, name: dye.label, bobbins: dyed.size, centimeters: total(dyed) }
+    dyed = woven.bobbins.filter(bobbin => bobbin.dye == dye)
+    DyeLine { dye, name: dye.label, bobbins: dyed.size, centimeters: length_of(woven, dyed) }
   })
 
   prove every dye: Dye {
     lines.count(line => line.bobbins > 0 and line.dye == dye)
-      == min(wound.count(bobbin => bobbin.dye == dye), 1)
+      == min(woven.bobbins.count(bobbin => bobbin.dye == dye), 1)
   } by {
     prove every index in 0..lines.size { (lines[index].dye == dye) == (index == Int(dye)) }
-    prove lines[Int(dye)].bobbins == wound.count(bobbin => bobbin.dye == dye)
+    prove lines[Int(dye)].bobbins == woven.bobbins.count(bobbin => bobbin.dye == dye)
   }
 
   lines.filter(line => line.bobbins > 0)

@@ -1,13 +1,12 @@
 import ./cartoon { Crossing }
-import ./passes
 import ./seams { SlitLimit }
 import ./sketches { Patch, patchwork, ragged }
 import ./tapestry
 
-test "the colors add up to the whole" (patches: List<Patch>) {
-  wound = bobbins.wind(passes.divide(patchwork(patches)))
-  expect by_dye(wound).sum(line => line.centimeters) == total(wound)
-  expect by_dye(wound).sum(line => line.bobbins) == wound.size
+test "the colors add up to the whole" (patches: List<Patch>, limit: SlitLimit) {
+  woven = tapestry.weave(patchwork(patches), limit)
+  expect by_dye(woven).sum(line => line.centimeters) == total(woven)
+  expect by_dye(woven).sum(line => line.bobbins) == woven.bobbins.size
 }
 
 test "each hook adds 6 mm to just the two bobbins beside it, before they're rounded" (
@@ -22,7 +21,7 @@ test "each hook adds 6 mm to just the two bobbins beside it, before they're roun
     }
   }
 
-  expect by_bobbin(woven.bobbins).map(line => line.centimeters) == lengths.map(it => (it + 9) / 10)
+  expect by_bobbin(woven).map(line => line.centimeters) == lengths.map(it => (it + 9) / 10)
 }
 
 expect [7, 100, 3264].map(in_meters) == ["0.07 m", "1.00 m", "32.64 m"]

@@ -136,6 +136,13 @@ pub fn Tapestry.hooks(self) -> List<Hook> {
   found
 }
 
+// How many hooks a yarn is part of. Each end of each of its passes may have one.
+pub fn Tapestry.hooks_on(self, bobbin: Bobbin) -> Int {
+  bobbin.passes.sum(
+    pass => Int(@is_hooked(pass.left - 1, pass.row)) + Int(@is_hooked(pass.right, pass.row))
+  )
+}
+
 spec fn lists_hooks_before(cloth: Tapestry, found: [Hook], next_gap: Int, next_row: Int) -> Bool {
   every gap in 0..gap_count {
     every row in 0..row_count {
