@@ -3,6 +3,7 @@
 import fields
 import ./bobbins { Bobbin, estimated_millimeters }
 import ./dyes { Dye }
+import ./hook_count { hooks_on }
 import ./tapestry { Tapestry }
 
 // Each of a hook's two yarns takes this many millimeters.
@@ -23,25 +24,29 @@ pub BobbinLine is fields.Fields
 pub DyeLine is fields.Fields
 
 spec fn estimated_centimeters(woven: Tapestry, bobbin: Bobbin) -> Int {
-  (estimated_millimeters(bobbin) + 6 * woven.hooks_on(bobbin)).ceil_div(10)
+  (estimated_millimeters(bobbin) + 6 * hooks_on(woven, bobbin)).ceil_div(10)
+}
+
+spec fn estimated_total(woven: Tapestry, wound: [Bobbin]) -> Int {
+  wound.sum(bobbin => estimated_centimeters(woven, bobbin))
 }
 
 fn centimeters(woven: Tapestry, bobbin: Bobbin) -> Int {
   // The listed length is never below the estimate, and is above it by less than a centimeter.
-  claim 0 <= result * 10 - bobbin.millimeters() - 6 * woven.hooks_on(bobbin) < 10
+  claim 0 <= result * 10 - bobbin.millimeters() - 6 * hooks_on(woven, bobbin) < 10
   claim result == estimated_centimeters(woven, bobbin)
 
-  (bobbin.millimeters() + woven.hooks_on(bobbin) * yarn_per_hook).ceil_div(10)
+  (bobbin.millimeters() + hooks_on(woven, bobbin) * yarn_per_hook).ceil_div(10)
 }
 
 fn length_of(woven: Tapestry, wound: [Bobbin]) -> Int {
-  claim result == wound.sum(bobbin => estimated_centimeters(woven, bobbin))
+  claim result == estimated_total(woven, wound)
 
   wound.sum(bobbin => centimeters(woven, bobbin))
 }
 
 pub fn total(woven: Tapestry) -> Int {
-  claim result == woven.bobbins.sum(bobbin => estimated_centimeters(woven, bobbin))
+  claim result == estimated_total(woven, woven.bobbins)
 
   length_of(woven, woven.bobbins)
 }
@@ -87,7 +92,7 @@ pub fn by_dye(woven: Tapestry) -> List<DyeLine> {
     dyed = woven.bobbins.filter(bobbin => bobbin.dye == line.dye)
     line.name == line.dye.label
       and line.bobbins == dyed.size
-      and line.centimeters == dyed.sum(bobbin => estimated_centimeters(woven, bobbin))
+      and line.centimeters == estimated_total(woven, dyed)
   }
 
   lines = Dye.all.map(dye => {
@@ -104,6 +109,44 @@ pub fn by_dye(woven: Tapestry) -> List<DyeLine> {
   }
 
   lines.filter(line => line.bobbins > 0)
+}
+
+spec fn share_of(woven: Tapestry, line: DyeLine, bobbin: Bobbin) -> Int {
+  if bobbin.dye == line.dye { estimated_centimeters(woven, bobbin) } else { 0 }
+}
+
+pub proof fn colors_add_up(woven: Tapestry) {
+  claim by_dye(woven).sum(line => line.centimeters) == total(woven)
+
+  lines = by_dye(woven)
+  prove every line in lines {
+    line.centimeters == woven.bobbins.sum(bobbin => share_of(woven, line, bobbin))
+  } by {
+    filter_sum(
+      woven.bobbins,
+      bobbin => bobbin.dye == line.dye,
+      bobbin => estimated_centimeters(woven, bobbin),
+    )
+  }
+
+  prove every bobbin in woven.bobbins {
+    estimated_centimeters(woven, bobbin) == lines.sum(line => share_of(woven, line, bobbin))
+  } by {
+    adds_up_shares(woven, lines, bobbin)
+  }
+
+  sum_by_rows_or_columns(
+    lines,
+    woven.bobbins,
+    (line, bobbin) => share_of(woven, line, bobbin),
+    line => line.centimeters,
+    bobbin => estimated_centimeters(woven, bobbin),
+  )
+}
+
+proof fn adds_up_shares(woven: Tapestry, lines: [DyeLine], bobbin: Bobbin) {
+  claim lines.sum(line => share_of(woven, line, bobbin))
+    == lines.count(line => line.dye == bobbin.dye) * estimated_centimeters(woven, bobbin)
 }
 
 pub fn in_meters(length: Int) -> Text { "{length / 100}.{(length % 100).zero_pad(2)} m" }

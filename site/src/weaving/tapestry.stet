@@ -53,7 +53,7 @@ pub type Tapestry {
     }
   }
 
-spec fn colors_meet(painted: Cartoon, gap: Int, row: Int) -> Bool {
+pub spec fn colors_meet(painted: Cartoon, gap: Int, row: Int) -> Bool {
   0 <= gap < gap_count and 0 <= row < row_count and painted.at(gap, row) != painted.at(gap + 1, row)
 }
 
@@ -134,13 +134,6 @@ pub fn Tapestry.hooks(self) -> List<Hook> {
   }
 
   found
-}
-
-// How many hooks a yarn is part of. Each end of each of its passes may have one.
-pub fn Tapestry.hooks_on(self, bobbin: Bobbin) -> Int {
-  bobbin.passes.sum(
-    pass => Int(@is_hooked(pass.left - 1, pass.row)) + Int(@is_hooked(pass.right, pass.row))
-  )
 }
 
 spec fn lists_hooks_before(cloth: Tapestry, found: [Hook], next_gap: Int, next_row: Int) -> Bool {
