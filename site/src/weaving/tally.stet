@@ -121,12 +121,6 @@ pub proof fn colors_add_up(woven: Tapestry) {
   lines = by_dye(woven)
   prove every line in lines {
     line.centimeters == woven.bobbins.sum(bobbin => share_of(woven, line, bobbin))
-  } by {
-    filter_sum(
-      woven.bobbins,
-      bobbin => bobbin.dye == line.dye,
-      bobbin => estimated_centimeters(woven, bobbin),
-    )
   }
 
   prove every bobbin in woven.bobbins {
