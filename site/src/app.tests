@@ -16,6 +16,12 @@ test "both screens fit a phone, and cutting down scrolls to the tapestry" {
   expect not tab.overflows_horizontally(css("html, .scroller"))
 }
 
+test "on a phone, Cut it down doesn't cover the loupe" {
+  tab = open_loom()
+  tab.resize(390, 800)
+  expect not tab.bounding_box("Cut it down").overlaps(tab.bounding_box(css("#loupe")))
+}
+
 test "all the controls fit a small laptop" {
   tab = open_loom()
   tab.resize(1366, 640)
