@@ -22,6 +22,27 @@ test "on a phone, Cut it down doesn't cover the loupe" {
   expect not tab.bounding_box("Cut it down").overlaps(tab.bounding_box(css("#loupe")))
 }
 
+test "on a phone, the loom, the loupe and its caption are in full view together" {
+  set_time_limit(120s)
+  (width, height) = each((390, 800), (360, 640), (430, 930))
+  tab = open_loom()
+  tab.resize(width, height)
+  if each(false, true) {
+    for button in ["Cut it down", "Back to the loom"] { tab.click(button) }
+  }
+
+  gestures.drag(tab, [(18, 26)])
+  everything = tab.bounding_boxes(css("canvas, figcaption, h1, p, fieldset, button, input, label"))
+  for part in [loom(), css("#loupe"), css("#crossing")] {
+    box = tab.bounding_box(part)
+    expect box.x >= 0.0 and box.x + box.width <= F64(width)
+
+    // Scrolling stops at a whole pixel.
+    expect box.y > -1.0 and box.y + box.height <= F64(height)
+    expect everything.filter(other => other.overlaps(box)) == [box]
+  }
+}
+
 test "all the controls fit a small laptop" {
   tab = open_loom()
   tab.resize(1366, 640)
