@@ -24,7 +24,8 @@ has only been tried in Chromium.
 
 1. **Paint.** Pick a yarn and a tool, and drag on the loom. When you let go, a bobbin weaves the
    stroke from the bottom up. *Start from* has plain cloth and three pictures.
-2. **Look closely.** The loupe shows the yarn under the pointer going over, under and around.
+2. **Look closely.** The loupe shows the yarn under the pointer going over, under and around. On a
+   phone, it's just below the loom.
 3. **Set the slit limit,** from 0 to 24 rows. *Mark* shows slits as blue lines and hooks as rings.
 4. **Cut it down.** The work turns over, and its yarn is listed by color and by bobbin. Pick a line
    to see where that yarn went, save a picture, or go back to the loom and carry on.

@@ -56,6 +56,12 @@ h1 { margin: 0 0 0.3rem; font-size: 2rem; font-weight: 500 }
   h1 { font-size: 1.6rem }
   .stage { position: static; height: auto; margin: 0 -0.5rem 0.6rem }
   .panel { justify-self: center; width: min(100%, 26rem) }
+
+  /* The loupe goes just below the loom, and the introduction makes way for the yarns and tools. */
+  .panel > figure { order: -1 }
+  .panel > figure > canvas { max-width: 18rem; margin-inline: auto }
+  .introduction, .main-step { order: 1 }
+
   .main-step { position: sticky; bottom: 0.6rem; z-index: 3; box-shadow: 0 2px 14px #0008 }
   html { scroll-padding-bottom: 4.5rem }
 }

@@ -41,7 +41,7 @@ view Page() {
 }
 
 view Workbench() {
-  <p class="muted">
+  <p class="muted introduction">
     "Paint on the loom, and your strokes turn to yarn. You won't see the front until you cut it down."
   </p>
   <YarnPicker/>

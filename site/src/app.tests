@@ -16,10 +16,12 @@ test "both screens fit a phone, and cutting down scrolls to the tapestry" {
   expect not tab.overflows_horizontally(css("html, .scroller"))
 }
 
-test "on a phone, Cut it down doesn't cover the loupe" {
+test "on a phone, Cut it down doesn't cover the loupe, or the tools" {
   tab = open_loom()
   tab.resize(390, 800)
   expect not tab.bounding_box("Cut it down").overlaps(tab.bounding_box(css("#loupe")))
+  (tools, button) = (tab.bounding_box(css(".tools")), tab.bounding_box("Cut it down"))
+  expect tools.y + tools.height <= button.y and button.y + button.height <= 800.0
 }
 
 test "on a phone, the loom, the loupe and its caption are in full view together" {
