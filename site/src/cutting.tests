@@ -1,6 +1,9 @@
 import test_tabs { BrowserTab, wait }
 import ./weaving/cartoon { Cartoon, Crossing }
-import ./gestures { color_near, drag, dye_shown, loom, open_loom, open_red_box, pixel_of, point }
+import ./gestures {
+  color_near, drag, dye_shown, is_reddish, is_shadowed_wall, loom, open_loom, open_red_box,
+  pixel_of, point,
+}
 
 with test_tabs
 
@@ -71,7 +74,7 @@ test "a double click cuts the work down, and doesn't put it back" {
 // Whether bright red yarn hides a warp for the height of a row. Yarn that's under one is darker.
 fn is_covered(tab: BrowserTab, warp: Int, row: Int) -> Bool {
   seen = [-3.0, 0.0, 3.0].map(down => color_near(tab, warp, row, down: down))
-  seen.all(it => it.r > 2 * it.g) and seen[1].r > 150
+  seen.all(is_reddish) and seen[1].r > 150
 }
 
 test "a dot covers its warp on both sides, wherever it is, and whether or not it's picked" {
@@ -98,11 +101,26 @@ test "dots at warps 11 and 22 look equally full on the front" {
     tab = gestures.open_red((warp, warp), (21, 21))
     tab.click("Cut it down")
     offsets = [-4.0, -2.0, 0.0, 2.0, 4.0]
-    offsets.flat_map(right => offsets.map(down => {
-      seen = color_near(tab, 64 - warp, 20, right: right, down: down)
-      seen.r > 2 * seen.g
-    }))
+    offsets.flat_map(
+      right => offsets.map(
+        down => is_reddish(color_near(tab, 64 - warp, 20, right: right, down: down))
+      )
+    )
   }) else panic("there are two")
 
   expect first == second and not first.has(false)
+}
+
+test "a line of one warp shows between two slits of 24 rows, which show the wall" {
+  set_time_limit(120s)
+  tab = gestures.open_red((41, 41), (11, 34))
+  tab.type("Slit limit", "24")
+  tab.click("Cut it down")
+  for right in [-6.0, 6.0] {
+    expect is_shadowed_wall(color_near(tab, 23, 22, right: right))
+  }
+
+  for row in 10..34 {
+    expect [-3.0, 0.0, 3.0].all(right => is_reddish(color_near(tab, 23, row, right: right)))
+  }
 }

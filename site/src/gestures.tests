@@ -96,6 +96,16 @@ pub fn drag(tab: BrowserTab, path: [(Int, Int)]) {
 // A slit is nearly black, even at its tips, where it's blended with the wool.
 pub fn is_hole(seen: TestColor) -> Bool { max(seen.r, seen.b) < 40 }
 
+// Whether this is the wall's color, (235, 227, 214), in a shadow that leaves it far from black.
+pub fn is_shadowed_wall(seen: TestColor) -> Bool {
+  110 <= seen.r <= 190
+    and (seen.g - seen.r * 227 / 235).abs() <= 3
+    and (seen.b - seen.r * 214 / 235).abs() <= 3
+}
+
+// This is true of madder in any light, and never of undyed wool, linen, wood or the wall.
+pub fn is_reddish(seen: TestColor) -> Bool { seen.r > 2 * seen.g }
+
 pub fn nearest_dye(seen: TestColor, among: [Dye] = Dye.all) -> Dye {
   among.min_by(
     dye => (seen.r - dye.red).pow(2) + (seen.g - dye.green).pow(2) + (seen.b - dye.blue).pow(2)
