@@ -1,6 +1,6 @@
 import test_tabs { becomes_true }
-import ./weaving/cartoon { Crossing, crossings_where }
-import ./gestures { is_hole, nearest_dye, open_loom, open_painting }
+import ./weaving/cartoon { Cartoon, Crossing, crossings_where }
+import ./gestures { is_hole, is_reddish, is_shadowed_wall, nearest_dye, open_loom, open_painting }
 import ./pictures { Picture }
 import ./weaving/sketches { ragged, ragged_dyes }
 import ./weaving/tapestry
@@ -63,4 +63,35 @@ test "the saved picture mirrors every crossing and slit, and no tail hides one" 
   })
 
   expect slits.size > 100 and wrong_gaps == []
+}
+
+test "slits of every length show the wall, and leave a crossing half its width" with test_tabs {
+  set_time_limit(120s)
+
+  // The line that's n rows long is on warp 2n, and starts at the bottom edge.
+  var painted = Cartoon(ground: :gall)
+  painted.paint(crossings_where((warp, row) => warp % 2 == 0 and row < warp / 2 <= 24), :madder)
+  tab = open_painting(painted)
+  tab.type("Slit limit", "24")
+  tab.click("Cut it down")
+  tab.click("Save a picture")
+  expect becomes_true(10s, () => tab.downloads().size == 1)
+  picture = Picture(tab.downloads()[0].body)
+
+  var gapes = List<Int>()
+  for rows in 2..=24 {
+    // A crossing is 24 pixels wide.
+    left = 1644 - 48 * rows
+    for row in 0..rows {
+      across = List.filled_by(24, step => picture.color_at(left + step, 1328 - 16 * row))
+      expect across.count(is_reddish) >= 12
+    }
+
+    middle = List.filled_by(48, step => picture.color_at(left - 12 + step, 1336 - 8 * rows))
+    expect is_shadowed_wall(middle[12]) and is_shadowed_wall(middle[36])
+    gapes.push(middle.count(is_shadowed_wall))
+  }
+
+  // The longer a slit is, the wider it gapes.
+  expect gapes == gapes.sorted() and gapes[0] < gapes[22]
 }
