@@ -87,7 +87,9 @@ tested:
 - A long seam isn't hooked in every row. It gets the fewest hooks that keep to the limit, evenly
   spaced and centered. A limit of 0 hooks every row.
 - A seam goes on for as long as the colors on its two sides differ, even if those colors change.
-- The longer a slit is, the wider it gapes. One of a single row shows only under *Mark*.
+- The longer a slit is, the wider it gapes, but every crossing keeps at least half of its width. On
+  the hanging work and in the saved picture, the shadowed wall shows through it.
+- A slit of a single row shows only under *Mark*.
 - All the yarns in a row travel the same way. A yarn goes on into the next row if its color touches
   there, even at a corner, and it can get to the start by floating past six warps at most. Otherwise
   a new bobbin starts. A row's passes are taken in the order that they're woven, and each goes to

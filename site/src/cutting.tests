@@ -26,7 +26,7 @@ test "cutting down shows the mirror image, and turning it over shows the back ag
 // Whether there's a hole in this row of the front, on the right of the box.
 fn gapes(tab: BrowserTab, row: Int) -> Bool {
   ((left, y), (right, _)) = (pixel_of(tab, 53, row), pixel_of(tab, 54, row))
-  tab.color_at(loom(), (left + right) / 2.0, y).r < 40
+  is_shadowed_wall(tab.color_at(loom(), (left + right) / 2.0, y))
 }
 
 test "a slit shows on the front, until a lower limit hooks it shut" {
@@ -123,4 +123,15 @@ test "a line of one warp shows between two slits of 24 rows, which show the wall
   for row in 10..34 {
     expect [-3.0, 0.0, 3.0].all(right => is_reddish(color_near(tab, 23, row, right: right)))
   }
+}
+
+test "where no turn hides it, a slit on the back shows the wall too, until it's back on the loom" {
+  tab = open_red_box()
+  for button in ["Cut it down", "Turn it over"] { tab.click(button) }
+
+  // This tip is narrower than a pixel, so the red wool tints the wall.
+  tip = color_near(tab, 9, 29, right: 6.0)
+  expect [tip.r, tip.g, tip.b].all(channel => 110 <= channel <= 190)
+  tab.click("Back to the loom")
+  expect gestures.is_hole(color_near(tab, 9, 29, right: 6.0))
 }

@@ -1,6 +1,6 @@
 import test_tabs { becomes_true }
 import ./weaving/cartoon { Cartoon, Crossing, crossings_where }
-import ./gestures { is_hole, is_reddish, is_shadowed_wall, nearest_dye, open_loom, open_painting }
+import ./gestures { is_reddish, is_shadowed_wall, nearest_dye, open_loom, open_painting }
 import ./pictures { Picture }
 import ./weaving/sketches { ragged, ragged_dyes }
 import ./weaving/tapestry
@@ -58,7 +58,7 @@ test "the saved picture mirrors every crossing and slit, and no tail hides one" 
   // A slit of one row doesn't gape.
   slits = woven.slits().filter(slit => slit.rows > 1)
   wrong_gaps = crossings_where((gap, row) => {
-    gapes = is_hole(picture.color_at(1644 - 24 * gap, 1328 - 16 * row))
+    gapes = is_shadowed_wall(picture.color_at(1644 - 24 * gap, 1328 - 16 * row))
     gapes != slits.any(slit => slit.gap == gap and slit.bottom <= row < slit.bottom + slit.rows)
   })
 

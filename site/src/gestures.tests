@@ -93,7 +93,7 @@ pub fn drag(tab: BrowserTab, path: [(Int, Int)]) {
   tab.pointer_up()
 }
 
-// A slit is nearly black, even at its tips, where it's blended with the wool.
+// On the loom, a slit is nearly black, even at its tips, where it's blended with the wool.
 pub fn is_hole(seen: TestColor) -> Bool { max(seen.r, seen.b) < 40 }
 
 // Whether this is the wall's color, (235, 227, 214), in a shadow that leaves it far from black.

@@ -1,5 +1,5 @@
 import test_tabs { css }
-import ./gestures { color_near, drag, dye_shown, is_hole, open_loom, open_red_box }
+import ./gestures { color_near, drag, dye_shown, is_shadowed_wall, open_loom, open_red_box }
 import ./weaving/sketches { ragged, sketch }
 
 with test_tabs
@@ -141,9 +141,9 @@ test "undo goes back 200 changes, and starts afresh after a reload" {
 test "the highest limit, set in one tab, reaches a tapestry that's hanging in another" {
   (hanging, other) = (open_red_box(), open_loom())
   hanging.click("Cut it down")
-  expect not is_hole(color_near(hanging, 53, 22, right: 6.0))
+  expect not is_shadowed_wall(color_near(hanging, 53, 22, right: 6.0))
   other.press_in("Slit limit", "end")
   expect other.is_visible("24 rows")
   expect hanging.texts(css(".totals div"))[2] == "Hooks 0"
-  expect is_hole(color_near(hanging, 53, 22, right: 6.0))
+  expect is_shadowed_wall(color_near(hanging, 53, 22, right: 6.0))
 }

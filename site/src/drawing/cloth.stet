@@ -3,7 +3,7 @@ import browser
 import ../weaving/bobbins { Bobbin }
 import ../weaving/cartoon { Cartoon }
 import ../weaving/passes { Pass }
-import ../weaving/seams { SlitLimit }
+import ../weaving/seams { SlitLimit, max_slit_limit }
 import ../weaving/sides { Side }
 import ../weaving/tapestry { Slit, Tapestry }
 import ./layers { Pen }
@@ -34,7 +34,7 @@ fn Cloth.draw(self, woven: Tapestry) {
   for pass in face { draw_depth(@picture, pass) }
   for pass in face { @yarn.draw(@picture, pass) }
   @draw_wraps(@picture, woven.bobbins)
-  for slit in woven.slits() { draw_slit(@picture, slit, @side) }
+  for slit in woven.slits() { cut_slit(@picture, slit, @side) }
 
   // This is why weavers work from the back: all the untidy parts stay on their side.
   if @side == :back {
@@ -65,16 +65,20 @@ fn draw_depth(pen: Pen, pass: Pass) {
   pen.fill_rect(left, top, width, row_step)
 }
 
-// The longer a slit is, the wider it gapes.
-fn draw_slit(pen: Pen, slit: Slit, side: Side) {
+// A slit is a hole, which shows whatever the cloth is laid on. The longer it is, the wider it gapes,
+// but even the longest takes only a fifth of the crossing on each side.
+fn cut_slit(pen: Pen, slit: Slit, side: Side) {
   x = if side == :back { gap_x(slit.gap) } else { layout.stage_width - gap_x(slit.gap) }
   bottom = row_y(slit.bottom) + row_step / 2.0
   length = F64(slit.rows) * row_step
-  bulge = 1.7 * F64(slit.rows - 1).sqrt()
-  pen.fill_style = "#17110e"
+  bulge = 0.4 * layout.warp_step * (F64(slit.rows - 1) / F64(max_slit_limit - 1)).pow(0.25)
+  pen.save()
+  pen.global_composite_operation = :destination_out
+  pen.fill_style = "black"
   pen.begin_path()
   pen.move_to(x, bottom)
   pen.quadratic_curve_to(x - bulge, bottom - length / 2.0, x, bottom - length)
   pen.quadratic_curve_to(x + bulge, bottom - length / 2.0, x, bottom)
   pen.fill()
+  pen.restore()
 }

@@ -11,6 +11,10 @@ const top_beam = 18.0
 const bottom_beam = stage_height - top_beam - beam_thickness
 
 pub fn draw(pen: Pen) {
+  // This is the dark that's seen through a slit.
+  pen.fill_style = "#17110e"
+  pen.fill_rect(layout.cloth_left, layout.cloth_top, layout.cloth_width, layout.cloth_height)
+
   for left in [16.0, stage_width - 16.0 - post_thickness] {
     // This swaps x and y, so that a post is a beam stood on end.
     pen.save()

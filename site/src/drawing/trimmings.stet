@@ -32,6 +32,10 @@ fn draw_shadow(pen: Pen) {
   pen.shadow_offset_y = 24
   pen.fill_rect(cloth_left + 5.0, cloth_top + 5.0, cloth_width - 10.0, layout.cloth_height - 10.0)
   pen.restore()
+
+  // This is the wall in that shadow, which is seen through a slit.
+  pen.fill_style = "#918c84"
+  pen.fill_rect(cloth_left, cloth_top, cloth_width, layout.cloth_height)
 }
 
 fn draw_cord(pen: Pen) {
