@@ -135,3 +135,23 @@ test "where no turn hides it, a slit on the back shows the wall too, until it's 
   tab.click("Back to the loom")
   expect gestures.is_hole(color_near(tab, 9, 29, right: 6.0))
 }
+
+// Reads across the middle of the stage, and says of each place that has cloth whether it's red.
+fn reds_across(tab: BrowserTab) -> List<Bool> {
+  seen = List.filled_by(16, step => color_near(tab, 1 + 4 * step, 36, right: 6.0))
+  seen.filter(it => it.a == 255).map(is_reddish)
+}
+
+test "while the cloth turns, each side is the right way round" {
+  set_time_limit(120s)
+  tab = gestures.open_red((1, 32), (1, 72), is_still: false)
+  tab.click("Cut it down")
+
+  // The cutting takes 2.2 seconds, and the turn 1.2 more.
+  wait(2.6s)
+  early = reds_across(tab)
+  wait(0.4s)
+  late = reds_across(tab)
+  for seen in [early, late] { expect seen.size < 16 and seen.has(true) and seen.has(false) }
+  expect early == early.sorted().reversed() and late == late.sorted()
+}
