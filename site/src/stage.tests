@@ -121,3 +121,24 @@ test "each dye shows its own color as paint, on the back and on the front" {
   expect not is_bare(tab, 2, 60)
   expect numbers.map(n => blended_dye(tab, 5 * n + 2, 60 + n % 2)) == Dye.all
 }
+
+fn is_above_box(tab: BrowserTab, dye: Dye) -> Bool {
+  [61, 63].any(row => List.filled_by(44, step => dye_shown(tab, 10 + step, row)).has(dye))
+}
+
+test "the moving bobbin carries the color that it's weaving" {
+  set_time_limit(120s)
+  dye = each(Dye.madder, Dye.indigo)
+  tab = gestures.open_painting(sketch([]), is_still: false)
+  wait(8s)
+  for button in ["Box", dye.label] { tab.click(button) }
+  drag(tab, [(10, 20), (49, 59)])
+  tab.hover("Mark")
+
+  // The box takes 4.2 seconds. Near the end, the bobbin's yarn is above it, over undyed cloth.
+  wait(3.8s)
+  expect not is_bare(tab, 30, 50) and (is_bare(tab, 11, 59) or is_bare(tab, 49, 59))
+  expect is_above_box(tab, dye)
+  wait(2s)
+  expect not is_above_box(tab, dye)
+}
