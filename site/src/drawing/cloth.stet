@@ -65,8 +65,8 @@ fn draw_depth(pen: Pen, pass: Pass) {
   pen.fill_rect(left, top, width, row_step)
 }
 
-// A slit is a hole, which shows whatever the cloth is laid on. The longer it is, the wider it gapes,
-// but even the longest takes only a fifth of the crossing on each side.
+// A slit is a hole, which shows whatever the cloth is laid on. The longer it is, the wider it
+// gapes, but even the longest takes only a fifth of the crossing on each side.
 fn cut_slit(pen: Pen, slit: Slit, side: Side) {
   x = if side == :back { gap_x(slit.gap) } else { layout.stage_width - gap_x(slit.gap) }
   bottom = row_y(slit.bottom) + row_step / 2.0
