@@ -8,17 +8,10 @@ has only been tried in Chromium.
     stet prove --thorough             # proves the claims
     stet test --thorough --scripts    # runs the tests, which need Node 22.15 and Chromium
 
-## Questions for the owner
+## A question for the owner
 
-1. **Should *Start from* ask first, or Undo outlast a reload?** Today it replaces the painting at
-   once. Undo brings that back, but not after a reload or a stroke in another tab.
-2. **Should an interrupted touch keep its stroke?** Today it's dropped. That suits a palm that the
-   device rejects, but an incoming call loses the stroke too.
-3. **Does the work have to hold together on a real loom?** The rules allow a yarn of one crossing
-   that only lies on the back of its warp, and would fall off. The lengths allow nothing for a hook,
-   so yarn that's cut to them may run short. The alternative is a wrap, and a length for each hook.
-4. **Should every slit show without *Mark*?** One of a single row has no width, and on the back the
-   turns hide most of any slit. They could be drawn wider, which would speckle each slanting edge.
+**Should a thin slanting line be wrapped too?** If it moves one warp in each row, its crossings all
+go over, or all go under. It has two or more, so it isn't wrapped, but it may still lie loose.
 
 ## Using it
 
@@ -39,9 +32,9 @@ another tab paints.
 mine*, or Escape, changes nothing. *Replace it* is one step to undo.
 
 A stroke follows only the device that began it. If it's under way when the page is hidden or left,
-it's finished and saved. If the browser has no room, the page says so, and tries again only at the
-next change. A saved painting that can't be read is set aside before it's saved over, under a key
-that ends in `painting.unread`.
+it's finished and saved. An interrupted touch drops its stroke. If the browser has no room, the page
+says so, and tries again only at the next change. A saved painting that can't be read is set aside
+before it's saved over, under a key that ends in `painting.unread`.
 
 ## The rules, and what's proved
 
@@ -57,22 +50,30 @@ These are proved for every painting and every limit.
 | A seam, where two colors meet along a vertical line, gets no hook unless it's longer than the limit. | tapestry.stet, seams.stet |
 | Two hooks in one seam are more rows apart than the limit, so no hook could be left out. | tapestry.stet, seams.stet |
 | The front is the exact mirror image of the painted grid, with one yarn at each crossing. | sides.stet |
-| Over and under alternate along each row and up each warp, and are swapped on the other side. | sides.stet |
+| Apart from wraps, over and under alternate along each row and up each warp, and are swapped on the other side. | sides.stet |
+| Each yarn has two crossings or more, or is listed as a wrap. No other yarn is listed. | bobbins.stet |
 | A bobbin has one color. Each of its passes touches the one in the row below, after a float of six warps at most. | bobbins.stet |
 | No bobbin starts where a yarn that ends in the row below could have gone on. | tapestry.stet, bobbins.stet |
 | The bobbin that's looked up for a crossing is the one whose yarn is there. | tapestry.stet |
 | Each bobbin is listed with its own color and rows, and with the length that the estimate below gives. Those lengths add up to the total. | bobbins.stet, tally.stet |
-| Each color that was used is listed once, with the count and length of its own bobbins. Picking a line of either list gives just its bobbins. | tally.stet |
+| Every hook joins two bobbins, and is counted in the lengths of just those. | hook_count.stet, tally.stet |
+| Each color that was used is listed once, with the count and length of its own bobbins. Those lengths add up to the total too. Picking a line of either list gives just its bobbins. | tally.stet |
 | A picked yarn's passes are mirrored on the front, and unchanged on the back. | sides.stet |
 | Weaving always ends, and never panics. Nor does listing a side's passes, the hooks or the slits panic. | tapestry.stet, sides.stet |
 
-The proofs end at the lists of passes, hooks, slits and yarn that are handed to the canvas and the
-views. They don't rule out a panic in the tools, the lists of yarn or the drawing. These are only
+It's also proved, in site/src/app.stet, that *Start from* replaces the painting only after a yes, or
+after a check has found it to be one of the four pictures. That check is only tested, and so are the
+question's words and buttons.
+
+The proofs end at the lists of passes, wraps, hooks, slits and yarn that are handed to the canvas and
+the views. They don't rule out a panic in the tools, the lists of yarn or the drawing. These are only
 tested:
 
-- **What's drawn.** Page tests read every crossing and gap of one saved picture. From the loom, the
-  hanging work, *Mark*, the tool's outline and the loupe, they read chosen pixels. No test says how
-  the frame, the scissors, the moving bobbin or the cloth in mid-turn should look.
+- **What's drawn.** Page tests read every crossing and gap of one saved picture, and slits of
+  every length in another. From the loom, the hanging work, the cloth in mid-turn, the moving bobbin,
+  *Mark*, the tool's outline and the loupe, they read chosen pixels. No test says how the frame or
+  the scissors should look.
+- **That the loom, the loupe and its caption are in full view together,** on three sizes of phone.
 - **The path of each turn, hook and tail.** Each yarn is followed from end to end, on generated
   paintings.
 - **Which yarn goes on, when several could.** That's compared with a slow model.
@@ -86,10 +87,11 @@ tested:
 - The loom has 64 warps and 72 rows. What isn't painted is woven in undyed wool.
 - A long seam isn't hooked in every row. It gets the fewest hooks that keep to the limit, evenly
   spaced and centered. A limit of 0 hooks every row.
+- A hook may fall on a tail, since a weaver ties the tails off.
 - A seam goes on for as long as the colors on its two sides differ, even if those colors change.
 - The longer a slit is, the wider it gapes, but every crossing keeps at least half of its width. On
   the hanging work and in the saved picture, the shadowed wall shows through it.
-- A slit of a single row shows only under *Mark*.
+- A slit of a single row shows only under *Mark*. On the back, the turns may hide any slit.
 - All the yarns in a row travel the same way. A yarn goes on into the next row if its color touches
   there, even at a corner, and it can get to the start by floating past six warps at most. Otherwise
   a new bobbin starts. A row's passes are taken in the order that they're woven, and each goes to
