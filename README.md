@@ -10,8 +10,9 @@ has only been tried in Chromium.
 
 ## A question for the owner
 
-**Should a thin slanting line be wrapped too?** If it moves one warp in each row, its crossings all
-go over, or all go under. It has two or more, so it isn't wrapped, but it may still lie loose.
+**Should Weave along say when a bobbin that you've already cut needs more yarn?** Painting above your
+place can lengthen a bobbin that began below it. The notice leaves lengths aside, so it says nothing,
+and that yarn would run out early.
 
 ## Using it
 
@@ -35,6 +36,29 @@ A stroke follows only the device that began it. If it's under way when the page 
 it's finished and saved. An interrupted touch drops its stroke. If the browser has no room, the page
 says so, and tries again only at the next change. A saved painting that can't be read is set aside
 before it's saved over, under a key that ends in `painting.unread`.
+
+## Weave along
+
+*Weave along*, on the loom or the hanging work, shows one row's directions beside a numbered loom
+that's woven up through that row. Pick a step to light its pass. Nothing there changes the painting
+or the limit. *Back to the loom*, or a reload, returns to painting.
+
+**Directions** are seen from the back. A row has one step for each pass, in weaving order. A step
+names its bobbin, and then says whichever of these apply: the length to start with or the warp to
+carry it from, the bobbin to hook it around, what to weave or wrap, and that it ends.
+
+**Your place** starts at row 1, and is kept and shared like the painting. *Next row* and the up arrow
+move it up, and *Previous row* and the down arrow move it down. The *Row* field takes a whole number
+from 1 to 72 when you press Enter or leave it, and anything else leaves your place alone.
+
+**Rows below your place count as woven.** If their directions, lengths aside, differ from when you
+last moved or answered, a notice names the lowest. It outlasts a reload, and goes if they match
+again. Until then you can't move, except by answering *Go to row* or *Carry on*. Either accepts the
+new directions.
+
+***Print the pattern*** prints, on white, the slit limit, the yarn by color, the most bobbins in one
+row, the warp, a one-page chart of the back that reads in black and white, and all 72 rows. Each
+warp has half a meter for tying, and isn't in the yarn's total.
 
 ## The rules, and what's proved
 
@@ -96,8 +120,9 @@ tested:
   there, even at a corner, and it can get to the start by floating past six warps at most. Otherwise
   a new bobbin starts. A row's passes are taken in the order that they're woven, and each goes to
   the nearest yarn that's still free, or to the older one in a tie.
-- A bobbin that has just one crossing in all is wrapped once around its warp, and takes 10 mm more.
-  It covers the warp on both sides, and its tails hang on the back. The loupe shows it as a ring.
+- A bobbin whose crossings would all go over, or all under, wraps each of them, at 10 mm each. That's
+  a dot, or a thin line that moves one warp in every row. A wrap covers its warp on both sides, and
+  the loupe shows it as a ring.
 - Warps are 6 mm apart, and rows 4 mm. A bobbin uses 7 mm for each crossing, 4 mm for each turn, 6 mm
   for each warp that it floats past and 50 mm for each of its two tails. Each hook adds 6 mm to each
   of its two bobbins, even at a tail or a wrap. A bobbin is rounded up to a centimeter once, after
