@@ -27,6 +27,11 @@ test "the saved picture mirrors every crossing and slit, and no tail hides one" 
   set_time_limit(120s)
   var painted = ragged(1)
   painted.paint([10, 21, 32, 43, 54].map(warp => Crossing { warp, row: 20 }), :madder)
+  painted.paint(crossings_where((warp, row) => warp < 12 and 40 <= row < 46), :indigo)
+  painted.paint(
+    crossings_where((warp, row) => 41 <= row < 45 and (warp == row - 40 or warp == row - 35)),
+    :madder,
+  )
   tab = open_painting(painted)
   tab.click("Cut it down")
   tab.click("Save a picture")
@@ -42,15 +47,22 @@ test "the saved picture mirrors every crossing and slit, and no tail hides one" 
   expect wrong_crossings == []
 
   // What went over a warp on the back goes under it here. That shades these dyes to 80% or less,
-  // which is darker than any fiber on top. A yarn of one crossing is on top on both sides.
+  // which is darker than any fiber on top. A wrapped yarn is on top on both sides.
   woven = tapestry.weave(painted, 4)
-  lone =
-    woven.bobbins.filter(it => it.passes.sum(pass => pass.width()) == 1).flat_map(it => it.passes)
-  expect Set.of(lone.map(pass => (pass.left + pass.row) % 2)).size == 2
+  loose = woven.bobbins.filter(bobbin => {
+    levels = bobbin.passes.flat_map(
+      pass => List.filled_by(pass.width(), at => (pass.left + at + pass.row) % 2)
+    )
+    Set.of(levels).size == 1
+  })
+
+  wraps = loose.flat_map(it => it.passes)
+  expect wraps.size > loose.size
+  expect Set.of(wraps.map(pass => (pass.left + pass.row) % 2)).size == 2
   wrong_levels = crossings_where((warp, row) => {
     (seen, dye) = (picture.color_at(1656 - 24 * warp, 1328 - 16 * row), painted.at(warp, row))
     is_under = 100 * max(seen.r, seen.b) < 82 * Int(max(dye.red, dye.blue))
-    is_under != ((warp + row) % 2 == 0 and not lone.any(pass => pass.covers(warp, row)))
+    is_under != ((warp + row) % 2 == 0 and not wraps.any(pass => pass.covers(warp, row)))
   })
 
   expect wrong_levels == []

@@ -1,6 +1,7 @@
 import test_tabs { BrowserTab, css }
 import ./weaving/dyes { Dye }
 import ./gestures { nearest_dye, open_red, open_red_box, point }
+import ./weaving/sketches { red_at, slant }
 
 with test_tabs
 
@@ -111,4 +112,12 @@ test "the close-up shows a wrap as a ring, which goes over its warp and behind i
   tab.click("Fine")
   gestures.drag(tab, [(warp, row - 1), (warp - 1, row - 1)])
   expect [15, -15].all(right => yarn_near(tab, right, 12) != :madder)
+}
+
+test "a thin slanting line wraps its warps, until one of its crossings goes under" {
+  tab = gestures.open_painting(red_at(slant))
+  point(tab, 11, 21)
+  expect tab.texts(css("#crossing")) == ["Row 22: bobbin 2 wraps warp 12."]
+  gestures.save_elsewhere(tab, red_at(slant + [(13, 24)]))
+  expect tab.texts(css("#crossing")) == ["Row 22: bobbin 2 goes left over warp 12."]
 }

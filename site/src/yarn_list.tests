@@ -1,6 +1,6 @@
 import test_tabs { BrowserTab, css }
 import ./gestures { dye_shown, open_loom, open_red, open_red_box, start_from }
-import ./weaving/sketches { sketch }
+import ./weaving/sketches { red_at, sketch, slant }
 
 with test_tabs
 
@@ -100,6 +100,15 @@ test "a dot is listed with the yarn for its wrap, and for a hook on each side" {
     "2 Madder red 21 0.13 m",
     "3 Undyed 21–72 23.53 m",
   ]
+}
+
+test "a thin slanting line takes yarn for each of its wraps" {
+  tab = gestures.open_painting(red_at(slant))
+  tab.click("Cut it down")
+  expect lines(tab)[1] == "Madder red 1 0.18 m"
+  expect tab.texts(css(".totals div"))[0] == "Yarn 32.93 m"
+  gestures.save_elsewhere(tab, red_at(slant + [(13, 24)]))
+  expect lines(tab)[1] == "Madder red 1 0.16 m"
 }
 
 test "both halves of the cloth take yarn for each hook between them" {

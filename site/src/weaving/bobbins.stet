@@ -63,30 +63,52 @@ pub spec fn crossing_count(bobbin: Bobbin) -> Int {
   bobbin.passes.sum(pass => pass.right - pass.left + 1)
 }
 
-// One crossing wouldn't hold a yarn in the cloth, so that yarn goes once around its warp.
-pub fn Bobbin.is_wrapped(self) -> Bool {
-  claim result == (crossing_count(self) == 1)
+// Whether plain weave would take a yarn over some warp and under another. On the back, it goes over
+// where the warp and the row add up to an even number.
+pub spec fn goes_over_and_under(bobbin: Bobbin) -> Bool {
+  has_crossing(bobbin, 0) and has_crossing(bobbin, 1)
+}
 
-  @passes.size == 1 and @first_pass().width() == 1
+spec fn has_crossing(bobbin: Bobbin, parity: Int) -> Bool {
+  any pass in bobbin.passes {
+    any warp in pass.left..=pass.right { (warp + pass.row) % 2 == parity }
+  }
+}
+
+// A yarn that stayed on one side of the warps would fall off, so it goes once around each of them.
+pub fn Bobbin.is_wrapped(self) -> Bool {
+  claim result == not goes_over_and_under(self)
+  claim if result {
+    every pass in @passes { pass.left == pass.right }
+  }
+
+  first = @first_pass()
+  @passes.all(
+    pass => pass.width() == 1 and (pass.left + pass.row) % 2 == (first.left + first.row) % 2
+  )
 }
 
 // The passes that are drawn as wraps, and not as going over or under.
 pub fn wraps(wound: [Bobbin]) -> List<Pass> {
-  // No yarn just lies on the cloth, and no other is wrapped.
-  claim every bobbin in wound { crossing_count(bobbin) >= 2 or result.has(bobbin.passes[0]) }
-  claim every pass in result {
-    any bobbin in wound { crossing_count(bobbin) == 1 and bobbin.passes[0] == pass }
+  // Every yarn goes both over and under, or is wrapped at every crossing. No other is wrapped.
+  claim every bobbin in wound {
+    goes_over_and_under(bobbin) or every pass in bobbin.passes { result.has(pass) }
   }
 
-  wound.filter_map(bobbin => if bobbin.is_wrapped() { bobbin.first_pass() } else { none })
+  claim every pass in result {
+    pass.left == pass.right
+      and any bobbin in wound { not goes_over_and_under(bobbin) and bobbin.passes.has(pass) }
+  }
+
+  wound.flat_map(bobbin => if bobbin.is_wrapped() { bobbin.passes } else { [] })
 }
 
-// The README's estimate before hooks, with its own figures: tails, a wrap, crossings, turns and
+// The README's estimate before hooks, with its own figures: tails, wraps, crossings, turns and
 // floats.
 pub spec fn estimated_millimeters(bobbin: Bobbin) -> Int {
   woven = bobbin.passes
   2 * 50
-    + (if crossing_count(bobbin) < 2 { 10 } else { 0 })
+    + (if goes_over_and_under(bobbin) { 0 } else { 10 * crossing_count(bobbin) })
     + woven.sum(pass => 7 * (pass.right - pass.left + 1))
     + range_list(1, woven.size).sum(index => 4 + 6 * warps_floated(woven[index - 1], woven[index]))
 }
@@ -96,7 +118,7 @@ pub fn Bobbin.millimeters(self) -> Int {
   claim result == estimated_millimeters(self)
 
   var total = 2 * tail_length + @passes.sum(pass => pass.width() * yarn_per_crossing)
-  if @is_wrapped() { total += yarn_per_wrap }
+  if @is_wrapped() { total += @passes.size * yarn_per_wrap }
   spec unturned = total
   for index in 1..@passes.size {
     invariant total

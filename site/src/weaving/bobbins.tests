@@ -35,6 +35,14 @@ test "a slanting line is one yarn, but areas that don't touch are two" {
   expect red_bobbins(["r", ".", "r"]).size == 2
 }
 
+test "a thin line is wrapped at each crossing if it moves one warp in every row" {
+  expect wraps(red_bobbins(["..r", ".r.", "r.."])).size == 3
+  expect wraps(red_bobbins([".r..", "..r.", "...r"])).size == 3
+  expect wraps(red_bobbins([".r", "r.", ".r", "r."])).size == 4
+  expect wraps(red_bobbins(["..r", "..r", ".r.", "r.."])) == []
+  expect wraps(red_bobbins(["..rr", ".r..", "r..."])) == []
+}
+
 test "a yarn floats past six warps, but not seven" {
   expect red_bobbins(["r", "rrrrrrr"]).size == 1
   expect red_bobbins(["r", "rrrrrrrr"]).size == 2
@@ -59,7 +67,10 @@ fn weave_by_hand(painted: Cartoon) -> List<Yarn> {
   }
 
   for edit yarn in yarns {
-    if yarn.passes.sum(pass => pass.right - pass.left + 1) == 1 { yarn.millimeters += 10 }
+    overs = yarn.passes.flat_map(
+      pass => List.filled_by(pass.right - pass.left + 1, at => (pass.left + at + pass.row) % 2 == 0)
+    )
+    if not (overs.has(true) and overs.has(false)) { yarn.millimeters += 10 * overs.size }
   }
 
   yarns

@@ -17,6 +17,15 @@ pub fn sketch(lines: [Str]) -> Cartoon {
   painted
 }
 
+// Plain cloth with red at some (warp, row) crossings, which count from 1.
+pub fn red_at(crossings: [(Int, Int)]) -> Cartoon {
+  var painted = Cartoon()
+  painted.paint(crossings.map(((warp, row)) => Crossing { warp: warp - 1, row: row - 1 }), :madder)
+  painted
+}
+
+pub const slant: List<(Int, Int)> = [(11, 21), (12, 22), (13, 23)]
+
 pub data Patch { from: Crossing, to: Crossing, dye: Dye }
 
 // Overlapping boxes give seams of every length, and areas that split and join.
