@@ -9,6 +9,7 @@
 
 /* The stage is as large as the window's height allows, with the controls beside it. */
 .studio {
+  --wall: #1f1815;
   display: grid;
   grid-template:
     "stage ." 1fr
@@ -20,11 +21,11 @@
   column-gap: 1.5rem;
   min-height: 100dvh;
   padding: 1rem 1.25rem;
-  background: #1f1815 radial-gradient(ellipse at 36% 35%, #ffe6c824, #ffe6c800 75%);
+  background: var(--wall) radial-gradient(ellipse at 36% 35%, #ffe6c824, #ffe6c800 75%);
   transition: background-color 0.6s;
 }
 
-.studio.light { --border: #d8ccb8; background-color: #ebe3d6 }
+.studio.light { --border: #d8ccb8; --wall: #ebe3d6 }
 
 .studio > header { grid-area: title; display: flex; align-items: center; justify-content: space-between }
 h1 { margin: 0 0 0.3rem; font-size: 2rem; font-weight: 500 }
@@ -45,23 +46,34 @@ h1 { margin: 0 0 0.3rem; font-size: 2rem; font-weight: 500 }
 .panel { grid-area: panel; display: flex; flex-direction: column; gap: 0.7rem; min-width: 0 }
 .panel > p { margin: 0 }
 .edits { display: flex; gap: 0.15rem }
-.main-step { height: 2.9rem; margin-top: 0.2rem; font-size: 1.05rem; font-weight: 600 }
+.main-steps { display: flex; gap: 0.6rem; margin-top: 0.2rem }
+.main-steps button { flex: 1; height: 2.9rem; font-size: 1.05rem; font-weight: 600 }
 
 @media (max-width: 640px), (max-aspect-ratio: 9 / 10) {
   .studio {
     grid-template: "title" auto "stage" auto "panel" 1fr / minmax(0, 1fr);
-    padding: 0.75rem;
+    padding: 0.3rem 0.75rem 0;
   }
 
   h1 { font-size: 1.6rem }
-  .stage { position: static; height: auto; margin: 0 -0.5rem 0.6rem }
-  .panel { justify-self: center; width: min(100%, 26rem) }
+  .stage { position: static; height: auto; margin: 0 -0.5rem 0.4rem }
+  .panel { justify-self: center; gap: 0.4rem; width: min(100%, 26rem) }
 
   /* The loupe goes just below the loom, and the introduction makes way for the yarns and tools. */
   .panel > figure { order: -1 }
-  .panel > figure > canvas { max-width: 18rem; margin-inline: auto }
-  .introduction, .main-step { order: 1 }
+  .panel > figure > canvas { max-width: 18rem; max-height: 8.25rem; margin-inline: auto }
+  .introduction, .main-steps { order: 1 }
 
-  .main-step { position: sticky; bottom: 0.6rem; z-index: 3; box-shadow: 0 2px 14px #0008 }
+  /* This bar reaches the bottom of the screen, and hides whatever scrolls behind it. */
+  .main-steps {
+    position: sticky;
+    bottom: 0;
+    z-index: 3;
+    margin: auto -0.75rem 0;
+    padding: 0.4rem 0.75rem 0.6rem;
+    background-color: var(--wall);
+    transition: background-color 0.6s;
+  }
+
   html { scroll-padding-bottom: 4.5rem }
 }

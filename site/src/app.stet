@@ -32,7 +32,7 @@ view Page() {
     <Stage/>
     <div class="panel">
       if cutting.is_down { <Finished/> } else { <Workbench/> }
-      <MainStep/>
+      <div class="main-steps"><MainStep/></div>
     </div>
     <dialog.ConfirmDialog/>
     <toasts.ToastList/>

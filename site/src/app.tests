@@ -24,6 +24,14 @@ test "on a phone, Cut it down doesn't cover the loupe, or the tools" {
   expect tools.y + tools.height <= button.y and button.y + button.height <= 800.0
 }
 
+test "on a phone, Undo is on the first screen, and nothing peeks out below Cut it down" {
+  tab = open_loom()
+  tab.resize(390, 800)
+  (undo, bar) = (tab.bounding_box("Undo"), tab.bounding_box(css(".main-steps")))
+  expect undo.y + undo.height <= bar.y
+  expect (bar.x, bar.width, bar.y + bar.height) == (0.0, 390.0, 800.0)
+}
+
 test "on a phone, the loom, the loupe and its caption are in full view together" {
   set_time_limit(120s)
   (width, height) = each((390, 800), (360, 640), (430, 930))
