@@ -1,9 +1,10 @@
 // Ways for page tests to use the loom, and to read what its canvas shows. The positions are worked
 // out here and not taken from drawing/layout, so that a mistake there can't cancel itself out.
 import test_tabs { BrowserTab, TestColor, css, open_blank_tab }
-import ./weaving/cartoon { Cartoon, crossings_where }
+import ./weaving/cartoon { Cartoon }
 import ./weaving/dyes { Dye }
 import ./weaving/letters
+import ./weaving/sketches { red_box }
 import ./weaving/strokes { Width }
 
 pub fn loom() -> Text { css("#stage") }
@@ -25,12 +26,7 @@ pub fn open_painting(painted: Cartoon, is_still: Bool = true) -> BrowserTab {
 
 // Opens plain cloth with a red box on it. As in the loupe, these warps and rows count from 1.
 pub fn open_red(warps: (Int, Int), rows: (Int, Int), is_still: Bool = true) -> BrowserTab {
-  var painted = Cartoon()
-  painted.paint(
-    crossings_where((warp, row) => warps.0 <= warp + 1 <= warps.1 and rows.0 <= row + 1 <= rows.1),
-    :madder,
-  )
-  open_painting(painted, is_still: is_still)
+  open_painting(red_box(warps: warps, rows: rows), is_still: is_still)
 }
 
 // Saves a painting as another tab would.

@@ -1,6 +1,6 @@
 // Ways for tests to make cartoons.
 import random
-import ./cartoon { Cartoon, Crossing }
+import ./cartoon { Cartoon, Crossing, crossings_where }
 import ./dyes { Dye }
 import ./shapes
 
@@ -25,6 +25,19 @@ pub fn red_at(crossings: [(Int, Int)]) -> Cartoon {
 }
 
 pub const slant: List<(Int, Int)> = [(11, 21), (12, 22), (13, 23)]
+
+// Paints a red box, whose warps and rows count from 1.
+pub fn red_box(
+  warps: (Int, Int) = (11, 15),
+  rows: (Int, Int) = (21, 30),
+  take over: Cartoon = Cartoon(),
+) -> Cartoon {
+  over.paint(
+    crossings_where((warp, row) => warps.0 <= warp + 1 <= warps.1 and rows.0 <= row + 1 <= rows.1),
+    :madder,
+  )
+  over
+}
 
 pub data Patch { from: Crossing, to: Crossing, dye: Dye }
 
@@ -53,5 +66,12 @@ pub fn ragged(seed: u16) -> Cartoon {
     for warp, dye in line { painted.paint([Crossing { warp, row }], dye) }
   }
 
+  painted
+}
+
+// Each crossing has one of three colors, at random.
+pub fn speckled() -> Cartoon {
+  var rng = random.new(1), painted = Cartoon()
+  for crossing in cartoon.all_crossings() { painted.paint([crossing], ragged_dyes[rng.below(3)]) }
   painted
 }
