@@ -1,0 +1,63 @@
+import ./cartoon { Cartoon }
+import ./seams { SlitLimit }
+import ./sketches { Patch, patchwork, ragged, red_at, red_box, slant }
+import ./tapestry { Tapestry, weave }
+import ./wording
+
+fn rows_of(painted: Cartoon, limit: SlitLimit = 4) -> Directions {
+  directions.for_weaving(weave(painted, limit))
+}
+
+fn woven_to(row: Row, rows: Directions) -> Progress {
+  var progress = Progress()
+  progress.move_to(row, rows)
+  progress
+}
+
+test "the row at my place isn't woven yet, and the one below it is" {
+  (plain, boxed) = (rows_of(Cartoon()), rows_of(red_box()))
+  expect [0, 20, 21, 71].map(row => woven_to(row, plain).changed_row(boxed)) == [none, none, 20, 20]
+}
+
+test "painting above my place can change a wrap or an end below it" {
+  longer = rows_of(red_at(slant + [(13, 24)]))
+  expect woven_to(23, rows_of(red_at(slant))).changed_row(longer) == 20
+  expect woven_to(30, rows_of(red_box())).changed_row(rows_of(red_box(rows: (21, 31)))) == 29
+}
+
+test "no move is made until a change is accepted" {
+  hooked = rows_of(red_box(), limit: 0)
+  var progress = woven_to(25, rows_of(red_box()))
+  progress.move_to(each(0, 20, 25, 26), hooked)
+  expect (progress.place(), progress.changed_row(hooked)) == (25, 20)
+  progress.accept(25, hooked)
+  progress.move_to(26, hooked)
+  expect (progress.place(), progress.changed_row(hooked)) == (26, none)
+}
+
+// Each row's words, without its lengths, which are the only ones with a point inside them.
+fn words_of(woven: Tapestry) -> List<Text> {
+  directions.for_weaving(woven).map(steps => {
+    text = steps.map(step => wording.sentences(woven, step)).join(" ")
+    text.words().list().filter(word => word.ends_with(".") or not word.has('.')).join(" ")
+  })
+}
+
+test "the row that's named is the lowest whose words differ, lengths aside" (
+  patches: List<Patch>,
+  added: Patch,
+  limits: (SlitLimit, SlitLimit),
+  place: Row,
+) {
+  before = weave(patchwork(patches), limits.0)
+  after = weave(patchwork(patches + [added]), limits.1)
+  (followed, newest) = (words_of(before), words_of(after))
+  progress = woven_to(place, directions.for_weaving(before))
+  expect progress.changed_row(directions.for_weaving(after))
+    == List.filled_by(place, row => followed[row] == newest[row]).find(false)
+}
+
+test "progress reads back as it was saved" (seed: u16, place: Row) {
+  progress = woven_to(place, rows_of(ragged(seed)))
+  expect json.try_decode<Progress>(json.encode(progress)) == progress
+}
