@@ -44,10 +44,13 @@ h1 { margin: 0 0 0.3rem; font-size: 2rem; font-weight: 500 }
 .stage .paintable { cursor: crosshair; touch-action: none }
 
 .panel { grid-area: panel; display: flex; flex-direction: column; gap: 0.7rem; min-width: 0 }
+.along .panel { min-height: min(100dvh - 5rem, 40rem) }
 .panel > p { margin: 0 }
 .edits { display: flex; gap: 0.15rem }
 .main-steps { display: flex; gap: 0.6rem; margin-top: 0.2rem }
-.main-steps button { flex: 1; height: 2.9rem; font-size: 1.05rem; font-weight: 600 }
+.main-steps button { flex: 1; height: 2.9rem; padding-inline: 0.4rem; font-size: 1.05rem; font-weight: 600 }
+.main-steps button:not(.primary) { border: 1px solid #8886; background: #fff2 }
+.main-steps button:not(.primary):hover { background: #fff4 }
 
 @media (max-width: 640px), (max-aspect-ratio: 9 / 10) {
   .studio {
@@ -58,6 +61,7 @@ h1 { margin: 0 0 0.3rem; font-size: 2rem; font-weight: 500 }
   h1 { font-size: 1.6rem }
   .stage { position: static; height: auto; margin: 0 -0.5rem 0.4rem }
   .panel { justify-self: center; gap: 0.4rem; width: min(100%, 26rem) }
+  .along .panel { min-height: auto }
 
   /* The loupe goes just below the loom, and the introduction makes way for the yarns and tools. */
   .panel > figure { order: -1 }

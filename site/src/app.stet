@@ -2,6 +2,7 @@ import icons { Icon }
 import widgets/dialog
 import widgets/toasts
 import widgets/tooltips
+import ./along
 import ./cutting
 import ./edits { Edits }
 import ./finished { Finished }
@@ -9,6 +10,7 @@ import ./help { Help }
 import ./keys
 import ./loupe { Loupe }
 import ./paint_box { ToolPicker, YarnPicker }
+import ./row_guide { RowGuide }
 import ./slit_control { SlitControl }
 import ./stage { Stage }
 import ./work
@@ -26,13 +28,14 @@ view Page() {
     class="studio"
     class.light={@is_lit}
     class.dark={not @is_lit}
+    class.along={along.is_open}
     on.keydown={keys.run_shortcut(event)}
   >
     <header><h1>"Woven from the Back"</h1><Help/></header>
     <Stage/>
     <div class="panel">
-      if cutting.is_down { <Finished/> } else { <Workbench/> }
-      <div class="main-steps"><MainStep/></div>
+      if along.is_open { <RowGuide/> } else if cutting.is_down { <Finished/> } else { <Workbench/> }
+      <MainSteps/>
     </div>
     <dialog.ConfirmDialog/>
     <toasts.ToastList/>
@@ -51,15 +54,38 @@ view Workbench() {
   <SlitControl/>
 }
 
-view MainStep() {
-  fn take_step(event: PointerEvent) {
+view MainSteps() {
+  fn change_screen(event: PointerEvent, change: fn()) {
     // The second half of a double click would undo the first.
     if event.click_count == 2 { return }
-    if cutting.is_down { cutting.return_to_loom() } else { cutting.cut_down() }
+    change()
     Window.scroll_into_view("stage")
   }
 
-  <button class="primary main-step" on.click={take_step(event)}>
-    if cutting.is_down { "Back to the loom" } else { <Icon name={icons.scissors}/>"Cut it down" }
-  </button>
+  fn take_step() {
+    if along.is_open {
+      along.close()
+    } else if cutting.is_down {
+      cutting.return_to_loom()
+    } else {
+      cutting.cut_down()
+    }
+  }
+
+  <div class="main-steps">
+    if not along.is_open {
+      <button on.click={change_screen(event, () => along.open())}>"Weave along"</button>
+    }
+    <button
+      class="main-step"
+      class.primary={not along.is_open}
+      on.click={change_screen(event, () => take_step())}
+    >
+      if along.is_painting {
+        <Icon name={icons.scissors}/>"Cut it down"
+      } else {
+        "Back to the loom"
+      }
+    </button>
+  </div>
 }

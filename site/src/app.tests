@@ -84,8 +84,9 @@ test "all that the page saves is in the one area that outlasts a crash" {
   set_time_limit(120s)
   tab = gestures.open_red_box()
   tab.type("Slit limit", "9")
+  for button in ["Weave along", "Next row", "Back to the loom"] { tab.click(button) }
   tab.run_random_steps(20)
   other_areas = TabStorageArea.all.filter(area => area != :unsent)
   expect other_areas.flat_map(area => tab.stored_keys(area)) == []
-  expect tab.stored_keys(:unsent) == ["painting", "slit_limit"]
+  expect tab.stored_keys(:unsent) == ["painting", "progress", "slit_limit"]
 }

@@ -53,6 +53,23 @@ pub fn open_red_box() -> BrowserTab {
   tab
 }
 
+// Opens Weave along, and goes to a row, which counts from 1.
+pub fn weave_along(painted: Cartoon, row: Int = 1) -> BrowserTab {
+  tab = open_painting(painted)
+  tab.click("Weave along")
+  if row != 1 { enter_row(tab, "{row}") }
+  tab
+}
+
+pub fn enter_row(tab: BrowserTab, typed: Str) {
+  tab.type("Row", typed)
+  tab.press("enter")
+}
+
+pub fn heading(tab: BrowserTab) -> Text { tab.texts(css("#row-heading"))[0] }
+
+pub fn steps(tab: BrowserTab) -> List<Text> { tab.texts(css(".steps li")) }
+
 // The middle of a crossing, in pixels from the canvas's corner.
 pub fn pixel_of(tab: BrowserTab, warp: Int, row: Int) -> (F64, F64) {
   scale = tab.bounding_box(loom()).width / 900.0

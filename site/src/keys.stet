@@ -1,14 +1,15 @@
 // The keyboard: painting with the arrows, and the page's shortcuts.
 import widgets/shortcuts { Command }
+import ./along
 import ./weaving/cartoon { Spot, row_count, warp_count }
 import ./cutting
 import ./hand
 import ./weaving/strokes { Tool }
 import ./work
 
-pub type Shortcut = tool(Tool) | undo | redo | drop_stroke
+pub type Shortcut = tool(Tool) | undo | redo | drop_stroke | next_row | previous_row
 
-pub const commands: List<Command<Shortcut>> = [
+const painting_commands: List<Command<Shortcut>> = [
   Command { id: :tool(:brush), label: "Brush", keys: "b" },
   Command { id: :tool(:line), label: "Line", keys: "l" },
   Command { id: :tool(:box), label: "Box", keys: "x" },
@@ -19,16 +20,25 @@ pub const commands: List<Command<Shortcut>> = [
   Command { id: :drop_stroke, label: "Drop a stroke", keys: "escape" },
 ]
 
+const row_commands: List<Command<Shortcut>> = [
+  Command { id: :next_row, label: "Next row", keys: "up" },
+  Command { id: :previous_row, label: "Previous row", keys: "down" },
+]
+
+pub live commands = if along.is_open { row_commands } else { painting_commands }
+
 var listener = shortcuts.Listener()
 
 pub fn run_shortcut(event: KeyEvent) {
   if cutting.is_down { return }
-  shortcut = @listener.press(event, commands) else return
+  shortcut = @listener.press(event, @commands) else return
   match shortcut {
     :tool(tool) => hand.pick_tool(tool)
     :undo if hand.stroke is none => work.step_back()
     :undo | :drop_stroke => hand.cancel()
     :redo => work.step_forward()
+    :next_row => along.move_by(1)
+    :previous_row => along.move_by(-1)
   }
 }
 
@@ -39,7 +49,7 @@ pub fn show_tool() { hand.move_to(@here.spot()) }
 
 // The arrows move the tool, and Space puts it down or lifts it.
 pub fn steer(event: KeyEvent) {
-  if cutting.is_down or event.ctrl or event.alt or event.meta { return }
+  if not along.is_painting or event.ctrl or event.alt or event.meta { return }
   stride = if event.shift { 5 } else { 1 }
   match event.key {
     "ArrowLeft" => move(-stride, 0)

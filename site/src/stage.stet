@@ -1,5 +1,6 @@
 // The canvas that shows the loom, and takes the weaver's strokes.
 import browser
+import ./along
 import ./weaving/cartoon { Spot }
 import ./cutting
 import ./drawing/layers { Pen, sharpness }
@@ -26,7 +27,7 @@ fn spot_of(event: PointerEvent) -> Spot {
 }
 
 fn put_down(event: PointerEvent) {
-  if event.button != 0 or is_intruder(event) or cutting.is_down { return }
+  if event.button != 0 or is_intruder(event) or not along.is_painting { return }
   @painting_pointer = event.id
   hand.press(spot_of(event))
 }
@@ -116,7 +117,7 @@ pub view Stage() {
       tabindex="0"
       aria-describedby="crossing"
       aria-label="The {cutting.side.name} of the tapestry, {@place}"
-      class.paintable={not cutting.is_down}
+      class.paintable={along.is_painting}
       on.mount={
         @pen = element.get_context("2d")
         element.on_contextrestored(_ => start_afresh())

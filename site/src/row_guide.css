@@ -1,0 +1,18 @@
+.row-picker { display: grid; grid-template-columns: 1fr auto 3.2rem 1fr; align-items: center; gap: 0.5rem }
+.row-picker button, input { height: 2.75rem; padding-inline: 0.4rem }
+.row-picker .primary, label { font-size: 1em; font-weight: 600 }
+input { min-width: 0; font-size: 1rem; text-align: center }
+
+h2 { margin: 0.2rem 0 0; font-size: 1.35rem; font-weight: 500; outline: none }
+
+/* Only the steps scroll, so the loom and the buttons stay where they are. */
+.steps {
+  flex: 1 1 0;
+  min-height: 5rem;
+  margin: 0;
+  padding: 0;
+  overflow-y: auto;
+  contain: size;
+  list-style: none;
+  scrollbar-width: thin;
+}

@@ -1,0 +1,45 @@
+// One row's directions, and the controls that move the weaver's place.
+import ./along
+import ./weaving/cartoon { row_count }
+import ./weaving/wording
+import ./work
+
+pub view RowGuide() {
+  <RowPicker/>
+  <h2 id="row-heading" tabindex="-1" autofocus aria-live="polite">
+    {wording.heading(along.place)}
+  </h2>
+
+  // The key scrolls each row's list back to its first step.
+  <ol class="steps" key={along.place} aria-labelledby="row-heading">
+    for index, step in along.steps key index {
+      <li>{wording.sentences(work.woven, step)}</li>
+    }
+  </ol>
+}
+
+view RowPicker() {
+  fn enter(typed: Str) {
+    number = typed.trim().parse_digits(10) else return
+    if 1 <= number <= row_count { along.move_to(number - 1) }
+  }
+
+  <div class="row-picker">
+    <button disabled={along.place == 0} on.click={along.move_by(-1)}>"Previous row"</button>
+    <label for="row">"Row"</label>
+    <input
+      id="row"
+      inputmode="numeric"
+      autocomplete="off"
+      value="{along.place + 1}"
+      on.change={enter(value)}
+      // The browser's own Undo would put an old number back, and so move the place.
+      on.beforeinput={if event.input_type.starts_with("history") { event.prevent_default() }}
+      on.keydown.up.prevent={along.move_by(1)}
+      on.keydown.down.prevent={along.move_by(-1)}
+    />
+    <button class="primary" disabled={along.place == row_count - 1} on.click={along.move_by(1)}>
+      "Next row"
+    </button>
+  </div>
+}
