@@ -97,6 +97,12 @@ export async function openLoom(extraFlags = [], { isStill = true } = {}) {
       }
     },
 
+    async press(label) {
+      const button = `[...document.querySelectorAll("button")].find((it) => it.innerText === "${label}")`;
+      await waitUntil(`${label} shows`, () => evaluate(`!!${button}`));
+      await evaluate(`${button}.click()`);
+    },
+
     async screenshot() {
       return (await send("Page.captureScreenshot", {}, sessionId))?.data;
     },

@@ -1,5 +1,5 @@
 #!/usr/bin/env node
-// The painting and the limit outlast a browser that's killed a few seconds after they change.
+// The painting, the limit and the place outlast a browser that's killed soon after they change.
 import { setTimeout as sleep } from "node:timers/promises";
 import { openLoom, waitUntil } from "./chromium.mjs";
 
@@ -19,6 +19,8 @@ await sleep(7000);
 await before.dab(warps[1], row);
 await before.evaluate(`limit.value = 9; limit.dispatchEvent(new Event("input", { bubbles: true }))`);
 await waitUntil("the last stroke shows", () => isRed(before, warps[1]));
+await before.press("Weave along");
+await before.press("Next row");
 await sleep(5000);
 await before.kill();
 
@@ -27,4 +29,6 @@ for (const warp of warps) {
   await waitUntil(`the stroke at warp ${warp} was kept`, () => isRed(after, warp));
 }
 await waitUntil("the limit was kept", () => after.evaluate(`limit.value === "9"`));
+await after.press("Weave along");
+await waitUntil("the place was kept", () => after.evaluate(`window.row?.value === "2"`));
 await after.kill();

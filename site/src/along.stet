@@ -15,6 +15,7 @@ pub live is_painting = not @is_open and not cutting.is_down
 pub live rows = directions.for_weaving(work.woven)
 pub live place = @saved.value.place()
 pub live steps = @rows[@place]
+pub live changed_row = @saved.value.changed_row(@rows)
 
 pub fn open() {
   hand.lift()
@@ -29,8 +30,26 @@ pub fn move_by(count: Int) { move(from => from + count) }
 
 pub fn move_to(row: Row) { move(_ => row) }
 
+// A tab that was asleep may be showing old directions. Those are what the weaver has followed, so
+// they're what is kept, and any difference gets a notice.
 fn move(destination: fn(Row) -> Int) {
+  var followed = copy @rows
+  if catch_up() { followed = @rows }
+  if @changed_row is not none { return }
   row = Row.of(destination(@place)) else return
-  followed = copy @rows
   @saved.change(it => it.move_to(row, followed))
+}
+
+// This accepts only the directions that were showing, and only if no other tab has answered first.
+pub fn answer(row: Row) {
+  shown = copy @rows
+  if not catch_up() { @saved.change(it => it.accept(row, shown)) }
+}
+
+// Returns true if another tab had moved or answered without this one hearing of it.
+fn catch_up() -> Bool {
+  known = copy @saved.value
+  work.catch_up()
+  @saved.read_again()
+  @saved.value != known
 }

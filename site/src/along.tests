@@ -1,5 +1,8 @@
-import test_tabs
-import ./gestures { drag, enter_row, heading, loom, open_red_box, saved_painting }
+import test_tabs { BrowserTab, css }
+import ./gestures {
+  drag, enter_row, heading, loom, open_loom, open_red_box, save_elsewhere, saved_painting, steps,
+  weave_along,
+}
 import ./weaving/sketches { red_box }
 
 with test_tabs
@@ -36,4 +39,129 @@ test "the arrows don't move my place from the other screens, and nor does a doub
   expect heading(tab) == "Row 1, going right"
   tab.double_click("Back to the loom")
   expect tab.is_visible("Cut it down")
+}
+
+// The row that the tab is at, and then any notice.
+fn standing(tab: BrowserTab) -> List<Text> { [tab.value("Row")] + tab.texts(css(".changed p")) }
+
+fn first_length(tab: BrowserTab) -> Text {
+  for button in ["Cut it down", "By bobbin"] { tab.click(button) }
+  line = tab.texts(css("tbody tr:has(button)"))[0]
+  tab.click("Back to the loom")
+  line
+}
+
+test "a change of length alone gets no notice" {
+  set_time_limit(120s)
+  tab = weave_along(red_box(), row: 26)
+  for button in ["Back to the loom", "Box"] { tab.click(button) }
+  expect first_length(tab) == "1 Undyed 1–72 28.88 m"
+  drag(tab, [(40, 50), (44, 59)])
+  expect first_length(tab) == "1 Undyed 1–72 27.21 m"
+  tab.click("Weave along")
+  expect standing(tab) == ["26"] and tab.is_enabled("Next row")
+}
+
+test "hooks that move below my place get a notice, until they move back or I go there" {
+  set_time_limit(120s)
+  tab = weave_along(red_box(), row: 26)
+  for button in ["Back to the loom", "Box"] { tab.click(button) }
+  drag(tab, [(10, 30), (14, 31)])
+  tab.click("Weave along")
+  expect standing(tab) == ["26", "Row 23 has changed since you wove it."]
+  for button in ["Back to the loom", "Undo", "Weave along"] { tab.click(button) }
+  expect standing(tab) == ["26"]
+
+  for button in ["Back to the loom", "Redo"] { tab.click(button) }
+  tab.reload()
+  tab.click("Weave along")
+  expect standing(tab) == ["26", "Row 23 has changed since you wove it."]
+  tab.click("Go to row 23")
+  expect standing(tab) == ["23"]
+  tab.press("up")
+  expect standing(tab) == ["24"]
+}
+
+test "another tab's limit holds me at my place, until I carry on" {
+  set_time_limit(120s)
+  (first, second) = (weave_along(red_box(), row: 26), open_loom())
+  next = first.bounding_box("Next row")
+
+  // A number that's half typed isn't taken when the notice comes.
+  first.type("Row", "3")
+  second.type("Slit limit", "0")
+  for key in ["up", "up", "down"] { first.press(key) }
+  expect standing(first) == ["26", "Row 21 has changed since you wove it."]
+  expect ["Next row", "Previous row", "Row"].all(control => first.is_disabled(control))
+  expect first.bounding_box("Next row") == next
+
+  second.click("Weave along")
+  expect standing(second) == standing(first)
+  first.click("Carry on")
+  expect standing(first) == ["26"] and standing(second) == ["26"]
+  second.click("Back to the loom")
+  second.type("Slit limit", "4")
+  expect standing(first) == ["26", "Row 21 has changed since you wove it."]
+}
+
+test "two tabs take turns at moving one place" {
+  (first, second) = (weave_along(red_box()), weave_along(red_box()))
+  for tab in [first, second, second, first] { tab.click("Next row") }
+  expect standing(first) == ["5"] and standing(second) == ["5"]
+}
+
+test "a tab that slept through a change to a woven row doesn't move past it" {
+  tab = weave_along(red_box(), row: 26)
+  tab.store(:unsent, "slit_limit", "0", is_heard: false)
+  tab.click("Next row")
+  expect standing(tab) == ["26", "Row 21 has changed since you wove it."]
+
+  // Nor does an answer accept a change that it never showed.
+  save_elsewhere(tab, red_box(rows: (5, 30)), is_heard: false)
+  tab.click("Carry on")
+  expect standing(tab) == ["26", "Row 5 has changed since you wove it."]
+}
+
+test "a row that I wove from a sleeping tab's old directions gets a notice" {
+  tab = weave_along(cartoon.Cartoon(), row: 21)
+  save_elsewhere(tab, red_box(), is_heard: false)
+  tab.click("Next row")
+  expect standing(tab) == ["22", "Row 21 has changed since you wove it."]
+}
+
+test "a tab that slept through another's moves doesn't take my place back" {
+  set_time_limit(120s)
+  tab = weave_along(red_box(), row: 40)
+  at_forty = tab.stored(:unsent, "progress")
+  enter_row(tab, "26")
+  tab.store(:unsent, "progress", at_forty, is_heard: false)
+  tab.click("Next row")
+  expect standing(tab) == ["41"]
+
+  tab.store(:unsent, "slit_limit", "0")
+  tab.click("Carry on")
+  tab.store(:unsent, "slit_limit", "4")
+  tab.store(:unsent, "progress", at_forty, is_heard: false)
+  tab.click("Carry on")
+  expect standing(tab) == ["40"]
+}
+
+test "weaving along goes on when nothing can be saved, and keeps the limit that was set" {
+  set_time_limit(120s)
+  tab = weave_along(red_box(), row: 2)
+  tab.click("Back to the loom")
+  tab.set_storage_full(true)
+  tab.type("Slit limit", "9")
+  for button in ["Weave along", "Next row", "Next row"] { tab.press_in(button, "enter") }
+  expect standing(tab) == ["4"] and tab.has_text(css("body"), "couldn't be saved")
+  tab.press_in("Back to the loom", "enter")
+  expect tab.value("Slit limit") == "9"
+}
+
+test "a place that can't be read starts at row 1, and is set aside" {
+  unreadable = each("7", "\{\"woven\":[{"[],".repeat(71)}[]]}")
+  tab = weave_along(red_box())
+  tab.store(:unsent, "progress", unreadable)
+  tab.click("Next row")
+  expect standing(tab) == ["2"] and tab.stored(:unsent, "progress.unread") == unreadable
 }

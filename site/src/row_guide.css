@@ -3,6 +3,19 @@
 .row-picker .primary, label { font-size: 1em; font-weight: 600 }
 input { min-width: 0; font-size: 1rem; text-align: center }
 
+.changed {
+  display: grid;
+  grid-template-columns: 1fr 1fr;
+  gap: 0.5rem;
+  padding: 0.6rem;
+  border: 1px solid var(--primary);
+  border-radius: 0.5rem;
+  background: #45320f;
+}
+
+.changed p { grid-column: span 2; margin: 0; font-weight: 600 }
+.changed button { border: 1px solid #fff4; background: #fff2 }
+
 h2 { margin: 0.2rem 0 0; font-size: 1.35rem; font-weight: 500; outline: none }
 
 /* Only the steps scroll, so the loom and the buttons stay where they are. */

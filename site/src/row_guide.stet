@@ -1,11 +1,12 @@
 // One row's directions, and the controls that move the weaver's place.
 import ./along
-import ./weaving/cartoon { row_count }
+import ./weaving/cartoon { Row, row_count }
 import ./weaving/wording
 import ./work
 
 pub view RowGuide() {
   <RowPicker/>
+  if along.changed_row is some(row) { <Notice changed={row}/> }
   <h2 id="row-heading" tabindex="-1" autofocus aria-live="polite">
     {wording.heading(along.place)}
   </h2>
@@ -19,18 +20,21 @@ pub view RowGuide() {
 }
 
 view RowPicker() {
+  live is_held = along.changed_row is not none
+
   fn enter(typed: Str) {
     number = typed.trim().parse_digits(10) else return
     if 1 <= number <= row_count { along.move_to(number - 1) }
   }
 
   <div class="row-picker">
-    <button disabled={along.place == 0} on.click={along.move_by(-1)}>"Previous row"</button>
+    <button disabled={@is_held or along.place == 0} on.click={along.move_by(-1)}>"Previous row"</button>
     <label for="row">"Row"</label>
     <input
       id="row"
       inputmode="numeric"
       autocomplete="off"
+      disabled={@is_held}
       value="{along.place + 1}"
       on.change={enter(value)}
       // The browser's own Undo would put an old number back, and so move the place.
@@ -38,8 +42,16 @@ view RowPicker() {
       on.keydown.up.prevent={along.move_by(1)}
       on.keydown.down.prevent={along.move_by(-1)}
     />
-    <button class="primary" disabled={along.place == row_count - 1} on.click={along.move_by(1)}>
+    <button class="primary" disabled={@is_held or along.place == row_count - 1} on.click={along.move_by(1)}>
       "Next row"
     </button>
+  </div>
+}
+
+view Notice(changed: Row) {
+  <div class="changed">
+    <p role="alert">"Row {changed + 1} has changed since you wove it."</p>
+    <button on.click={along.answer(changed)}>"Go to row {changed + 1}"</button>
+    <button on.click={along.answer(along.place)}>"Carry on"</button>
   </div>
 }

@@ -95,7 +95,10 @@ fn follow_other_tab() {
 }
 
 // A tab that was asleep may not have heard what another one saved.
-fn catch_up() { @saved_painting.read_again() }
+pub fn catch_up() {
+  @saved_painting.read_again()
+  @saved_limit.read_again()
+}
 
 // Changes the painting, saves it, and sends the bobbin to each crossing that has a new color.
 fn reweave(change: fn()) {
