@@ -48,4 +48,9 @@ await resetGraphics();
 await expectScreen("the loom", onLoom);
 await takeMainStep();
 await expectScreen("the front that was out of sight", hanging);
+
+await loom.press("Weave along");
+const weavingAlong = await settledScreen();
+await resetGraphics();
+await expectScreen("Weave along", weavingAlong);
 await loom.kill();

@@ -1,6 +1,6 @@
 // One row's directions, and the controls that move the weaver's place.
 import ./along
-import ./weaving/cartoon { Row, row_count }
+import ./weaving/cartoon { Row, row_count, top_row }
 import ./weaving/wording
 import ./work
 
@@ -42,7 +42,7 @@ view RowPicker() {
       on.keydown.up.prevent={along.move_by(1)}
       on.keydown.down.prevent={along.move_by(-1)}
     />
-    <button class="primary" disabled={@is_held or along.place == row_count - 1} on.click={along.move_by(1)}>
+    <button class="primary" disabled={@is_held or along.place == top_row} on.click={along.move_by(1)}>
       "Next row"
     </button>
   </div>

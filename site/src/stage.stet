@@ -6,6 +6,7 @@ import ./cutting
 import ./drawing/layers { Pen, sharpness }
 import ./drawing/layout { stage_height, stage_width }
 import ./drawing/marks
+import ./drawing/rulers
 import ./drawing/scene { Scenery }
 import ./hand
 import ./keys
@@ -59,7 +60,13 @@ pub view Stage() {
   var scenery = Scenery()
   var pen: Pen? = none
   var graphics_resets = 0
-  live place = if cutting.is_down { "hanging up" } else { "on the loom" }
+  live place = if cutting.is_down {
+    "hanging up"
+  } else if along.is_open {
+    "woven up through row {along.place + 1}"
+  } else {
+    "on the loom"
+  }
 
   // A reset of the browser's graphics wipes every canvas, including the scenery's own.
   fn start_afresh() {
@@ -68,7 +75,7 @@ pub view Stage() {
   }
 
   task draw_on_loom {
-    run while @pen is not none and not cutting.is_down
+    run while @pen is not none and along.is_painting
     restart on @graphics_resets,
       work.painted,
       work.limit,
@@ -106,6 +113,16 @@ pub view Stage() {
     if cutting.picked is some(picked) and not cutting.is_moving {
       @scenery.single_out(target, picked.among(work.woven.bobbins), cutting.side)
     }
+  }
+
+  task draw_along {
+    run while @pen is not none and along.is_open
+    restart on @graphics_resets, work.painted, work.limit, along.place
+
+    target = @pen else return
+    scene.clear(target)
+    @scenery.draw_woven_through(target, work.woven, along.place)
+    rulers.draw(target, along.place)
   }
 
   <div class="stage">

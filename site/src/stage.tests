@@ -1,7 +1,9 @@
 import test_tabs { BrowserTab, TestColor, wait }
 import ./weaving/dyes { Dye }
-import ./gestures { drag, dye_shown, is_bare, loom, open_loom, pixel_of, point }
-import ./weaving/sketches { sketch }
+import ./gestures {
+  color_near, drag, dye_shown, is_bare, is_reddish, loom, open_loom, pixel_of, point,
+}
+import ./weaving/sketches { red_at, sketch, slant }
 
 with test_tabs
 
@@ -141,4 +143,48 @@ test "the moving bobbin carries the color that it's weaving" {
   expect is_above_box(tab, dye)
   wait(2s)
   expect not is_above_box(tab, dye)
+}
+
+test "Weave along shows the back, woven up through my row, with bare warps over faint paint above" {
+  set_time_limit(120s)
+  tab = gestures.open_red_box()
+  for button in ["Cut it down", "Weave along"] { tab.click(button) }
+  gestures.enter_row(tab, "25")
+  expect tab.name_of(loom()) == "The back of the tapestry, woven up through row 25"
+  rows = List.filled_by(72, row => row)
+  expect rows.filter(row => not is_bare(tab, 12 + row % 2, row)) == rows[..25]
+  expect rows[..25].filter(row => dye_shown(tab, 12 + row % 2, row) == :madder) == rows[20..25]
+
+  // Hooks, turns and tails would show at the box's edges, where the paint is perfectly flat.
+  (red, ground) = (color_near(tab, 12, 27, right: 6.0), color_near(tab, 40, 60, right: 6.0))
+  expect is_reddish(red) and red.r < 100 and not is_reddish(ground) and ground.r < 120
+  for row in 25..30 {
+    edges = [(9, 4.0), (10, -4.0), (14, 4.0), (15, -4.0)]
+    expect edges.map(((warp, right)) => color_near(tab, warp, row, right: right))
+      == [ground, red, red, ground]
+  }
+
+  expect is_red(tab, 15, 22, right: -3.0)
+  tab.click("Back to the loom")
+  expect rows.all(row => not is_bare(tab, 12 + row % 2, row))
+}
+
+test "a wrap isn't drawn until its row is reached" {
+  tab = gestures.weave_along(red_at(slant), row: 22)
+  expect is_red(tab, 11, 21) and is_bare(tab, 12, 22)
+}
+
+fn is_gold(tab: BrowserTab, row: Int, right: F64, down: F64 = 0.0) -> Bool {
+  color_near(tab, 0, row, right: right, down: down) == TestColor { r: 255, g: 200, b: 69, a: 255 }
+}
+
+test "an arrow marks my row, and points the way that it runs" {
+  set_time_limit(120s)
+  tab = gestures.weave_along(sketch([]), row: 25)
+  for (row, is_wide_on_left) in [(24, true), (25, false)] {
+    expect gestures.rows_by_box.filter(it => is_gold(tab, it, -16.0)) == [row]
+    expect [-20.0, -12.0].map(right => is_gold(tab, row, right, down: 4.0))
+      == [is_wide_on_left, not is_wide_on_left]
+    tab.click("Next row")
+  }
 }

@@ -1,7 +1,7 @@
-// Draws one whole side of a tapestry.
+// Draws one side of a tapestry, either whole or up through some row.
 import browser
 import ../weaving/bobbins { Bobbin }
-import ../weaving/cartoon { Cartoon }
+import ../weaving/cartoon { Cartoon, Row, top_row }
 import ../weaving/passes { Pass }
 import ../weaving/seams { SlitLimit, max_slit_limit }
 import ../weaving/sides { Side }
@@ -11,34 +11,34 @@ import ./layout { cloth_height, cloth_left, cloth_top, cloth_width, gap_x, row_s
 import ./routes
 import ./wool { Wool }
 
-// A picture of one side, which is drawn again only when the tapestry has changed.
-pub type Cloth { side: Side, yarn: Wool, picture: Pen, drawn_from: (Cartoon, SlitLimit)? = none }
+// A picture of one side, which is drawn again only when what it shows has changed.
+pub type Cloth { side: Side, yarn: Wool, picture: Pen, drawn_from: (Cartoon, SlitLimit, Row)? = none }
 
 pub fn Cloth.new(side: Side) -> Cloth {
   Cloth { side, yarn: Wool(side), picture: layers.layer(layout.stage_width, layout.stage_height) }
 }
 
-pub fn Cloth.picture_of(edit self, woven: Tapestry) -> Pen {
-  source = (woven.painted, woven.limit)
+pub fn Cloth.picture_of(edit self, woven: Tapestry, through: Row = top_row) -> Pen {
+  source = (woven.painted, woven.limit, through)
   if @drawn_from != source {
     @drawn_from = source
     @picture.clear_rect(0, 0, layout.stage_width, layout.stage_height)
-    @draw(woven)
+    @draw(woven, through)
   }
 
   @picture
 }
 
-fn Cloth.draw(self, woven: Tapestry) {
-  face = sides.face(woven, @side)
+fn Cloth.draw(self, woven: Tapestry, through: Row) {
+  face = sides.face(woven, @side).filter(pass => pass.row <= through)
   for pass in face { draw_depth(@picture, pass) }
   for pass in face { @yarn.draw(@picture, pass) }
-  @draw_wraps(@picture, woven.bobbins)
+  @draw_wraps(@picture, bobbins.wraps(woven.bobbins).filter(wrap => wrap.row <= through))
   for slit in woven.slits() { cut_slit(@picture, slit, @side) }
 
   // This is why weavers work from the back: all the untidy parts stay on their side.
   if @side == :back {
-    for strand in routes.loose_strands(woven, 22.0) { wool.draw_strand(@picture, strand, 4.6) }
+    for strand in routes.loose_strands(woven, 22.0, through: through) { wool.draw_strand(@picture, strand, 4.6) }
   }
 }
 
@@ -50,12 +50,12 @@ pub fn Cloth.single_out(self, pen: Pen, picked: [Bobbin]) {
   pen.fill_rect(0, 0, layout.stage_width, layout.stage_height)
   pen.restore()
   for pass in sides.seen_from(@side, picked.flat_map(it => it.passes)) { @yarn.draw(pen, pass) }
-  @draw_wraps(pen, picked)
+  @draw_wraps(pen, bobbins.wraps(picked))
 }
 
 // A wrap stands out from the rows beside it, so it's drawn after them.
-fn Cloth.draw_wraps(self, pen: Pen, wound: [Bobbin]) {
-  for wrap in sides.seen_from(@side, bobbins.wraps(wound)) { @yarn.draw_wrap(pen, wrap) }
+fn Cloth.draw_wraps(self, pen: Pen, wraps: [Pass]) {
+  for wrap in sides.seen_from(@side, wraps) { @yarn.draw_wrap(pen, wrap) }
 }
 
 // The shadow that's seen between one row and the next.

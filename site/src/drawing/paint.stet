@@ -1,6 +1,6 @@
 // Paint that hasn't been woven yet, which is flat color behind the bare warp.
 import browser
-import ../weaving/cartoon { Crossing }
+import ../weaving/cartoon { Crossing, Row }
 import ../weaving/dyes { Dye }
 import ../weaving/passes { Pass }
 import ./frame
@@ -34,6 +34,20 @@ pub fn Paint.draw(self, pen: Pen, crossings: [Crossing], dye_at: fn(Crossing) ->
       width,
       row_step,
     )
+  }
+}
+
+// The rest of the painting, as if it were pinned up in the shade behind the warp.
+pub fn draw_faintly_above(pen: Pen, painted: [Pass], row: Row) {
+  for pass in painted {
+    if pass.row <= row { continue }
+    (left, top, width) = layout.box_of(pass)
+    pen.fill_style = shade(pass.dye, light: -0.55)
+    pen.fill_rect(left, top, width, row_step)
+  }
+
+  for warp in 0..cartoon.warp_count {
+    frame.draw_warp(pen, warp, layout.cloth_top, row_y(row) - row_step / 2.0)
   }
 }
 

@@ -1,5 +1,6 @@
 // Where a yarn goes between its passes: its turns, its hooks, any wrap and its two loose tails.
 import ../weaving/bobbins { Bobbin }
+import ../weaving/cartoon { Row, top_row }
 import ../weaving/dyes { Dye }
 import ../weaving/passes { Pass, runs_right }
 import ../weaving/tapestry { Hook, Tapestry }
@@ -40,23 +41,26 @@ fn End.exit(self) -> (Point, Point) {
   if @is_hooked { (@at(6.2, 4.6), @at(5.4, 5.8)) } else { (@at(2.0, 0.0), @at(5.5, 0.0)) }
 }
 
-// All that lies on the back of the cloth, in the order to draw it.
-pub fn loose_strands(woven: Tapestry, tail_length: F64) -> List<Strand> {
-  woven.bobbins.flat_map(bobbin => turns(woven, bobbin))
-    + woven.hooks().flat_map(hook => clasp(woven, hook))
-    + woven.bobbins.flat_map(bobbin => tails(woven, bobbin, tail_length))
+// All that lies on the back of the cloth once it's woven up through a row, in the order to draw it.
+pub fn loose_strands(woven: Tapestry, tail_length: F64, through: Row = top_row) -> List<Strand> {
+  begun = woven.bobbins.filter(bobbin => bobbin.first_pass().row <= through)
+  begun.flat_map(bobbin => turns(woven, bobbin, through))
+    + woven.hooks().filter(hook => hook.row <= through).flat_map(hook => clasp(woven, hook))
+    + begun.flat_map(bobbin => tails(woven, bobbin, tail_length, through))
 }
 
-fn turns(woven: Tapestry, bobbin: Bobbin) -> List<Strand> {
-  List.filled_by(bobbin.passes.size - 1, index => {
+fn turns(woven: Tapestry, bobbin: Bobbin, through: Row) -> List<Strand> {
+  List.filled_by(bobbin.passes.count(pass => pass.row <= through) - 1, index => {
     (from, first_pull) = finish_of(woven, bobbin.passes[index]).exit()
     (to, second_pull) = start_of(woven, bobbin.passes[index + 1]).exit()
     Strand { dye: bobbin.dye, from, first_pull, second_pull, to }
   })
 }
 
-fn tails(woven: Tapestry, bobbin: Bobbin, length: F64) -> List<Strand> {
-  [start_of(woven, bobbin.first_pass()), finish_of(woven, bobbin.last_pass())].map(end => {
+fn tails(woven: Tapestry, bobbin: Bobbin, length: F64, through: Row) -> List<Strand> {
+  var ends: List<End> = [start_of(woven, bobbin.first_pass())]
+  if bobbin.last_pass().row <= through { ends.push(finish_of(woven, bobbin.last_pass())) }
+  ends.map(end => {
     (from, first_pull) = end.exit()
     sway = 0.4 * length * wobble((from.x + 7.0 * from.y).to_int_clamped())
     second_pull = Point { x: first_pull.x - sway / 2.0, y: from.y + length / 2.0 }

@@ -7,7 +7,7 @@ fn red_bar(limit: Int) -> Tapestry { weave(sketch(["rr", "rr", "rr"]), limit) }
 
 test "a yarn turns outward at its right edge, and then at its left" {
   woven = red_bar(4)
-  [first, second] = turns(woven, woven.bobbins[0]) else panic("three rows have two turns")
+  [first, second] = turns(woven, woven.bobbins[0], top_row) else panic("three rows have two turns")
   expect (first.from, first.to) == (Point { x: 86.0, y: 664.0 }, Point { x: 86.0, y: 656.0 })
   expect (second.from, second.to) == (Point { x: 70.0, y: 656.0 }, Point { x: 70.0, y: 648.0 })
   expect first.first_pull.x > 86.0 and second.first_pull.x < 70.0
@@ -15,7 +15,7 @@ test "a yarn turns outward at its right edge, and then at its left" {
 
 test "tails hang from where a yarn begins and ends" {
   woven = red_bar(4)
-  hung_from = tails(woven, woven.bobbins[0], 20.0).map(tail => tail.from)
+  hung_from = tails(woven, woven.bobbins[0], 20.0, top_row).map(tail => tail.from)
   expect hung_from == [Point { x: 70.0, y: 664.0 }, Point { x: 86.0, y: 648.0 }]
 }
 
@@ -24,6 +24,22 @@ test "each yarn of a hook reaches across the gap" {
   [red, undyed, ..] = clasp(woven, woven.hooks()[0]) else panic("a hook has two yarns")
   expect red.dye == :madder and red.from.x < 90.0 < red.to.x
   expect undyed.dye == :undyed and undyed.to.x < 90.0 < undyed.from.x
+}
+
+test "part of the way up, there are only the turns, hooks and tails of the rows so far" {
+  // A tail, then a turn and the two halves of a hook's loop, and then a turn and a tail.
+  woven = red_bar(2)
+  counts = [0, 1, 2].map(
+    row => loose_strands(woven, 20.0, through: row).count(strand => strand.dye == :madder)
+  )
+  expect counts == [1, 4, 6]
+}
+
+test "no strand reaches a row that isn't woven yet" (seed: u16, limit: SlitLimit, through: Row) {
+  // A hook's loop rises 4.6 units, and the next row's middle is 8 up.
+  highest = 664.0 - 8.0 * F64(through) - 5.0
+  strands = loose_strands(weave(ragged(seed), limit), 22.0, through: through)
+  expect strands.all(strand => min(strand.from.y, strand.to.y) > highest)
 }
 
 // A place on a yarn of one color, in tenths of a unit, so that two can be compared exactly.

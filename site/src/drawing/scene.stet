@@ -2,7 +2,7 @@
 import browser
 import math { pi }
 import ../weaving/bobbins { Bobbin }
-import ../weaving/cartoon { Crossing }
+import ../weaving/cartoon { Crossing, Row }
 import ../weaving/sides { Side }
 import ../weaving/strokes { Stroke }
 import ../weaving/tapestry { Tapestry }
@@ -42,6 +42,12 @@ pub fn Scenery.draw_on_loom(
   if unwoven.first() is some(tip) {
     props.draw_bobbin(pen, tip, woven.painted.at(tip.warp, tip.row))
   }
+}
+
+pub fn Scenery.draw_woven_through(edit self, pen: Pen, woven: Tapestry, row: Row) {
+  lay(pen, @loom)
+  paint.draw_faintly_above(pen, sides.face(woven, :back), row)
+  lay(pen, @back.picture_of(woven, through: row))
 }
 
 // The scissors run along the bottom and then the top. In the last fifth, the loom fades away.

@@ -11,6 +11,7 @@ pub type Warp = Int where 0 <= it < warp_count
 pub type Row = Int where 0 <= it < row_count
 pub data Crossing { warp: Warp, row: Row }
 
+pub const top_row: Row = row_count - 1
 pub const middle = Crossing { warp: warp_count / 2, row: row_count / 2 }
 
 // A place that's counted as a crossing is, but may be off the cloth, as a stroke can be.
