@@ -2,7 +2,7 @@
 import storage
 import ./weaving/cartoon { Row }
 import ./cutting
-import ./weaving/directions
+import ./weaving/directions { Step }
 import ./hand
 import ./weaving/progress { Progress }
 import ./work
@@ -10,6 +10,7 @@ import ./work
 live saved = storage.slot<Progress>("progress", Progress(), area: :unsent)
 
 pub var is_open = false
+pub var picked: Step? = none
 
 pub live is_painting = not @is_open and not cutting.is_down
 pub live rows = directions.for_weaving(work.woven)
@@ -25,6 +26,14 @@ pub fn open() {
 }
 
 pub fn close() { @is_open = false }
+
+pub fn pick(step: Step?) { @picked = step }
+
+task forget_pick {
+  restart on @is_open, @place, work.painted, work.limit
+
+  @picked = none
+}
 
 pub fn move_by(count: Int) { move(from => from + count) }
 

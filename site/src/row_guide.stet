@@ -1,8 +1,10 @@
 // One row's directions, and the controls that move the weaver's place.
 import ./along
 import ./weaving/cartoon { Row, row_count, top_row }
+import ./weaving/directions { Step }
 import ./weaving/wording
 import ./work
+import ./yarn_list { Spool }
 
 pub view RowGuide() {
   <RowPicker/>
@@ -14,9 +16,22 @@ pub view RowGuide() {
   // The key scrolls each row's list back to its first step.
   <ol class="steps" key={along.place} aria-labelledby="row-heading">
     for index, step in along.steps key index {
-      <li>{wording.sentences(work.woven, step)}</li>
+      <li><StepButton step={step}/></li>
     }
   </ol>
+}
+
+view StepButton(step: Step) {
+  live is_picked = along.picked == step
+
+  <button
+    class="plain step"
+    aria-pressed={@is_picked}
+    on.click={along.pick(if @is_picked { none } else { step })}
+  >
+    <Spool dye={step.pass.dye}/>
+    {wording.sentences(work.woven, step)}
+  </button>
 }
 
 view RowPicker() {
@@ -28,7 +43,9 @@ view RowPicker() {
   }
 
   <div class="row-picker">
-    <button disabled={@is_held or along.place == 0} on.click={along.move_by(-1)}>"Previous row"</button>
+    <button disabled={@is_held or along.place == 0} on.click={along.move_by(-1)}>
+      "Previous row"
+    </button>
     <label for="row">"Row"</label>
     <input
       id="row"
@@ -42,7 +59,11 @@ view RowPicker() {
       on.keydown.up.prevent={along.move_by(1)}
       on.keydown.down.prevent={along.move_by(-1)}
     />
-    <button class="primary" disabled={@is_held or along.place == top_row} on.click={along.move_by(1)}>
+    <button
+      class="primary"
+      disabled={@is_held or along.place == top_row}
+      on.click={along.move_by(1)}
+    >
       "Next row"
     </button>
   </div>

@@ -117,12 +117,13 @@ pub view Stage() {
 
   task draw_along {
     run while @pen is not none and along.is_open
-    restart on @graphics_resets, work.painted, work.limit, along.place
+    restart on @graphics_resets, work.painted, work.limit, along.place, along.picked
 
     target = @pen else return
     scene.clear(target)
     @scenery.draw_woven_through(target, work.woven, along.place)
-    rulers.draw(target, along.place)
+    if along.picked is some(step) { @scenery.light_step(target, step) }
+    rulers.draw(target, along.place, along.picked?.pass)
   }
 
   <div class="stage">

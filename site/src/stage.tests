@@ -188,3 +188,33 @@ test "an arrow marks my row, and points the way that it runs" {
     tab.click("Next row")
   }
 }
+
+// The warps of a row that show red or undyed wool in its own color, and not dimmed to gray.
+fn lit_warps(tab: BrowserTab, row: Int) -> List<Int> {
+  List.filled_by(20, warp => warp).filter(warp => {
+    seen = color_near(tab, warp, row, right: -3.0)
+    is_reddish(seen) or seen.g > 160
+  })
+}
+
+test "picking a step lights just its pass, until it's picked again or I move" {
+  set_time_limit(120s)
+  tab = gestures.weave_along(sketches.red_box(), row: 25)
+  step = gestures.steps(tab)[1]
+  whole = lit_warps(tab, 24)
+  tab.click(step)
+  expect lit_warps(tab, 24) == [10, 11, 12, 13, 14] and whole.has(4) and whole.has(18)
+  expect lit_warps(tab, 23) == [] and lit_warps(tab, 25) == []
+  tab.click(step)
+  expect lit_warps(tab, 24) == whole
+  for button in [step, "Next row", "Previous row"] { tab.click(button) }
+  expect lit_warps(tab, 24) == whole and tab.attribute(step, "aria-pressed") == "false"
+}
+
+test "a picked wrap covers its warp, and is let go when another tab paints it out" {
+  tab = gestures.weave_along(sketch([".r"]))
+  tab.click(gestures.steps(tab)[1])
+  expect is_red(tab, 1, 0) and dye_shown(tab, 4, 0) != :undyed
+  gestures.save_elsewhere(tab, sketch([]))
+  expect not is_red(tab, 1, 0) and dye_shown(tab, 4, 0) == :undyed
+}

@@ -99,7 +99,11 @@ view YarnButton(dye: Dye, pick: Pick, label: Str) {
     aria-pressed={@is_picked}
     on.click={cutting.pick(if @is_picked { none } else { pick })}
   >
-    <span class="spool" style.background-color="rgb({dye.red} {dye.green} {dye.blue})"></span>
+    <Spool dye={dye}/>
     {dye.label}
   </button>
+}
+
+pub view Spool(dye: Dye) {
+  <span class="spool" style.background-color="rgb({dye.red} {dye.green} {dye.blue})"></span>
 }

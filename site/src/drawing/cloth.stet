@@ -1,6 +1,6 @@
 // Draws one side of a tapestry, either whole or up through some row.
 import browser
-import ../weaving/bobbins { Bobbin }
+import ../weaving/bobbins
 import ../weaving/cartoon { Cartoon, Row, top_row }
 import ../weaving/passes { Pass }
 import ../weaving/seams { SlitLimit, max_slit_limit }
@@ -42,15 +42,15 @@ fn Cloth.draw(self, woven: Tapestry, through: Row) {
   }
 }
 
-// Dims all that the pen has drawn, and then draws some yarns again on top.
-pub fn Cloth.single_out(self, pen: Pen, picked: [Bobbin]) {
+// Dims all that the pen has drawn, and then draws some passes again on top.
+pub fn Cloth.single_out(self, pen: Pen, picked: [Pass], wraps: [Pass]) {
   pen.save()
   pen.global_composite_operation = :source_atop
   pen.fill_style = "rgb(140 134 126 / 0.82)"
   pen.fill_rect(0, 0, layout.stage_width, layout.stage_height)
   pen.restore()
-  for pass in sides.seen_from(@side, picked.flat_map(it => it.passes)) { @yarn.draw(pen, pass) }
-  @draw_wraps(pen, bobbins.wraps(picked))
+  for pass in sides.seen_from(@side, picked) { @yarn.draw(pen, pass) }
+  @draw_wraps(pen, wraps)
 }
 
 // A wrap stands out from the rows beside it, so it's drawn after them.

@@ -1,7 +1,7 @@
 // The numbers of the warps and rows, and the mark on the row that's being woven.
 import browser
 import ../weaving/cartoon { Row, row_count, warp_count }
-import ../weaving/passes { runs_right }
+import ../weaving/passes { Pass, runs_right }
 import ./layers { Pen }
 import ./layout { cloth_bottom, cloth_left, cloth_top, cloth_width, row_step, row_y, warp_x }
 
@@ -17,13 +17,13 @@ const posts = [31.0, layout.stage_width - 31.0]
 // The first is numbered, and then every fifth.
 pub fn is_numbered(index: Int) -> Bool { index == 0 or (index + 1) % 5 == 0 }
 
-pub fn draw(pen: Pen, place: Row) {
+pub fn draw(pen: Pen, place: Row, picked: Pass?) {
   pen.font = "600 21px sans-serif"
   pen.text_align = :center
   pen.text_baseline = :middle
   for y in beams { number_warps(pen, y) }
   for x in posts { number_rows(pen, x, place) }
-  mark_row(pen, place)
+  mark_row(pen, place, picked)
 }
 
 fn number_warps(pen: Pen, y: F64) {
@@ -61,11 +61,12 @@ fn number_rows(pen: Pen, x: F64, place: Row) {
   pen.fill_text("{place + 1}", x, row_y(place) + 1.0, tape_width)
 }
 
-// A frame goes around the row, and an arrow at each end shows which way it runs.
-fn mark_row(pen: Pen, row: Row) {
+// A frame goes around the row or its picked pass, and an arrow at each end shows which way it runs.
+fn mark_row(pen: Pen, row: Row, picked: Pass?) {
   (y, way) = (row_y(row), if runs_right(row) { 1.0 } else { -1.0 })
+  (left, top, width) = picked.map(layout.box_of) else (cloth_left, y - row_step / 2.0, cloth_width)
   pen.begin_path()
-  pen.rect(cloth_left - 1.0, y - row_step / 2.0 - 1.2, cloth_width + 2.0, row_step + 2.4)
+  pen.rect(left - 1.0, top - 1.2, width + 2.0, row_step + 2.4)
   layers.trace_path(pen, dark, 2.6)
   layers.trace_path(pen, gold, 1.4)
 

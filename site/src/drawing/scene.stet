@@ -3,6 +3,8 @@ import browser
 import math { pi }
 import ../weaving/bobbins { Bobbin }
 import ../weaving/cartoon { Crossing, Row }
+import ../weaving/directions { Step }
+import ../weaving/passes { Pass }
 import ../weaving/sides { Side }
 import ../weaving/strokes { Stroke }
 import ../weaving/tapestry { Tapestry }
@@ -84,7 +86,12 @@ pub fn Scenery.draw_hanging(edit self, pen: Pen, woven: Tapestry, turn: F64) {
 
 pub fn Scenery.single_out(self, pen: Pen, picked: [Bobbin], side: Side) {
   shown = if side == :back { @back } else { @front }
-  shown.single_out(pen, picked)
+  shown.single_out(pen, picked.flat_map(it => it.passes), bobbins.wraps(picked))
+}
+
+pub fn Scenery.light_step(self, pen: Pen, step: Step) {
+  wraps: List<Pass> = if step.lie == :wrap { [step.pass] } else { [] }
+  @back.single_out(pen, [step.pass], wraps)
 }
 
 // The front, hanging on a wall, on a canvas of its own.
