@@ -81,3 +81,10 @@ h1 { margin: 0 0 0.3rem; font-size: 2rem; font-weight: 500 }
 
   html { scroll-padding-bottom: 4.5rem }
 }
+
+/* In Weave along, only the pattern is printed. */
+@media print {
+  :root:has(.along), body:has(.along), .studio.along { color-scheme: light; background: white }
+  .studio.along { display: block; min-height: 0; padding: 0; transition: none }
+  .studio.along > :not(.printout), body:has(.along) > :not(.along, :has(.along)) { display: none }
+}

@@ -10,6 +10,7 @@ import ./help { Help }
 import ./keys
 import ./loupe { Loupe }
 import ./paint_box { ToolPicker, YarnPicker }
+import ./printout { Printout }
 import ./row_guide { RowGuide }
 import ./slit_control { SlitControl }
 import ./stage { Stage }
@@ -37,6 +38,7 @@ view Page() {
       if along.is_open { <RowGuide/> } else if cutting.is_down { <Finished/> } else { <Workbench/> }
       <MainSteps/>
     </div>
+    if along.is_open { <Printout/> }
     <dialog.ConfirmDialog/>
     <toasts.ToastList/>
     <tooltips.Tooltips/>
@@ -73,7 +75,9 @@ view MainSteps() {
   }
 
   <div class="main-steps">
-    if not along.is_open {
+    if along.is_open {
+      <button on.click={if event.click_count != 2 { Window.print() }}>"Print the pattern"</button>
+    } else {
       <button on.click={change_screen(event, () => along.open())}>"Weave along"</button>
     }
     <button

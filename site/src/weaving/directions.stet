@@ -28,6 +28,11 @@ pub fn for_weaving(woven: Tapestry) -> Directions {
   List.filled_by(row_count, row => steps_in(woven, row))
 }
 
+// No bobbin has two passes in one row.
+pub fn most_bobbins(rows: Directions) -> Int {
+  rows.map(steps => steps.size).max() else panic("there are rows")
+}
+
 fn steps_in(woven: Tapestry, row: Row) -> List<Step> {
   var steps = List<Step>(), done = 0
   while done < warp_count {

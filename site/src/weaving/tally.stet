@@ -2,12 +2,16 @@
 // added, so the figures that people see add up exactly.
 import fields
 import ./bobbins { Bobbin, estimated_millimeters }
+import ./cartoon
 import ./dyes { Dye }
 import ./hook_count { hooks_on }
 import ./tapestry { Tapestry }
 
 // Each of a hook's two yarns takes this many millimeters.
 const yarn_per_hook = 6
+
+// Each warp is as long as the cloth, with half a meter more for tying. It isn't in any total here.
+pub const warp_centimeters = (cartoon.row_count * bobbins.row_height + 500).ceil_div(10)
 
 pub data BobbinLine {
   number: Int,
