@@ -86,5 +86,5 @@ h1 { margin: 0 0 0.3rem; font-size: 2rem; font-weight: 500 }
 @media print {
   :root:has(.along), body:has(.along), .studio.along { color-scheme: light; background: white }
   .studio.along { display: block; min-height: 0; padding: 0; transition: none }
-  .studio.along > :not(.printout), body:has(.along) > :not(.along, :has(.along)) { display: none }
+  .studio.along > :not(.printout) { display: none }
 }

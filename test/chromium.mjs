@@ -107,6 +107,12 @@ export async function openLoom(extraFlags = [], { isStill = true } = {}) {
       return (await send("Page.captureScreenshot", {}, sessionId))?.data;
     },
 
+    async pdf(paper) {
+      return Buffer.from((await send("Page.printToPDF", paper, sessionId)).data, "base64");
+    },
+
+    usePrintStyles: () => send("Emulation.setEmulatedMedia", { media: "print" }, sessionId),
+
     async kill() {
       running.delete(browser);
       process.kill(-browser.pid, "SIGKILL");

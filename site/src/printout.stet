@@ -3,6 +3,7 @@
 import extra/data_table { column }
 import ./along
 import ./weaving/cartoon { warp_count }
+import ./chart { Chart }
 import ./weaving/directions
 import ./weaving/tally { in_meters, warp_centimeters }
 import ./weaving/wording
@@ -11,6 +12,7 @@ import ./work
 pub view Printout() {
   <article class="printout light">
     <Supplies/>
+    <Chart/>
     <AllRows/>
   </article>
 }
