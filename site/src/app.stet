@@ -21,6 +21,10 @@ claim before work.replace_with(_) {
   work.is_own_work returned false or dialog.confirm returned true
 }
 
+// Only the weaver moves the place, or accepts a change to a woven row.
+claim never uses along.move except [row_guide.RowPicker, keys.run_shortcut]
+claim never uses along.answer except [row_guide.Notice]
+
 view Page() {
   // The lights come up once the work is hanging.
   live is_lit = cutting.cut == 1.0
@@ -76,7 +80,9 @@ view MainSteps() {
 
   <div class="main-steps">
     if along.is_open {
-      <button on.click={if event.click_count != 2 { Window.print() }}>"Print the pattern"</button>
+      <button on.click={if event.click_count != 2 { Window.print() }}>
+        "Print the pattern"
+      </button>
     } else {
       <button on.click={change_screen(event, () => along.open())}>"Weave along"</button>
     }

@@ -53,9 +53,8 @@ pub fn hooks(woven: Tapestry) -> Text {
 
 // The edges of the areas of color.
 pub fn outlines(painted: Cartoon) -> Text {
-  beside = crossings_where(
-    (warp, row) => warp > 0 and painted.at(warp - 1, row) != painted.at(warp, row)
-  )
+  beside =
+    crossings_where((warp, row) => warp > 0 and painted.at(warp - 1, row) != painted.at(warp, row))
   below = crossings_where(
     (warp, row) => row < top_row and painted.at(warp, row + 1) != painted.at(warp, row)
   )

@@ -12,7 +12,12 @@ import ./routes
 import ./wool { Wool }
 
 // A picture of one side, which is drawn again only when what it shows has changed.
-pub type Cloth { side: Side, yarn: Wool, picture: Pen, drawn_from: (Cartoon, SlitLimit, Row)? = none }
+pub type Cloth {
+  side: Side,
+  yarn: Wool,
+  picture: Pen,
+  drawn_from: (Cartoon, SlitLimit, Row)? = none,
+}
 
 pub fn Cloth.new(side: Side) -> Cloth {
   Cloth { side, yarn: Wool(side), picture: layers.layer(layout.stage_width, layout.stage_height) }
@@ -38,7 +43,9 @@ fn Cloth.draw(self, woven: Tapestry, through: Row) {
 
   // This is why weavers work from the back: all the untidy parts stay on their side.
   if @side == :back {
-    for strand in routes.loose_strands(woven, 22.0, through: through) { wool.draw_strand(@picture, strand, 4.6) }
+    for strand in routes.loose_strands(woven, 22.0, through: through) {
+      wool.draw_strand(@picture, strand, 4.6)
+    }
   }
 }
 

@@ -35,7 +35,9 @@ fn number_warps(pen: Pen, y: F64) {
     has_number = is_numbered(warp) or warp == warp_count - 1
     tick = if has_number { 10.0 } else { 5.0 }
     pen.fill_rect(warp_x(warp) - 1.0, y + 16.0 * inward, 2.0, -tick * inward)
-    if has_number { pen.fill_text("{warp + 1}", warp_x(warp), y + 1.0 - 4.0 * inward) }
+    if has_number {
+      pen.fill_text("{warp + 1}", warp_x(warp), y + 1.0 - 4.0 * inward)
+    }
   }
 }
 

@@ -75,6 +75,11 @@ spec fn has_crossing(bobbin: Bobbin, parity: Int) -> Bool {
   }
 }
 
+proof fn counts_crossing(bobbin: Bobbin, pass: Pass, warp: Int) {
+  require bobbin.passes.has(pass), pass.left <= warp <= pass.right
+  claim has_crossing(bobbin, (warp + pass.row) % 2)
+}
+
 // A yarn that stayed on one side of the warps would fall off, so it goes once around each of them.
 pub fn Bobbin.is_wrapped(self) -> Bool {
   claim result == not goes_over_and_under(self)
@@ -83,6 +88,13 @@ pub fn Bobbin.is_wrapped(self) -> Bool {
   }
 
   first = @first_pass()
+  prove every pass in @passes { has_crossing(self, (pass.left + pass.row) % 2) }
+  prove every pass in @passes {
+    pass.left == pass.right or has_crossing(self, (pass.left + 1 + pass.row) % 2)
+  } by {
+    if pass.left < pass.right { counts_crossing(self, pass, pass.left + 1) }
+  }
+
   @passes.all(
     pass => pass.width() == 1 and (pass.left + pass.row) % 2 == (first.left + first.row) % 2
   )

@@ -14,8 +14,19 @@ pub fn Progress.new() -> Progress { Progress {} }
 // The row that's being woven. Those below it count as woven.
 pub fn Progress.place(self) -> Row { @woven.size }
 
+spec fn Progress.agrees_with(self, rows: Directions) -> Bool {
+  every row in 0..@woven.size { @woven[row] == rows[row] }
+}
+
 // The lowest woven row whose directions are no longer those that were followed.
 pub fn Progress.changed_row(self, rows: Directions) -> Row? {
+  claim (result is none) == @agrees_with(rows)
+  claim if result is some(changed) {
+    changed < @place()
+      and @woven[changed] != rows[changed]
+      and every row in 0..changed { @woven[row] == rows[row] }
+  }
+
   for row in 0..@place() {
     if @woven[row] != rows[row] { return row }
   }
@@ -25,7 +36,20 @@ pub fn Progress.changed_row(self, rows: Directions) -> Row? {
 
 // A move would hide a change, so it's refused until that has been accepted.
 pub fn Progress.move_to(edit self, row: Row, rows: Directions) {
+  claim if (old self).agrees_with(rows) {
+    @place() == row and @agrees_with(rows)
+  } else {
+    identical(self, old self)
+  }
+
+  // No move rewrites a row that stays woven.
+  claim every below in 0..min(@place(), (old self).place()) { @woven[below] == (old @woven)[below] }
+
   if @changed_row(rows) is none { @accept(row, rows) }
 }
 
-pub fn Progress.accept(edit self, row: Row, rows: Directions) { @woven = rows[..row] }
+pub fn Progress.accept(edit self, row: Row, rows: Directions) {
+  claim @place() == row and @agrees_with(rows)
+
+  @woven = rows[..row]
+}
