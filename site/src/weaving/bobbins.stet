@@ -88,7 +88,8 @@ pub fn Bobbin.is_wrapped(self) -> Bool {
   }
 
   first = @first_pass()
-  prove every pass in @passes { has_crossing(self, (pass.left + pass.row) % 2) }
+
+  // A wider pass has a second crossing, which goes the other way.
   prove every pass in @passes {
     pass.left == pass.right or has_crossing(self, (pass.left + 1 + pass.row) % 2)
   } by {

@@ -127,6 +127,7 @@ fn steps_in(woven: Tapestry, row: Row) -> List<Step> {
         0
       }
 
+    // Each step stops where the color changes, so the next warp begins a pass.
     invariant if 0 < done < warp_count {
       colors_meet(woven.painted, if row % 2 == 0 { done - 1 } else { warp_count - 1 - done }, row)
     }
