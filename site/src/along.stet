@@ -22,6 +22,7 @@ pub fn open() {
   hand.lift()
   work.finish_weaving()
   cutting.return_to_loom()
+  _ = catch_up()
   @is_open = true
 }
 

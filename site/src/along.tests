@@ -122,6 +122,14 @@ test "a tab that slept through a change to a woven row doesn't move past it" {
   expect standing(tab) == ["26", "Row 5 has changed since you wove it."]
 }
 
+test "a tab that slept through a change says so as Weave along opens" {
+  tab = weave_along(red_box(), row: 26)
+  tab.click("Back to the loom")
+  save_elsewhere(tab, red_box(rows: (5, 30)), is_heard: false)
+  tab.click("Weave along")
+  expect standing(tab) == ["26", "Row 5 has changed since you wove it."]
+}
+
 test "a row that I wove from a sleeping tab's old directions gets a notice" {
   tab = weave_along(cartoon.Cartoon(), row: 21)
   save_elsewhere(tab, red_box(), is_heard: false)
