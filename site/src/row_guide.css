@@ -21,7 +21,7 @@ input { min-width: 0; font-size: 1rem; text-align: center }
 }
 
 .changed p { grid-column: span 2; margin: 0; font-weight: 600 }
-.changed button { border: 1px solid #fff4; background: #fff2 }
+.changed button, .row-picker button:not(.primary) { border: 1px solid #fff4; background: #fff2 }
 
 h2 { margin: 0.2rem 0 0; font-size: 1.35rem; font-weight: 500; outline: none }
 
@@ -53,3 +53,4 @@ h2 { margin: 0.2rem 0 0; font-size: 1.35rem; font-weight: 500; outline: none }
 }
 
 .step[aria-pressed="true"] { background: #5c4516 }
+.step :global(.spool) { outline: 1px solid #fff4 }
