@@ -23,6 +23,7 @@ and that yarn would run out early.
 3. **Set the slit limit,** from 0 to 24 rows. *Mark* shows slits as blue lines and hooks as rings.
 4. **Cut it down.** The work turns over, and its yarn is listed by color and by bobbin. Pick a line
    to see where that yarn went, save a picture, or go back to the loom and carry on.
+5. **Weave along,** to follow it row by row on a real loom, or print the pattern.
 
 Words come out reversed, so write them backward or press *Mirror*. The keyboard can paint too, and
 the **?** button lists the keys. The painting and the limit are kept in the browser, and shared by
@@ -49,16 +50,20 @@ carry it from, the bobbin to hook it around, what to weave or wrap, and that it 
 
 **Your place** starts at row 1, and is kept and shared like the painting. *Next row* and the up arrow
 move it up, and *Previous row* and the down arrow move it down. The *Row* field takes a whole number
-from 1 to 72 when you press Enter or leave it, and anything else leaves your place alone.
+from 1 to 72 when you press Enter or leave it, and anything else leaves your place alone. So does
+*Start from*. A saved place that can't be read is set aside, and you start at row 1.
 
 **Rows below your place count as woven.** If their directions, lengths aside, differ from when you
 last moved or answered, a notice names the lowest. It outlasts a reload, and goes if they match
 again. Until then you can't move, except by answering *Go to row* or *Carry on*. Either accepts the
-new directions.
+new directions. Painting above your place can bring the notice too, by moving a hook, a wrap or a
+yarn's end. If a tab slept through a change, what it was showing counts as what you wove.
 
 ***Print the pattern*** prints, on white, the slit limit, the yarn by color, the most bobbins in one
 row, the warp, a one-page chart of the back that reads in black and white, and all 72 rows. Each
-warp has half a meter for tying, and isn't in the yarn's total.
+warp has half a meter for tying, and isn't in the yarn's total. The chart gives each color a symbol,
+and has square crossings, so it's taller than the cloth. The browser's own Print gives the same pages
+while Weave along is open.
 
 ## The rules, and what's proved
 
@@ -75,7 +80,7 @@ These are proved for every painting and every limit.
 | Two hooks in one seam are more rows apart than the limit, so no hook could be left out. | tapestry.stet, seams.stet |
 | The front is the exact mirror image of the painted grid, with one yarn at each crossing. | sides.stet |
 | Apart from wraps, over and under alternate along each row and up each warp, and are swapped on the other side. | sides.stet |
-| Each yarn has two crossings or more, or is listed as a wrap. No other yarn is listed. | bobbins.stet |
+| Every yarn goes both over and under, or has every crossing listed as a wrap. No other yarn has a wrap. | bobbins.stet |
 | A bobbin has one color. Each of its passes touches the one in the row below, after a float of six warps at most. | bobbins.stet |
 | No bobbin starts where a yarn that ends in the row below could have gone on. | tapestry.stet, bobbins.stet |
 | The bobbin that's looked up for a crossing is the one whose yarn is there. | tapestry.stet |
@@ -83,21 +88,34 @@ These are proved for every painting and every limit.
 | Every hook joins two bobbins, and is counted in the lengths of just those. | hook_count.stet, tally.stet |
 | Each color that was used is listed once, with the count and length of its own bobbins. Those lengths add up to the total too. Picking a line of either list gives just its bobbins. | tally.stet |
 | A picked yarn's passes are mirrored on the front, and unchanged on the back. | sides.stet |
+| A row's steps make each of its crossings once, in weaving order. Each step is a pass of the bobbin that it names, and starts over, starts under or wraps as that yarn does. | directions.stet |
+| The steps make each hook once, around the bobbin of the step before, and no other hook. | directions.stet |
+| A step starts its bobbin just at its first pass, and ends it just at its last. It's carried just after a float, from the warp where it left off. | directions.stet |
+| A changed row is found whenever a woven row's steps differ from those that were kept, and it's the lowest. | progress.stet |
+| A move is refused just when there's such a row, and never rewrites a row that stays woven. A move or an answer that's made goes to the row that it's given, and keeps the steps below that. | progress.stet |
 | Weaving always ends, and never panics. Nor does listing a side's passes, the hooks or the slits panic. | tapestry.stet, sides.stet |
 
 It's also proved, in site/src/app.stet, that *Start from* replaces the painting only after a yes, or
 after a check has found it to be one of the four pictures. That check is only tested, and so are the
-question's words and buttons.
+question's words and buttons. The compiler checks there too that only the row's controls and the keys
+ask for a move, and that only the notice gives an answer.
 
-The proofs end at the lists of passes, wraps, hooks, slits and yarn that are handed to the canvas and
-the views. They don't rule out a panic in the tools, the lists of yarn or the drawing. These are only
-tested:
+The proofs end at the lists of passes, wraps, hooks, slits, yarn and steps that are handed to the
+canvas and the views. They don't rule out a panic in the tools, the lists of yarn, the directions or
+the drawing. These are only tested:
 
+- **The directions' sentences, and the lengths in them.** A model weaver reads just the words, and has
+  to end up with the page's tapestry, on generated paintings.
+- **That the notice shows, and that your place is saved and shared,** even with a tab that slept. So
+  is that nothing in Weave along changes the painting.
+- **The print:** its figures, each symbol and number of the lighthouse's chart, and that the chart
+  takes one sheet of four kinds of paper. It hasn't been tried on a real printer.
 - **What's drawn.** Page tests read every crossing and gap of one saved picture, and slits of
   every length in another. From the loom, the hanging work, the cloth in mid-turn, the moving bobbin,
-  *Mark*, the tool's outline and the loupe, they read chosen pixels. No test says how the frame or
-  the scissors should look.
-- **That the loom, the loupe and its caption are in full view together,** on three sizes of phone.
+  *Mark*, the tool's outline, the loupe and Weave along, they read chosen pixels. No test says how
+  the frame, its numbers or the scissors should look.
+- **That the loom, the loupe and its caption are in full view together,** on three sizes of phone. On
+  one of 390 × 800, Undo is on the first screen, and *Next row* stays put while the steps scroll.
 - **The path of each turn, hook and tail.** Each yarn is followed from end to end, on generated
   paintings.
 - **Which yarn goes on, when several could.** That's compared with a slow model.
@@ -131,8 +149,8 @@ tested:
 ## The code
 
 - **site/src/weaving** has the rules, with no vars or views. Start at tapestry.stet.
-- **site/src/drawing** draws on the canvas. Start at scene.stet.
-- **site/src** has the state, in work.stet, hand.stet and cutting.stet, and the views.
+- **site/src/drawing** draws on the canvas, and makes the chart's paths. Start at scene.stet.
+- **site/src** has the state, in work.stet, hand.stet, cutting.stet and along.stet, and the views.
 - The tests share three files of helpers. gestures.tests works the page, weaving/sketches.tests makes
   paintings, and pictures.tests reads a PNG file, which this copy of Stet has no library for.
 - **test** has Node scripts that drive a real Chromium, for what a page test can't cause or see.
