@@ -10,9 +10,15 @@ has only been tried in Chromium.
 
 ## A question for the owner
 
-**Should Weave along say when a bobbin that you've already cut needs more yarn?** Painting above your
-place can lengthen a bobbin that began below it. The notice leaves lengths aside, so it says nothing,
-and that yarn would run out early.
+**What should happen to hooks that can't slide out of a hem?** For now, all of that seam's hooks stay
+centered, so a hem can still have one, and the page doesn't point it out. It happens in two ways:
+
+- **The slide would open a slit that's longer than the limit,** which the brief forbids. At a limit
+  of 2, a box in rows 1 to 5 keeps its hooks in row 3, since row 4 would leave three rows open.
+- **The seam has no room.** At a limit of 3 or 5, a seam of all 72 rows has its hooks spread wider
+  than the rows between the hems. At 0 to 2, a slide may also run a hook off the end of its seam.
+
+At a limit of 4, or of 6 and up, no hook is ever in a hem.
 
 ## Using it
 
@@ -41,12 +47,15 @@ before it's saved over, under a key that ends in `painting.unread`.
 ## Weave along
 
 *Weave along*, on the loom or the hanging work, shows one row's directions beside a numbered loom
-that's woven up through that row. Pick a step to light its pass. Nothing there changes the painting
-or the limit. *Back to the loom*, or a reload, returns to painting.
+that's woven up through that row. Pick a step to light its pass. The rest of the cloth fades, but
+keeps its colors, and the frame stays as it is. Nothing there changes the painting or the limit.
+*Back to the loom*, or a reload, returns to painting.
 
 **Directions** are seen from the back. A row has one step for each pass, in weaving order. A step
 names its bobbin, and then says whichever of these apply: the length to start with or the warp to
-carry it from, the bobbin to hook it around, what to weave or wrap, and that it ends.
+carry it from, the bobbin to hook it around, what to weave or wrap, and that it ends. On the screen
+and in the print, a step's lines never break between a length and its "m", or between "warp", "warps"
+or "bobbin" and its number.
 
 **Your place** starts at row 1, and is kept and shared like the painting. *Next row* and the up arrow
 move it up, and *Previous row* and the down arrow move it down. The *Row* field takes a whole number
@@ -57,7 +66,8 @@ from 1 to 72 when you press Enter or leave it, and anything else leaves your pla
 last moved or answered, a notice names the lowest. It outlasts a reload, and goes if they match
 again. Until then you can't move, except by answering *Go to row* or *Carry on*. Either accepts the
 new directions. Painting above your place can bring the notice too, by moving a hook, a wrap or a
-yarn's end. If a tab slept through a change, what it was showing counts as what you wove.
+yarn's end. If a tab slept through a change, what it was showing counts as what you wove. There's no
+notice when a bobbin that you've already cut needs more yarn: just join in more of that color.
 
 ***Print the pattern*** prints, on white, the slit limit, the yarn by color, the most bobbins in one
 row, the warp, a one-page chart of the back that reads in black and white, and all 72 rows. Each
@@ -129,6 +139,9 @@ the drawing. These are only tested:
 - The loom has 64 warps and 72 rows. What isn't painted is woven in undyed wool.
 - A long seam isn't hooked in every row. It gets the fewest hooks that keep to the limit, evenly
   spaced and centered. A limit of 0 hooks every row.
+- The hems are rows 1 to 3 and 70 to 72. If a seam's centered hooks would put one in a hem, they all
+  slide along it together, by the fewest rows that get them out. If no slide does that and keeps to
+  the limit, they stay centered. Slits and yarn are measured after the slide.
 - A hook may fall on a tail, since a weaver ties the tails off.
 - A seam goes on for as long as the colors on its two sides differ, even if those colors change.
 - The longer a slit is, the wider it gapes, but every crossing keeps at least half of its width. On
