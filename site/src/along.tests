@@ -82,6 +82,25 @@ test "hooks that move below my place get a notice, until they move back or I go 
   expect standing(tab) == ["24"]
 }
 
+test "hooks that slid out of the hem get no notice, if a longer seam has them in the same rows" {
+  set_time_limit(120s)
+  tab = weave_along(red_box(rows: (1, 10)), row: 4)
+  expect steps(tab) == [
+    "Bobbin 3, Undyed. Weave warps 64 to 16, starting over.",
+    "Bobbin 2, Madder red. Hook it around bobbin 3. Weave warps 15 to 11, starting under.",
+    "Bobbin 1, Undyed. Hook it around bobbin 2. Weave warps 10 to 1, starting over.",
+  ]
+  expect heading(tab) == "Row 4, going left"
+  tab.click("Previous row")
+  expect steps(tab).map(step => step.contains("Hook")) == [false, false, false]
+
+  enter_row(tab, "8")
+  for button in ["Back to the loom", "Box"] { tab.click(button) }
+  drag(tab, [(10, 10), (14, 11)])
+  tab.click("Weave along")
+  expect saved_painting(tab) == red_box(rows: (1, 12)) and standing(tab) == ["8"]
+}
+
 test "another tab's limit holds me at my place, until I carry on" {
   set_time_limit(120s)
   (first, second) = (weave_along(red_box(), row: 26), open_loom())

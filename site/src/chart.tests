@@ -3,7 +3,7 @@ import ./weaving/bobbins
 import ./weaving/cartoon { Cartoon, crossings_where }
 import ./gestures
 import ./weaving/patterns { Pattern }
-import ./weaving/sketches { red_at, slant }
+import ./weaving/sketches { red_at, red_box, slant }
 import ./weaving/tapestry
 
 with test_tabs
@@ -65,4 +65,11 @@ test "warps are numbered from the left, and rows from the bottom" {
     numbers = tab.texts(css(".{kind}-number"))
     expect numbers.size == count and numbers == distances.map(it => (it / size).ceil().to_fixed(0))
   }
+}
+
+test "the chart has hooks where they've slid to, in rows 64 and 69" {
+  set_time_limit(120s)
+  tab = printing(red_box(rows: (63, 72)))
+  expect marks(tab, ".squares .hooks").map(mark => (mark.0, mark.1))
+    == [(100, 85), (100, 35), (150, 85), (150, 35)]
 }

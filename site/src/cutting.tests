@@ -155,3 +155,14 @@ test "while the cloth turns, each side is the right way round" {
   for seen in [early, late] { expect seen.size < 16 and seen.has(true) and seen.has(false) }
   expect early == early.sorted().reversed() and late == late.sorted()
 }
+
+test "on the hanging work, a seam closes just where its hooks have slid to" {
+  tab = gestures.open_red((11, 15), (1, 10))
+  tab.click("Cut it down")
+
+  // Rows 4 and 9 are hooked. A slit is thinnest at its tips, so this looks toward their middles.
+  gapes = [(1, 0.0), (2, 3.0), (3, 0.0), (5, 0.0), (7, 3.0), (8, 0.0)].map(
+    ((row, down)) => is_shadowed_wall(color_near(tab, 53, row, right: 6.0, down: down))
+  )
+  expect gapes == [true, true, false, true, true, false]
+}

@@ -121,3 +121,12 @@ test "a thin slanting line wraps its warps, until one of its crossings goes unde
   gestures.save_elsewhere(tab, red_at(slant + [(13, 24)]))
   expect tab.texts(css("#crossing")) == ["Row 22: bobbin 2 goes left over warp 12."]
 }
+
+test "the caption and the close-up follow a hook out of the hem" {
+  tab = open_red((11, 15), (1, 10))
+  point(tab, 14, 2)
+  expect tab.texts(css("#crossing")) == ["Row 3: bobbin 2 goes right over warp 15."]
+  point(tab, 14, 3)
+  expect tab.texts(css("#crossing")) == ["Row 4: bobbin 2 goes left under warp 15, with a hook."]
+  expect (yarn_near(tab, 34, 0), yarn_near(tab, 34, -32)) == (:madder, :undyed)
+}

@@ -1,5 +1,6 @@
 import test_tabs { BrowserTab, TestColor, css, wait }
-import ./gestures { color_near, open_red_box, rows_by_box }
+import ./gestures { color_near, open_red, open_red_box, rows_by_box }
+import ./weaving/sketches
 
 with test_tabs
 
@@ -35,9 +36,9 @@ test "slits are marked for a moment when the limit changes, and for as long as M
 }
 
 // The rows in which a gap has a white ring around it.
-fn ringed_rows(tab: BrowserTab, gap: Int) -> List<Int> {
+fn ringed_rows(tab: BrowserTab, gap: Int, among: [Int] = rows_by_box) -> List<Int> {
   white = TestColor { r: 255, g: 255, b: 255, a: 255 }
-  rows_by_box.filter(row => [-3.0, 15.0].all(it => color_near(tab, gap, row, right: it) == white))
+  among.filter(row => [-3.0, 15.0].all(it => color_near(tab, gap, row, right: it) == white))
 }
 
 test "Mark shows each hook and slit, and no place beside one or across the loom from it" {
@@ -57,8 +58,8 @@ test "Mark shows each hook and slit, and no place beside one or across the loom 
 }
 
 // The rows in which the box's red yarn reaches across the gap on its right.
-fn hooked_rows(tab: BrowserTab) -> List<Int> {
-  rows_by_box.filter(row => color_near(tab, 15, row, right: -3.0).g < 90)
+fn hooked_rows(tab: BrowserTab, among: [Int] = rows_by_box) -> List<Int> {
+  among.filter(row => color_near(tab, 15, row, right: -3.0).g < 90)
 }
 
 test "the back's hooks move when the limit changes, and only a seam has holes" {
@@ -73,4 +74,27 @@ test "the back's hooks move when the limit changes, and only a seam has holes" {
   // The turns hide most of a slit on this side, but not its top row.
   holed = [8, 9, 10, 53].filter(gap => gestures.is_hole(color_near(tab, gap, 29, right: 6.0)))
   expect holed == [9]
+}
+
+test "the figures are measured after hooks slide out of a hem" {
+  set_time_limit(120s)
+  tab = open_red((11, 15), (1, 10))
+  expect figures(tab) == ["4 rows", "4 hooks, longest slit 4 rows"]
+  tab.type("Slit limit", "3")
+  gestures.save_elsewhere(tab, sketches.red_box(rows: (1, 8)))
+  expect figures(tab) == ["3 rows", "4 hooks, longest slit 3 rows"]
+
+  // Centered, this seam's one hook would leave two rows open on each side.
+  tab.type("Slit limit", "4")
+  gestures.save_elsewhere(tab, sketches.red_box(rows: (1, 5)))
+  expect figures(tab) == ["4 rows", "2 hooks, longest slit 3 rows"]
+}
+
+test "the loom and Mark show hooks where they've slid to" {
+  set_time_limit(120s)
+  tab = open_red((11, 15), (63, 72))
+  top_rows = List.filled_by(11, index => 61 + index)
+  expect hooked_rows(tab, among: top_rows) == [63, 68]
+  tab.click("Mark")
+  for gap in [9, 14] { expect ringed_rows(tab, gap, among: top_rows) == [63, 68] }
 }

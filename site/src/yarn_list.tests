@@ -134,3 +134,10 @@ test "the lighthouse takes more yarn the more hooks it has" {
   expect figures_at(tab, 0)[..3] == ["Yarn 45.25 m", "Bobbins 71", "Hooks 267"]
   expect figures_at(tab, 24)[..3] == ["Yarn 41.97 m", "Bobbins 71", "Hooks 0"]
 }
+
+test "hooks that slide out of a hem still take their yarn" {
+  set_time_limit(120s)
+  (top, yarn, hooks) = each((10, "32.97", 4), (70, "33.74", 28))
+  expect figures_at(open_red((11, 15), (1, top)), 4)[..3]
+    == ["Yarn {yarn} m", "Bobbins 3", "Hooks {hooks}"]
+}

@@ -1,7 +1,12 @@
 // Decides what happens in the gap between two neighboring warps. Where their colors differ, both
 // yarns turn back and nothing crosses the gap. A run of such rows is a seam, and any part of a seam
 // that isn't hooked together is a slit.
+import ./cartoon { row_count }
+
 pub const max_slit_limit = 24
+
+// This many rows are hemstitched at each end of the work, where a hook would make a lump.
+const hem_rows = 3
 
 // The most rows that a slit may run for.
 pub type SlitLimit = Int where 0 <= it <= max_slit_limit
@@ -57,14 +62,18 @@ pub fn join(differs: [Bool], limit: SlitLimit) -> List<Join> {
 
     rest = differs[joins.size..]
     length = rest.find(false) else rest.size
-    if length == 0 { joins.push(:woven) } else { joins.append(hook_seam(length, limit)) }
+    if length == 0 {
+      joins.push(:woven)
+    } else {
+      joins.append(hook_seam(joins.size, length, limit))
+    }
   }
 
   joins
 }
 
-// A seam gets as few hooks as will do, and they're centered, so that its two ends look alike.
-fn hook_seam(length: Size, limit: SlitLimit) -> List<Join> {
+// A seam gets as few hooks as will do, evenly spaced.
+fn hook_seam(bottom: Size, length: Size, limit: SlitLimit) -> List<Join> {
   claim result.size == length
   claim every row in 0..length {
     result[row] == :open or (result[row] == :hooked and length > limit)
@@ -74,7 +83,12 @@ fn hook_seam(length: Size, limit: SlitLimit) -> List<Join> {
   claim keeps_hooks_apart(result, limit)
 
   var joins = List<Join>()
-  var next_hook: Int = if length <= limit { length } else { (limit + length % (limit + 1)) / 2 }
+  var next_hook: Int = if length <= limit {
+    length
+  } else {
+    rows_below_hooks(bottom, length, limit)
+  }
+
   for row in 0..length {
     invariant has_no_long_slit(joins, limit) and row <= next_hook <= row + limit
     invariant next_hook <= limit or joins[next_hook - limit - 1] == :hooked
@@ -89,4 +103,17 @@ fn hook_seam(length: Size, limit: SlitLimit) -> List<Join> {
   }
 
   joins
+}
+
+// Hooks are centered, so that a seam's two ends look alike, and then slide the fewest rows that get
+// them out of the hems. If no slide does that without opening too long a slit, they stay centered.
+fn rows_below_hooks(bottom: Size, length: Size, limit: SlitLimit) -> Int {
+  // These are the open rows that the seam's two ends share, and neither may have more than the
+  // limit.
+  spare = limit + length % (limit + 1)
+  centered = spare / 2
+  first_to_last = length - spare - 1
+  fewest = max(spare - limit, hem_rows - bottom)
+  most = min(limit, row_count - hem_rows - 1 - first_to_last - bottom)
+  if fewest <= most { centered.clamp(fewest, most) } else { centered }
 }
