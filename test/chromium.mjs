@@ -111,6 +111,9 @@ export async function openLoom(extraFlags = [], { isStill = true } = {}) {
       return Buffer.from((await send("Page.printToPDF", paper, sessionId)).data, "base64");
     },
 
+    resize: (width, height) =>
+      send("Emulation.setDeviceMetricsOverride", { width, height, deviceScaleFactor: 1, mobile: false }, sessionId),
+
     usePrintStyles: () => send("Emulation.setEmulatedMedia", { media: "print" }, sessionId),
 
     async kill() {

@@ -1,4 +1,4 @@
-import test_tabs { BrowserTab, TestColor, wait }
+import test_tabs { BrowserTab, TestColor, css, wait }
 import ./weaving/dyes { Dye }
 import ./gestures {
   color_near, drag, dye_shown, is_bare, is_reddish, loom, open_loom, pixel_of, point,
@@ -189,6 +189,8 @@ test "an arrow marks my row, and points the way that it runs" {
   }
 }
 
+fn step_button(number: Int) -> Text { css(".steps li:nth-child({number}) button") }
+
 // The warps of a row that show red or undyed wool in its own color, and not dimmed to gray.
 fn lit_warps(tab: BrowserTab, row: Int) -> List<Int> {
   List.filled_by(20, warp => warp).filter(warp => {
@@ -200,7 +202,7 @@ fn lit_warps(tab: BrowserTab, row: Int) -> List<Int> {
 test "picking a step lights just its pass, until it's picked again or I move" {
   set_time_limit(120s)
   tab = gestures.weave_along(sketches.red_box(), row: 25)
-  step = gestures.steps(tab)[1]
+  step = step_button(2)
   whole = lit_warps(tab, 24)
   tab.click(step)
   expect lit_warps(tab, 24) == [10, 11, 12, 13, 14] and whole.has(4) and whole.has(18)
@@ -213,7 +215,7 @@ test "picking a step lights just its pass, until it's picked again or I move" {
 
 test "a picked wrap covers its warp, and is let go when another tab paints it out" {
   tab = gestures.weave_along(sketch([".r"]))
-  tab.click(gestures.steps(tab)[1])
+  tab.click(step_button(2))
   expect is_red(tab, 1, 0) and dye_shown(tab, 4, 0) != :undyed
   gestures.save_elsewhere(tab, sketch([]))
   expect not is_red(tab, 1, 0) and dye_shown(tab, 4, 0) == :undyed

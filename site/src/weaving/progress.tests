@@ -38,7 +38,7 @@ test "no move is made until a change is accepted" {
 // Each row's words, without its lengths, which are the only ones with a point inside them.
 fn words_of(woven: Tapestry) -> List<Text> {
   directions.for_weaving(woven).map(steps => {
-    text = steps.map(step => wording.sentences(woven, step)).join(" ")
+    text = steps.map(step => wording.sentences(woven, step)).join(" ").replace("\u{a0}", " ")
     text.words().list().filter(word => word.ends_with(".") or not word.has('.')).join(" ")
   })
 }

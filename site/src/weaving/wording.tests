@@ -8,10 +8,13 @@ import ./sides
 import ./sketches { ragged, red_at, red_box, slant, speckled }
 import ./tapestry { Hook, weave }
 
-// Each row's heading, and then its steps.
+// Each row's heading, and then its steps, with every space made plain.
 fn written(woven: Tapestry) -> List<List<Text>> {
   rows = directions.for_weaving(woven)
-  List.filled_by(72, row => [heading(row)] + rows[row].map(step => sentences(woven, step)))
+  List.filled_by(
+    72,
+    row => [heading(row)] + rows[row].map(step => sentences(woven, step).replace(tie, " ")),
+  )
 }
 
 fn row_of(painted: Cartoon, number: Int) -> List<Text> { written(weave(painted, 4))[number - 1] }
@@ -41,6 +44,22 @@ test "a slanting line is carried and wrapped, until one of its crossings goes un
   longer = red_at(slant + [(13, 24)])
   expect row_of(longer, 22)[2] == "Bobbin 2, Madder red. Carry it from warp 11. Go over warp 12."
   expect row_of(longer, 24)[2] == "Bobbin 2, Madder red. Go under warp 13. It ends here."
+}
+
+test "just a length and its m, and a warp or a bobbin and its number, are tied together" (
+  seed: u16,
+  limit: SlitLimit,
+) {
+  woven = weave(ragged(seed), limit)
+  for step in directions.for_weaving(woven).flat_map(steps => steps) {
+    text = sentences(woven, step)
+    var expected = text.replace("\u{a0}", " ").replace(" m.", "\u{a0}m.")
+    for word in ["warp", "warps", "bobbin", "Bobbin"] {
+      expected = expected.replace("{word} ", "{word}\u{a0}")
+    }
+
+    expect text == expected
+  }
 }
 
 // The rest is a weaver who has only the words, and does just what they say.
