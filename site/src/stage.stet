@@ -121,8 +121,7 @@ pub view Stage() {
 
     target = @pen else return
     scene.clear(target)
-    @scenery.draw_woven_through(target, work.woven, along.place)
-    if along.picked is some(step) { @scenery.light_step(target, step) }
+    @scenery.draw_woven_through(target, work.woven, along.place, along.picked)
     rulers.draw(target, along.place, along.picked?.pass)
   }
 

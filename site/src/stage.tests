@@ -3,6 +3,7 @@ import ./weaving/dyes { Dye }
 import ./gestures {
   color_near, drag, dye_shown, is_bare, is_reddish, loom, open_loom, pixel_of, point,
 }
+import ./weaving/patterns { Pattern }
 import ./weaving/sketches { red_at, sketch, slant }
 
 with test_tabs
@@ -191,11 +192,11 @@ test "an arrow marks my row, and points the way that it runs" {
 
 fn step_button(number: Int) -> Text { css(".steps li:nth-child({number}) button") }
 
-// The warps of a row that show red or undyed wool in its own color, and not dimmed to gray.
+// The warps of a row that show red or undyed wool in its own color, and not faded.
 fn lit_warps(tab: BrowserTab, row: Int) -> List<Int> {
   List.filled_by(20, warp => warp).filter(warp => {
     seen = color_near(tab, warp, row, right: -3.0)
-    is_reddish(seen) or seen.g > 160
+    2 * seen.r > 5 * seen.g or seen.g > 185
   })
 }
 
@@ -219,4 +220,39 @@ test "a picked wrap covers its warp, and is let go when another tab paints it ou
   expect is_red(tab, 1, 0) and dye_shown(tab, 4, 0) != :undyed
   gestures.save_elsewhere(tab, sketch([]))
   expect not is_red(tab, 1, 0) and dye_shown(tab, 4, 0) == :undyed
+}
+
+// Wood at each corner, a warp that's bare below the cloth, and the shadow of the bottom beam.
+fn frame_colors(tab: BrowserTab) -> List<TestColor> {
+  scale = tab.bounding_box(loom()).width / 900.0
+  [(31.0, 37.0), (869.0, 37.0), (31.0, 690.0), (869.0, 723.0), (312.0, 698.0), (56.0, 701.0)].map(
+    ((x, y)) => tab.color_at(loom(), x * scale, y * scale)
+  )
+}
+
+// The middle of each crossing of a row, just beside its warp.
+fn row_colors(tab: BrowserTab, row: Int) -> List<TestColor> {
+  List.filled_by(64, warp => color_near(tab, warp, row, right: -3.0))
+}
+
+fn hue(seen: TestColor) -> Int { 60 * (seen.g - seen.b) / (seen.r - seen.b) }
+
+test "a picked step stands out, while the frame stays as it is and the sun stays yellow" {
+  set_time_limit(120s)
+  tab = gestures.weave_along(Pattern.lighthouse.painted(), row: 34)
+  tab.resize(each(1280, 390), 800)
+  (frame, whole) = (frame_colors(tab), row_colors(tab, 33))
+  expect frame[..4].all(wood => wood.a == 255 and wood.r > wood.b + 50)
+  tab.click(step_button(2))
+  expect frame_colors(tab) == frame
+
+  // These count from 1, as the step does.
+  picked = row_colors(tab, 33)
+  unfaded = List.filled_by(64, warp => warp).filter(warp => picked[warp].r > whole[warp].r - 10)
+  expect unfaded.map(warp => warp + 1) == [45, 46, 47, 48, 49, 50, 51]
+
+  // Weld has a hue of 43 degrees, and onion of 27. Gray would have as much blue as red.
+  (sun, sky) = (color_near(tab, 18, 28, right: -3.0), color_near(tab, 34, 28, right: -3.0))
+  expect 40 <= hue(sun) <= 46 and 24 <= hue(sky) <= 30
+  expect [sun, sky].all(seen => seen.r > 160 and seen.r > 2 * seen.b)
 }

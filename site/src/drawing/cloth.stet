@@ -49,11 +49,11 @@ fn Cloth.draw(self, woven: Tapestry, through: Row) {
   }
 }
 
-// Dims all that the pen has drawn, and then draws some passes again on top.
-pub fn Cloth.single_out(self, pen: Pen, picked: [Pass], wraps: [Pass]) {
+// Lays a veil of color over all that the pen has drawn, and then draws some passes again on top.
+pub fn Cloth.single_out(self, pen: Pen, picked: [Pass], wraps: [Pass], veil: Str) {
   pen.save()
   pen.global_composite_operation = :source_atop
-  pen.fill_style = "rgb(140 134 126 / 0.82)"
+  pen.fill_style = veil
   pen.fill_rect(0, 0, layout.stage_width, layout.stage_height)
   pen.restore()
   for pass in sides.seen_from(@side, picked) { @yarn.draw(pen, pass) }

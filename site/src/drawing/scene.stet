@@ -16,6 +16,11 @@ import ./paint { Paint }
 import ./props
 import ./trimmings
 
+// A traced yarn has to be found all over the cloth, so the rest nearly vanishes. A step is woven
+// onto the rows below it, so those have to keep their colors.
+const thick_veil = "rgb(140 134 126 / 0.82)"
+const thin_veil = "rgb(96 90 84 / 0.35)"
+
 pub type Scenery { paint: Paint, loom: Pen, hanger: Pen, back: Cloth, front: Cloth }
 
 pub fn Scenery.new() -> Scenery {
@@ -46,10 +51,16 @@ pub fn Scenery.draw_on_loom(
   }
 }
 
-pub fn Scenery.draw_woven_through(edit self, pen: Pen, woven: Tapestry, row: Row) {
-  lay(pen, @loom)
+pub fn Scenery.draw_woven_through(edit self, pen: Pen, woven: Tapestry, row: Row, picked: Step?) {
   paint.draw_faintly_above(pen, sides.face(woven, :back), row)
   lay(pen, @back.picture_of(woven, through: row))
+  if picked is some(step) { @light_step(pen, step) }
+
+  // The loom is slid in behind, last of all, so that it doesn't fade with the cloth.
+  pen.save()
+  pen.global_composite_operation = :destination_over
+  lay(pen, @loom)
+  pen.restore()
 }
 
 // The scissors run along the bottom and then the top. In the last fifth, the loom fades away.
@@ -86,12 +97,12 @@ pub fn Scenery.draw_hanging(edit self, pen: Pen, woven: Tapestry, turn: F64) {
 
 pub fn Scenery.single_out(self, pen: Pen, picked: [Bobbin], side: Side) {
   shown = if side == :back { @back } else { @front }
-  shown.single_out(pen, picked.flat_map(it => it.passes), bobbins.wraps(picked))
+  shown.single_out(pen, picked.flat_map(it => it.passes), bobbins.wraps(picked), thick_veil)
 }
 
-pub fn Scenery.light_step(self, pen: Pen, step: Step) {
+fn Scenery.light_step(self, pen: Pen, step: Step) {
   wraps: List<Pass> = if step.lie == :wrap { [step.pass] } else { [] }
-  @back.single_out(pen, [step.pass], wraps)
+  @back.single_out(pen, [step.pass], wraps, thin_veil)
 }
 
 // The front, hanging on a wall, on a canvas of its own.
