@@ -88,6 +88,9 @@ These are proved for every painting and every limit.
 | No slit runs for more rows than the limit. Each is listed whole, and the "longest slit" is the longest in that list. | tapestry.stet, seams.stet |
 | A seam, where two colors meet along a vertical line, gets no hook unless it's longer than the limit. | tapestry.stet, seams.stet |
 | Two hooks in one seam are more rows apart than the limit, so no hook could be left out. | tapestry.stet, seams.stet |
+| A seam gets the fewest hooks that will do, evenly spaced, whether or not they slide. They're centered, unless that puts one in a hem. Then they slide the fewest rows that clear the hems and keep to the limit, or stay centered if no slide does. | tapestry.stet, seams.stet |
+| No hook is in a hem, except at a limit of 0 to 2, or at 3 or 5 in a seam of all 72 rows. | tapestry.stet, seams.stet |
+| Weaving leaves the painting as it is, and the painting alone decides which bobbin weaves a crossing. | tapestry.stet |
 | The front is the exact mirror image of the painted grid, with one yarn at each crossing. | sides.stet |
 | Apart from wraps, over and under alternate along each row and up each warp, and are swapped on the other side. | sides.stet |
 | Every yarn goes both over and under, or has every crossing listed as a wrap. No other yarn has a wrap. | bobbins.stet |
@@ -115,21 +118,22 @@ canvas and the views. They don't rule out a panic in the tools, the lists of yar
 the drawing. These are only tested:
 
 - **The directions' sentences, and the lengths in them.** A model weaver reads just the words, and has
-  to end up with the page's tapestry, on generated paintings.
+  to end up with the page's tapestry, on generated paintings. A script measures that no figure
+  of the lighthouse's steps is split, in row 34 on the screen and in every row in the print's styles.
 - **That the notice shows, and that your place is saved and shared,** even with a tab that slept. So
   is that nothing in Weave along changes the painting.
 - **The print:** its figures, each symbol and number of the lighthouse's chart, and that the chart
   takes one sheet of four kinds of paper. It hasn't been tried on a real printer.
 - **What's drawn.** Page tests read every crossing and gap of one saved picture, and slits of
   every length in another. From the loom, the hanging work, the cloth in mid-turn, the moving bobbin,
-  *Mark*, the tool's outline, the loupe and Weave along, they read chosen pixels. No test says how
-  the frame, its numbers or the scissors should look.
+  *Mark*, the tool's outline, the loupe and Weave along, they read chosen pixels. They see that
+  picking a step leaves the frame alone, but no test says how the frame, its numbers or the scissors
+  should look.
 - **That the loom, the loupe and its caption are in full view together,** on three sizes of phone. On
   one of 390 × 800, Undo is on the first screen, and *Next row* stays put while the steps scroll.
 - **The path of each turn, hook and tail.** Each yarn is followed from end to end, on generated
   paintings.
 - **Which yarn goes on, when several could.** That's compared with a slow model.
-- **That a seam gets the fewest hooks that will do,** and that they're centered.
 - **The figures and lists as they're shown,** and the loupe's caption.
 - **Which crossings each tool covers,** and undo, saving and the keyboard.
 - **That the work outlasts a killed browser, and is drawn again after a reset of its graphics.**

@@ -3,7 +3,10 @@
 import ./bobbins { Bobbin, goes_on_where_it_can, yarns_at }
 import ./cartoon { Cartoon, Crossing, Row, row_count, warp_count }
 import ./passes { follows, reaches_edges }
-import ./seams { Join, SlitLimit, has_no_long_slit, keeps_hooks_apart, leaves_short_slits }
+import ./seams {
+  Join, SlitLimit, has_no_long_slit, hooks_each_seam_right, keeps_hooks_apart, leaves_short_slits,
+  spares_hems,
+}
 
 const gap_count = warp_count - 1
 
@@ -38,7 +41,11 @@ pub type Tapestry {
     has_no_long_slit(joins, @limit) and leaves_short_slits(joins, @limit)
   }
   claim every joins in @gaps { keeps_hooks_apart(joins, @limit) }
-  // No hole escapes that limit, since a gap counts as woven only where a yarn really crosses it.
+  // Hooks slide out of the hems wherever they can, and no slide adds or drops one.
+  claim every joins in @gaps {
+    hooks_each_seam_right(joins, @limit) and spares_hems(joins, @limit)
+  }
+  // No hole escapes the limit, since a gap counts as woven only where a yarn really crosses it.
   claim every bobbin in @bobbins {
     every pass in bobbin.passes {
       every gap in pass.left..=min(pass.right, gap_count - 1) {
@@ -61,6 +68,9 @@ pub fn weave(painted: Cartoon, limit: SlitLimit) -> Tapestry {
   claim result.painted == painted and result.limit == limit
   claim never panics
   claim terminates
+
+  // The painting alone decides which bobbin weaves a crossing, wherever the hooks go.
+  claim result.bobbins == bobbins.wind(passes.divide(painted))
 
   gaps = List.filled_by(gap_count, gap => join_gap(painted, gap, limit))
   Tapestry { painted, limit, bobbins: bobbins.wind(passes.divide(painted)), gaps }
