@@ -67,7 +67,8 @@ last moved or answered, a notice names the lowest. It outlasts a reload, and goe
 again. Until then you can't move, except by answering *Go to row* or *Carry on*. Either accepts the
 new directions. Painting above your place can bring the notice too, by moving a hook, a wrap or a
 yarn's end. If a tab slept through a change, what it was showing counts as what you wove. There's no
-notice when a bobbin that you've already cut needs more yarn: just join in more of that color.
+notice when a bobbin that you've already cut needs more yarn: just join in more of that color. A
+place that was saved before there were hems gets the notice if a hook below it has since slid.
 
 ***Print the pattern*** prints, on white, the slit limit, the yarn by color, the most bobbins in one
 row, the warp, a one-page chart of the back that reads in black and white, and all 72 rows. Each
