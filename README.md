@@ -78,7 +78,9 @@ while Weave along is open.
 
 ## The rules, and what's proved
 
-These are proved for every painting and every limit.
+These are proved for every painting and every limit. A *pass* is one yarn's trip across its color in
+one row, and a *float* is where it lies loose on the way to its next pass. A *seam* is where two colors
+meet along a vertical line.
 
 | Rule | In site/src/weaving |
 |-|-|
@@ -87,42 +89,47 @@ These are proved for every painting and every limit.
 | A row is divided between yarns only where its color changes. | tapestry.stet |
 | Each place where two colors meet in a row is listed once, as a hook or as part of a slit. No other place is listed. | tapestry.stet |
 | No slit runs for more rows than the limit. Each is listed whole, and the "longest slit" is the longest in that list. | tapestry.stet, seams.stet |
-| A seam, where two colors meet along a vertical line, gets no hook unless it's longer than the limit. | tapestry.stet, seams.stet |
+| A seam gets no hook unless it's longer than the limit. | tapestry.stet, seams.stet |
 | Two hooks in one seam are more rows apart than the limit, so no hook could be left out. | tapestry.stet, seams.stet |
-| A seam gets the fewest hooks that will do, evenly spaced, whether or not they slide. They're centered, unless that puts one in a hem. Then they slide the fewest rows that clear the hems and keep to the limit, or stay centered if no slide does. | tapestry.stet, seams.stet |
+| A seam gets the fewest hooks that will do, evenly spaced, whether or not they slide. | tapestry.stet, seams.stet |
+| A seam's hooks are centered, unless that puts one in a hem. Then they slide the fewest rows that clear the hems and keep to the limit. If no slide does, they stay centered. | tapestry.stet, seams.stet |
 | No hook is in a hem, except at a limit of 0 to 2, or at 3 or 5 in a seam of all 72 rows. | tapestry.stet, seams.stet |
 | Weaving leaves the painting as it is, and the painting alone decides which bobbin weaves a crossing. | tapestry.stet |
 | The front is the exact mirror image of the painted grid, with one yarn at each crossing. | sides.stet |
-| Apart from wraps, over and under alternate along each row and up each warp, and are swapped on the other side. | sides.stet |
+| Apart from wraps, over and under alternate along each row and up each warp. What's over on the back is under on the front. | sides.stet |
 | Every yarn goes both over and under, or has every crossing listed as a wrap. No other yarn has a wrap. | bobbins.stet |
 | A bobbin has one color. Each of its passes touches the one in the row below, after a float of six warps at most. | bobbins.stet |
 | No bobbin starts where a yarn that ends in the row below could have gone on. | tapestry.stet, bobbins.stet |
-| The bobbin that's looked up for a crossing is the one whose yarn is there. | tapestry.stet |
+| Looking up a crossing, as the loupe does, gives the bobbin whose yarn is there. | tapestry.stet |
 | Each bobbin is listed with its own color and rows, and with the length that the estimate below gives. Those lengths add up to the total. | bobbins.stet, tally.stet |
-| Every hook joins two bobbins, and is counted in the lengths of just those. | hook_count.stet, tally.stet |
-| Each color that was used is listed once, with the count and length of its own bobbins. Those lengths add up to the total too. Picking a line of either list gives just its bobbins. | tally.stet |
+| Every hook joins two bobbins, and is counted in the lengths of only those two. | hook_count.stet, tally.stet |
+| Each color that was used is listed once, with the count and length of its own bobbins. Those lengths add up to the total too. Picking a line of either list gives that line's bobbins, and no others. | tally.stet |
 | A picked yarn's passes are mirrored on the front, and unchanged on the back. | sides.stet |
 | A row's steps make each of its crossings once, in weaving order. Each step is a pass of the bobbin that it names, and starts over, starts under or wraps as that yarn does. | directions.stet |
 | The steps make each hook once, around the bobbin of the step before, and no other hook. | directions.stet |
-| A step starts its bobbin just at its first pass, and ends it just at its last. It's carried just after a float, from the warp where it left off. | directions.stet |
-| A changed row is found whenever a woven row's steps differ from those that were kept, and it's the lowest. | progress.stet |
-| A move is refused just when there's such a row, and never rewrites a row that stays woven. A move or an answer that's made goes to the row that it's given, and keeps the steps below that. | progress.stet |
-| Weaving always ends, and never panics. Nor does listing a side's passes, the hooks or the slits panic. | tapestry.stet, sides.stet |
+| The steps start each bobbin at its first pass, end it at its last, and carry it at each float, from the warp where it left off. They do none of these anywhere else. | directions.stet |
+| If any row below your place has different steps from those that were kept for it, the lowest such row is found. Otherwise none is. | progress.stet |
+| While there's such a row, a move is refused. Any other move, or an answer to the notice, goes to the row that's asked for, and keeps the steps of the rows below it. A move never rewrites a row that stays below your place. | progress.stet |
+| Working out the weave always finishes, and never crashes. Listing its passes, hooks and slits never crashes either. | tapestry.stet, sides.stet |
+
+The two rules about your place protect only the rows below it. The row that you're on can change with
+no notice, so row 72 always can. If you move back, the rows from there up no longer count as woven.
 
 It's also proved, in site/src/app.stet, that *Start from* replaces the painting only after a yes, or
 after a check has found it to be one of the four pictures. That check is only tested, and so are the
 question's words and buttons. The compiler checks there too that only the row's controls and the keys
 ask for a move, and that only the notice gives an answer.
 
-The proofs end at the lists of passes, wraps, hooks, slits, yarn and steps that are handed to the
-canvas and the views. They don't rule out a panic in the tools, the lists of yarn, the directions or
-the drawing. These are only tested:
+The proofs cover what's worked out, and not how the page shows it. They don't rule out a crash in the
+tools, the lists of yarn, the directions or the drawing. These are only tested:
 
 - **The directions' sentences, and the lengths in them.** A model weaver reads just the words, and has
   to end up with the page's tapestry, on generated paintings. A script measures that no figure
   of the lighthouse's steps is split, in row 34 on the screen and in every row in the print's styles.
-- **That the notice shows, and that your place is saved and shared,** even with a tab that slept. So
-  is that nothing in Weave along changes the painting.
+- **That Weave along follows the two rules about your place.** That means that its buttons and keys ask
+  for the right row, that the steps it keeps are those that you were shown, and that the notice shows.
+- **That your place is saved and shared,** even with a tab that slept, and that nothing in Weave along
+  changes the painting.
 - **The print:** its figures, each symbol and number of the lighthouse's chart, and that the chart
   takes one sheet of four kinds of paper. It hasn't been tried on a real printer.
 - **What's drawn.** Page tests read every crossing and gap of one saved picture, and slits of
@@ -136,7 +143,7 @@ the drawing. These are only tested:
   paintings.
 - **Which yarn goes on, when several could.** That's compared with a slow model.
 - **The figures and lists as they're shown,** and the loupe's caption.
-- **Which crossings each tool covers,** and undo, saving and the keyboard.
+- **Which crossings each tool covers,** and the limit's slider, undo, saving and the keyboard.
 - **That the work outlasts a killed browser, and is drawn again after a reset of its graphics.**
 
 ## Where the brief was silent
