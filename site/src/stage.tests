@@ -2,9 +2,10 @@ import test_tabs { BrowserTab, TestColor, css, wait }
 import ./weaving/dyes { Dye }
 import ./gestures {
   color_near, drag, dye_shown, is_bare, is_reddish, loom, open_loom, pixel_of, point,
+  saved_painting,
 }
 import ./weaving/patterns { Pattern }
-import ./weaving/sketches { red_at, sketch, slant }
+import ./weaving/sketches { red_at, red_box, sketch, slant }
 
 with test_tabs
 
@@ -255,4 +256,41 @@ test "a picked step stands out, while the frame stays as it is and the sun stays
   (sun, sky) = (color_near(tab, 18, 28, right: -3.0), color_near(tab, 34, 28, right: -3.0))
   expect 40 <= hue(sun) <= 46 and 24 <= hue(sky) <= 30
   expect [sun, sky].all(seen => seen.r > 160 and seen.r > 2 * seen.b)
+}
+
+// Two boxes, of which the second has been undone.
+fn open_with_redo() -> BrowserTab {
+  tab = gestures.open_red_box()
+  drag(tab, [(40, 50), (44, 59)])
+  tab.click("Undo")
+  tab
+}
+
+test "a double click on Keep mine or the help's Close paints nothing, and leaves Redo alone" {
+  set_time_limit(120s)
+  tab = open_with_redo()
+  tab.click(each("Brush", "Fill"))
+  if each(true, false) {
+    gestures.start_from(tab, "Kilim")
+    tab.double_click("Keep mine")
+  } else {
+    tab.resize(1440, 900)
+    tab.click("How it works")
+    tab.double_click("Close")
+  }
+
+  expect saved_painting(tab) == red_box()
+  tab.click("Redo")
+  expect saved_painting(tab) == red_box(warps: (41, 45), rows: (51, 60), over: red_box())
+}
+
+test "a double click on Replace it paints nothing, and is one step to undo" {
+  set_time_limit(120s)
+  tab = open_with_redo()
+  tab.click("Brush")
+  gestures.start_from(tab, "Plain cloth")
+  tab.double_click("Replace it")
+  expect saved_painting(tab) == sketch([])
+  tab.click("Undo")
+  expect saved_painting(tab) == red_box()
 }
