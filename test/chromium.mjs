@@ -83,22 +83,46 @@ export async function openLoom(extraFlags = [], { isStill = true } = {}) {
     (await send("Runtime.evaluate", { expression, returnByValue: true }, sessionId))?.result.value;
   await waitUntil("the page opens", () => evaluate("!!window.stage"));
 
+  // The middle of a crossing, in the window. As in gestures.tests, the stage is 900 units wide.
+  async function pointOf(warp, row) {
+    const box = await evaluate("stage.getBoundingClientRect().toJSON()");
+    return { x: box.x + ((72 + 12 * warp) * box.width) / 900, y: box.y + ((664 - 8 * row) * box.width) / 900 };
+  }
+
+  async function middleOf(selector) {
+    const box = await evaluate(`document.querySelector(${JSON.stringify(selector)}).getBoundingClientRect().toJSON()`);
+    return { x: box.x + box.width / 2, y: box.y + box.height / 2 };
+  }
+
+  // `buttons` has a bit for each button that's held afterward: 1 for the left, and 2 for the right.
+  const sendMouse = (type, usual) => (point, options) =>
+    send("Input.dispatchMouseEvent", { type, ...point, ...usual, ...options }, sessionId);
+  const mouse = {
+    down: sendMouse("mousePressed", { button: "left", buttons: 1, clickCount: 1 }),
+    drag: sendMouse("mouseMoved", { button: "left", buttons: 1 }),
+    up: sendMouse("mouseReleased", { button: "left", buttons: 0, clickCount: 1 }),
+    hover: sendMouse("mouseMoved", { button: "none", buttons: 0 }),
+    async click(point, options) {
+      await mouse.down(point, options);
+      await mouse.up(point, options);
+    },
+  };
+
   return {
     send,
     evaluate,
+    pointOf,
+    middleOf,
+    mouse,
 
-    // Clicks on a crossing. As in gestures.tests, the stage is 900 units wide.
-    async dab(warp, row) {
-      const box = await evaluate("stage.getBoundingClientRect().toJSON()");
-      const x = box.x + ((72 + 12 * warp) * box.width) / 900;
-      const y = box.y + ((664 - 8 * row) * box.width) / 900;
-      for (const type of ["mousePressed", "mouseReleased"]) {
-        await send("Input.dispatchMouseEvent", { type, x, y, button: "left" }, sessionId);
-      }
-    },
+    dab: async (warp, row) => mouse.click(await pointOf(warp, row)),
+
+    // How many crossings of the saved painting are madder red.
+    redCount: () =>
+      evaluate(`Object.entries(localStorage).find(([key]) => key.endsWith("/painting"))[1].split("r").length - 1`),
 
     async press(label) {
-      const button = `[...document.querySelectorAll("button")].find((it) => it.innerText === "${label}")`;
+      const button = `[...document.querySelectorAll("button")].find((it) => (it.ariaLabel ?? it.innerText) === "${label}")`;
       await waitUntil(`${label} shows`, () => evaluate(`!!${button}`));
       await evaluate(`${button}.click()`);
     },
