@@ -13,14 +13,21 @@ import ./keys
 import ./slit_control
 import ./work
 
-// Only the pointer that began a stroke can carry it on, so a resting palm does no harm.
-var painting_pointer: Int? = none
+data Pointer { id: Int, is_finger: Bool }
 
-fn is_intruder(event: PointerEvent) -> Bool { @painting_pointer is some(id) and id != event.id }
+// Only the pointer that began a stroke can carry it on, so a resting palm does no harm.
+var painting_pointer: Pointer? = none
+
+// Where the latest click was, or the first of them if it was a double or triple click.
+var is_first_click_on_loom = false
+
+fn is_intruder(event: PointerEvent) -> Bool {
+  @painting_pointer is some(pointer) and pointer.id != event.id
+}
 
 // While the keyboard has the tool down, a mouse that's nudged mustn't drag it along.
 fn may_steer(event: PointerEvent) -> Bool {
-  if @painting_pointer is some(id) { id == event.id } else { hand.stroke is none }
+  if @painting_pointer is some(pointer) { pointer.id == event.id } else { hand.stroke is none }
 }
 
 fn spot_of(event: PointerEvent) -> Spot {
@@ -29,7 +36,7 @@ fn spot_of(event: PointerEvent) -> Spot {
 
 fn put_down(event: PointerEvent) {
   if event.button != 0 or is_intruder(event) or not along.is_painting { return }
-  @painting_pointer = event.id
+  @painting_pointer = Pointer { id: event.id, is_finger: event.touch }
   hand.press(spot_of(event))
 }
 
@@ -38,9 +45,25 @@ fn follow(event: PointerEvent) {
 }
 
 fn let_go(event: PointerEvent, is_canceled: Bool = false) {
-  if @painting_pointer != event.id { return }
+  if @painting_pointer?.id != event.id { return }
   @painting_pointer = none
   if is_canceled { hand.cancel() } else { hand.lift() }
+}
+
+// A button may go at the first half of a double click, so that the second lands on the loom. Only
+// mousedown counts the clicks, and it comes just after the pointerdown that has begun a stroke.
+fn drop_stray_click(event: MouseEvent) {
+  if event.detail <= 1 {
+    @is_first_click_on_loom = event.target?.as<Element>()?.id == "stage"
+  } else if not @is_first_click_on_loom and @painting_pointer?.is_finger == false {
+    @painting_pointer = none
+    hand.cancel()
+  }
+}
+
+// These hear the whole page, before the element that was aimed at does.
+fn watch_mouse() {
+  document.on_mousedown(event => drop_stray_click(event), capture: true)
 }
 
 // A click or a touch gives the focus too, but not visibly.
@@ -138,6 +161,7 @@ pub view Stage() {
       on.mount={
         @pen = element.get_context("2d")
         element.on_contextrestored(_ => start_afresh())
+        watch_mouse()
       }
       on.keydown={if @painting_pointer is none { keys.steer(event) }}
       on.focus={take_focus()}
