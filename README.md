@@ -39,8 +39,9 @@ another tab paints.
 *Start from* asks before it replaces the painting, unless that's exactly one of its own four. *Keep
 mine*, or Escape, changes nothing. *Replace it* is one step to undo.
 
-A double click that begins on a button paints nothing, even if the button goes and leaves the loom
-under the mouse. Quick clicks and drags that begin on the loom all paint.
+A double click on a button is one press, and paints nothing, even if the button goes and leaves the
+loom under the mouse. On Undo, Redo, *Next row* and *Previous row*, every click counts. Quick clicks
+and drags that begin on the loom all paint.
 
 A stroke follows only the device that began it. If it's under way when the page is hidden or left,
 it's finished and saved. An interrupted touch drops its stroke. If the browser has no room, the page

@@ -1,3 +1,4 @@
+import browser
 import icons { Icon }
 import widgets/dialog
 import widgets/toasts
@@ -25,6 +26,12 @@ claim before work.replace_with(_) {
 claim never uses along.move except [row_guide.RowPicker, keys.run_shortcut]
 claim never uses along.answer except [row_guide.Notice]
 
+// A double click is one press of a button. Those that people press in quick runs are let off.
+fn drop_second_press(event: MouseEvent) {
+  button = event.target?.as<Element>()?.closest("button:not(.repeats)")
+  if event.detail == 2 and button is not none { event.stop_propagation() }
+}
+
 view Page() {
   // The lights come up once the work is hanging.
   live is_lit = cutting.cut == 1.0
@@ -34,6 +41,7 @@ view Page() {
     class.light={@is_lit}
     class.dark={not @is_lit}
     class.along={along.is_open}
+    on.mount={document.on_click(event => drop_second_press(event), capture: true)}
     on.keydown={keys.run_shortcut(event)}
   >
     <header><h1>"Woven from the Back"</h1><Help/></header>
@@ -61,9 +69,7 @@ view Workbench() {
 }
 
 view MainSteps() {
-  fn change_screen(event: PointerEvent, change: fn()) {
-    // The second half of a double click would undo the first.
-    if event.click_count == 2 { return }
+  fn change_screen(change: fn()) {
     change()
     Window.scroll_into_view("stage")
   }
@@ -80,16 +86,14 @@ view MainSteps() {
 
   <div class="main-steps">
     if along.is_open {
-      <button on.click={if event.click_count != 2 { Window.print() }}>
-        "Print the pattern"
-      </button>
+      <button on.click={Window.print()}>"Print the pattern"</button>
     } else {
-      <button on.click={change_screen(event, () => along.open())}>"Weave along"</button>
+      <button on.click={change_screen(() => along.open())}>"Weave along"</button>
     }
     <button
       class="main-step"
       class.primary={not along.is_open}
-      on.click={change_screen(event, () => take_step())}
+      on.click={change_screen(() => take_step())}
     >
       if along.is_painting {
         <Icon name={icons.scissors}/>"Cut it down"

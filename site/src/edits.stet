@@ -7,7 +7,7 @@ import ./work
 pub view Edits() {
   <div class="edits">
     <button
-      class="ghost icon"
+      class="ghost icon repeats"
       aria-label="Undo"
       data-tip="Undo"
       disabled={not work.can_undo}
@@ -16,7 +16,7 @@ pub view Edits() {
       <Icon name={icons.undo_2}/>
     </button>
     <button
-      class="ghost icon"
+      class="ghost icon repeats"
       aria-label="Redo"
       data-tip="Redo"
       disabled={not work.can_redo}
