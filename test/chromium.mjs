@@ -127,6 +127,11 @@ export async function openLoom(extraFlags = [], { isStill = true } = {}) {
       await evaluate(`${button}.click()`);
     },
 
+    async reload() {
+      await evaluate("window.isOld = true; location.reload()");
+      await waitUntil("the page opens again", () => evaluate("!window.isOld && !!window.stage"));
+    },
+
     async screenshot() {
       return (await send("Page.captureScreenshot", {}, sessionId))?.data;
     },
