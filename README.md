@@ -44,9 +44,13 @@ loom under the mouse. On Undo, Redo, *Next row* and *Previous row*, every click 
 and drags that begin on the loom all paint.
 
 A stroke follows only the device that began it. If it's under way when the page is hidden or left,
-it's finished and saved. An interrupted touch drops its stroke. If the browser has no room, the page
-says so, and tries again only at the next change. A saved painting that can't be read is set aside
-before it's saved over, under a key that ends in `painting.unread`.
+it's finished and saved. If the page misses the mouse's release, as it may when the browser's menu
+opens, the stroke ends where the button was last held, as soon as the mouse next moves or presses on
+the page. An interrupted touch drops its stroke.
+
+If the browser has no room, the page says so, and tries again only at the next change. A saved
+painting that can't be read is set aside before it's saved over, under a key that ends in
+`painting.unread`.
 
 ## Weave along
 

@@ -36,6 +36,9 @@ fn spot_of(event: PointerEvent) -> Spot {
 
 fn put_down(event: PointerEvent) {
   if event.button != 0 or is_intruder(event) or not along.is_painting { return }
+
+  // After a missed release, the loom still has hold of the mouse, and gets a press from anywhere.
+  if not (0.0 <= event.x <= event.width and 0.0 <= event.y <= event.height) { return }
   @painting_pointer = Pointer { id: event.id, is_finger: event.touch }
   hand.press(spot_of(event))
 }
@@ -44,10 +47,16 @@ fn follow(event: PointerEvent) {
   if may_steer(event) { hand.move_to(spot_of(event)) }
 }
 
-fn let_go(event: PointerEvent, is_canceled: Bool = false) {
-  if @painting_pointer?.id != event.id { return }
+fn let_go(id: Int, is_dropped: Bool = false) {
+  if @painting_pointer?.id != id { return }
   @painting_pointer = none
-  if is_canceled { hand.cancel() } else { hand.lift() }
+  if is_dropped { hand.cancel() } else { hand.lift() }
+}
+
+// The browser's menu can take a release. The page then finds the button up, or pressed afresh.
+fn notice_release(event: browser.PointerEvent) {
+  is_still_held = event.type == "pointermove" and (event.buttons & 1) == 1
+  if event.pointer_type != "touch" and not is_still_held { let_go(event.pointer_id) }
 }
 
 // A button may go at the first half of a double click, so that the second lands on the loom. Only
@@ -55,15 +64,16 @@ fn let_go(event: PointerEvent, is_canceled: Bool = false) {
 fn drop_stray_click(event: MouseEvent) {
   if event.detail <= 1 {
     @is_first_click_on_loom = event.target?.as<Element>()?.id == "stage"
-  } else if not @is_first_click_on_loom and @painting_pointer?.is_finger == false {
-    @painting_pointer = none
-    hand.cancel()
+  } else if not @is_first_click_on_loom and @painting_pointer is some(pointer) {
+    if not pointer.is_finger { let_go(pointer.id, is_dropped: true) }
   }
 }
 
 // These hear the whole page, before the element that was aimed at does.
 fn watch_mouse() {
   document.on_mousedown(event => drop_stray_click(event), capture: true)
+  document.on_pointerdown(event => notice_release(event), capture: true)
+  document.on_pointermove(event => notice_release(event), capture: true)
 }
 
 // A click or a touch gives the focus too, but not visibly.
@@ -168,9 +178,9 @@ pub view Stage() {
       on.blur={lose_focus()}
       on.pointerdown={put_down(event)}
       on.pointermove={follow(event)}
-      on.pointerup={let_go(event)}
+      on.pointerup={let_go(event.id)}
       on.pointerleave={if may_steer(event) { hand.move_away() }}
-      on.pointercancel={let_go(event, is_canceled: true)}
+      on.pointercancel={let_go(event.id, is_dropped: event.touch or event.pen)}
     ></canvas>
   </div>
 }
