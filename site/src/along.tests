@@ -192,3 +192,79 @@ test "a place that can't be read starts at row 1, and is set aside" {
   tab.click("Next row")
   expect standing(tab) == ["2"] and tab.stored(:unsent, "progress.unread") == unreadable
 }
+
+// Leaves Weave along, paints a box whose warps and rows count from 1, and comes back.
+fn paint_box(tab: BrowserTab, warps: (Int, Int), rows: (Int, Int)) {
+  for button in ["Back to the loom", "Box"] { tab.click(button) }
+  drag(tab, [(warps.0 - 1, rows.0 - 1), (warps.1 - 1, rows.1 - 1)])
+  tab.click("Weave along")
+}
+
+// I've reached row 40, and have gone back to row 11.
+fn look_back() -> BrowserTab {
+  tab = weave_along(cartoon.Cartoon(), row: 40)
+  enter_row(tab, "10")
+  tab.click("Next row")
+  tab.reload()
+  tab.click("Weave along")
+  tab
+}
+
+test "the rows below the highest that I've reached stay woven while I look back" {
+  set_time_limit(120s)
+  tab = look_back()
+  paint_box(tab, (41, 45), (21, 25))
+  tab.press("up")
+  expect standing(tab) == ["11", "Row 21 has changed since you wove it."]
+  expect ["Next row", "Previous row", "Row"].all(control => tab.is_disabled(control))
+  expect heading(tab) == "Row 11, going right"
+  expect steps(tab) == ["Bobbin 1, Undyed. Weave warps 1 to 64, starting over."]
+  expect tab.name_of(loom()) == "The back of the tapestry, woven up through row 11"
+
+  for button in ["Back to the loom", "Undo", "Weave along"] { tab.click(button) }
+  expect standing(tab) == ["11"]
+  paint_box(tab, (41, 45), (41, 45))
+  expect standing(tab) == ["11"]
+}
+
+test "Go to row can take me up, and makes that row the highest that I've reached" {
+  set_time_limit(120s)
+  tab = look_back()
+  paint_box(tab, (41, 45), (21, 25))
+  tab.click("Go to row 21")
+  expect standing(tab) == ["21"]
+  paint_box(tab, (11, 15), (31, 35))
+  expect standing(tab) == ["21"]
+  paint_box(tab, (11, 15), (15, 18))
+  expect standing(tab) == ["21", "Row 15 has changed since you wove it."]
+}
+
+test "Carry on stays put, and makes my place the highest that I've reached" {
+  set_time_limit(120s)
+  tab = look_back()
+  paint_box(tab, (41, 45), (21, 25))
+  tab.click("Carry on")
+  expect standing(tab) == ["11"]
+  paint_box(tab, (11, 15), (15, 18))
+  expect standing(tab) == ["11"]
+  paint_box(tab, (11, 15), (5, 8))
+  expect standing(tab) == ["11", "Row 5 has changed since you wove it."]
+}
+
+test "tabs share the highest row, even one that slept while it was reached" {
+  set_time_limit(120s)
+  first = weave_along(red_box(), row: 10)
+  at_ten = first.stored(:unsent, "progress")
+  for row in ["40", "10"] { enter_row(first, row) }
+  back_at_ten = first.stored(:unsent, "progress")
+  first.store(:unsent, "progress", at_ten)
+  first.store(:unsent, "progress", back_at_ten, is_heard: each(true, false))
+  first.click("Previous row")
+
+  second = open_loom()
+  second.type("Slit limit", "0")
+  second.click("Weave along")
+  for tab in [first, second] {
+    expect standing(tab) == ["9", "Row 21 has changed since you wove it."]
+  }
+}
