@@ -45,6 +45,11 @@ pub fn Progress.move_to(edit self, row: Row, rows: Directions) {
   // No move rewrites a row that stays woven.
   claim every below in 0..min(@place(), (old self).place()) { @woven[below] == (old @woven)[below] }
 
+  // Whatever is painted later, the notice that it would have brought still comes.
+  claim every later: Directions {
+    if (old self).changed_row(later) is some(changed) { @changed_row(later) == changed }
+  }
+
   if @changed_row(rows) is none { @accept(row, rows) }
 }
 
