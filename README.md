@@ -70,13 +70,22 @@ move it up, and *Previous row* and the down arrow move it down. The *Row* field 
 from 1 to 72 when you press Enter or leave it, and anything else leaves your place alone. So does
 *Start from*. A saved place that can't be read is set aside, and you start at row 1.
 
-**Rows below your place count as woven.** If their directions, lengths aside, differ from when you
-last moved or answered, a notice names the lowest. It outlasts a reload, and goes if they match
-again. Until then you can't move, except by answering *Go to row* or *Carry on*. Either accepts the
-new directions. Painting above your place can bring the notice too, by moving a hook, a wrap or a
-yarn's end. If a tab slept through a change, what it was showing counts as what you wove. There's no
-notice when a bobbin that you've already cut needs more yarn: just join in more of that color. A
-place that was saved before there were hems gets the notice if a hook below it has since slid.
+**Rows below the highest that you've reached count as woven,** wherever your place is. Moving never
+lowers that highest row, and it's kept and shared like your place. The heading, the steps and the
+numbered loom follow your place. A place that was saved with no highest row is its own highest.
+
+If the woven rows' directions, lengths aside, differ from when you last moved or answered, a notice
+names the lowest. It outlasts a reload, and goes if they match again. Until then you can't move,
+except by answering it. *Go to row* goes up or down to the row that it names, and *Carry on* stays
+put. Either accepts the new directions, and makes the row that it leaves you on the highest reached.
+Painting above the woven rows can bring the notice too, by moving a hook, a wrap or a yarn's end. If a
+tab slept through a change, what it was showing counts as what you wove. There's no notice when a
+bobbin that you've already cut needs more yarn: just join in more of that color. A place that was
+saved before there were hems gets the notice if a hook below it has since slid.
+
+**The page can't tell looking ahead from weaving,** so a look ahead, or a mistyped row, counts as
+reaching that row. You may then get a notice for a row that you haven't woven. *Carry on*, from the
+row that you're really at, puts that right.
 
 ***Print the pattern*** prints, on white, the slit limit, the yarn by color, the most bobbins in one
 row, the warp, a one-page chart of the back that reads in black and white, and all 72 rows. Each
@@ -116,12 +125,13 @@ meet along a vertical line.
 | A row's steps make each of its crossings once, in weaving order. Each step is a pass of the bobbin that it names, and starts over, starts under or wraps as that yarn does. | directions.stet |
 | The steps make each hook once, around the bobbin of the step before, and no other hook. | directions.stet |
 | The steps start each bobbin at its first pass, end it at its last, and carry it at each float, from the warp where it left off. They do none of these anywhere else. | directions.stet |
-| If any row below your place has different steps from those that were kept for it, the lowest such row is found. Otherwise none is. | progress.stet |
-| While there's such a row, a move is refused. Any other move, or an answer to the notice, goes to the row that's asked for, and keeps the steps of the rows below it. A move never rewrites a row that stays below your place. | progress.stet |
+| If any row below the highest reached has different steps from those that were kept for it, the lowest such row is found. Otherwise none is. | progress.stet |
+| While there's such a row, a move is refused. Any other move goes to the row that's asked for, and raises the highest row only if it goes past it. An answer to the notice makes the row that's asked for both your place and the highest. Both keep the steps of every row below the highest. | progress.stet |
+| No move, up or down, forgets or rewrites a woven row, or hides a change to one, whenever that's painted. | progress.stet |
 | Working out the weave always finishes, and never crashes. Listing its passes, hooks and slits never crashes either. | tapestry.stet, sides.stet |
 
-The two rules about your place protect only the rows below it. The row that you're on can change with
-no notice, so row 72 always can. If you move back, the rows from there up no longer count as woven.
+The three rules about your place protect only the rows below the highest that you've reached. That row
+itself can change with no notice, so row 72 always can.
 
 It's also proved, in site/src/app.stet, that *Start from* replaces the painting only after a yes, or
 after a check has found it to be one of the four pictures. That check is only tested, and so are the
@@ -134,10 +144,10 @@ tools, the lists of yarn, the directions or the drawing. These are only tested:
 - **The directions' sentences, and the lengths in them.** A model weaver reads just the words, and has
   to end up with the page's tapestry, on generated paintings. A script measures that no figure
   of the lighthouse's steps is split, in row 34 on the screen and in every row in the print's styles.
-- **That Weave along follows the two rules about your place.** That means that its buttons and keys ask
+- **That Weave along follows the three rules about your place.** That means that its buttons and keys ask
   for the right row, that the steps it keeps are those that you were shown, and that the notice shows.
-- **That your place is saved and shared,** even with a tab that slept, and that nothing in Weave along
-  changes the painting.
+- **That your place and the highest row are saved and shared,** even with a tab that slept, and that
+  nothing in Weave along changes the painting.
 - **The print:** its figures, each symbol and number of the lighthouse's chart, and that the chart
   takes one sheet of four kinds of paper. It hasn't been tried on a real printer.
 - **What's drawn.** Page tests read every crossing and gap of one saved picture, and slits of

@@ -186,7 +186,7 @@ test "weaving along goes on when nothing can be saved, and keeps the limit that 
 }
 
 test "a place that can't be read starts at row 1, and is set aside" {
-  unreadable = each("7", "\{\"woven\":[{"[],".repeat(71)}[]]}")
+  unreadable = each("7", "\{\"woven\":[{"[],".repeat(71)}[]]}", `{"woven":[],"rows_back":1}`)
   tab = weave_along(red_box())
   tab.store(:unsent, "progress", unreadable)
   tab.click("Next row")

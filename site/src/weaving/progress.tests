@@ -14,7 +14,7 @@ fn woven_to(row: Row, rows: Directions) -> Progress {
   progress
 }
 
-test "the row at my place isn't woven yet, and the one below it is" {
+test "the highest row isn't woven yet, and the one below it is" {
   (plain, boxed) = (rows_of(Cartoon()), rows_of(red_box()))
   expect [0, 20, 21, 71].map(row => woven_to(row, plain).changed_row(boxed)) == [none, none, 20, 20]
 }
@@ -57,7 +57,20 @@ test "the row that's named is the lowest whose words differ, lengths aside" (
     == List.filled_by(place, row => followed[row] == newest[row]).find(false)
 }
 
-test "progress reads back as it was saved" (seed: u16, place: Row) {
-  progress = woven_to(place, rows_of(ragged(seed)))
+test "a place that was saved with no highest row is its own highest" {
+  saved = """
+    \{"woven":[
+    [\{"bobbin":0,"pass":\{"dye":"undyed","row":0,"left":0,"right":63},"arrival":"started","lie":"over","is_last":false}],
+    [\{"bobbin":0,"pass":\{"dye":"undyed","row":1,"left":0,"right":63},"arrival":"turned","lie":"over","is_last":false}]]}
+    """
+  progress = json.decode<Progress>(saved)
+  expect (progress.place(), progress.highest()) == (2, 2)
+  expect progress.changed_row(rows_of(Cartoon())) is none
+}
+
+test "progress reads back as it was saved" (seed: u16, first: Row, second: Row) {
+  rows = rows_of(ragged(seed))
+  var progress = woven_to(first, rows)
+  progress.move_to(second, rows)
   expect json.try_decode<Progress>(json.encode(progress)) == progress
 }
