@@ -80,7 +80,7 @@ export async function openLoom(extraFlags = [], { isStill = true } = {}) {
   const { targetId } = await send("Target.createTarget", { url });
   const { sessionId } = await send("Target.attachToTarget", { targetId, flatten: true });
   const evaluate = async (expression) =>
-    (await send("Runtime.evaluate", { expression, returnByValue: true }, sessionId))?.result.value;
+    (await send("Runtime.evaluate", { expression, returnByValue: true, awaitPromise: true }, sessionId))?.result.value;
   await waitUntil("the page opens", () => evaluate("!!window.stage"));
 
   // The middle of a crossing, in the window. As in gestures.tests, the stage is 900 units wide.
@@ -144,6 +144,11 @@ export async function openLoom(extraFlags = [], { isStill = true } = {}) {
       send("Emulation.setDeviceMetricsOverride", { width, height, deviceScaleFactor: 1, mobile: false }, sessionId),
 
     usePrintStyles: () => send("Emulation.setEmulatedMedia", { media: "print" }, sessionId),
+
+    forceColors(scheme) {
+      const features = [{ name: "forced-colors", value: "active" }, { name: "prefers-color-scheme", value: scheme }];
+      return send("Emulation.setEmulatedMedia", { features }, sessionId);
+    },
 
     async kill() {
       running.delete(browser);
