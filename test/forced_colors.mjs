@@ -31,7 +31,7 @@ async function measure(png, selector) {
     const face = pixels(left, box.y + 4, box.right - 4 - left, box.height - 8);
     return {
       name: control.ariaLabel ?? control.innerText,
-      isPicked: part.matches(":checked, [aria-pressed=true], [aria-selected=true]"),
+      isPicked: part.matches("[aria-pressed=true], [aria-selected=true]"),
       dye: part.style.backgroundColor.match(/\d+/g)?.map(Number),
       middle: median(pixels(x - 3, y - 3, 6, 6)),
       edge: Math.min(...[x - radius, x + radius].map((side) => contrast(pixels(side - 2, y, 4, 1)))),
@@ -56,34 +56,48 @@ async function look(selector) {
 for (const scheme of ["dark", "light"]) {
   const expect = (isTrue, fault) => isTrue || faults.push(`in the ${scheme} theme, ${fault}`);
 
-  // Shading takes wool a little way from its dye.
-  async function expectYarns(selector, atLeast) {
-    const yarns = await look(selector);
-    assert.ok(yarns.length >= atLeast, `${selector} has ${yarns.length} in view`);
+  // This finds the yarns and buttons for itself, so it covers any that are added.
+  async function expectClear(leastYarns, picks) {
+    const yarns = await look("[style*=background-color]");
+    assert.ok(yarns.length >= leastYarns, `${yarns.length} yarns are in view`);
     for (const { name, dye, middle, edge } of yarns) {
+      // Shading takes wool a little way from its dye.
       expect(dye.every((part, index) => Math.abs(part - middle[index]) <= 25), `${name} shows as ${middle}`);
       expect(edge >= 3, `${name} has no edge`);
+    }
+
+    const buttons = await look("button:enabled");
+    assert.equal(buttons.filter((it) => it.isPicked).length, picks);
+    for (const { name, isPicked, ink, ground } of buttons) {
+      expect(ink >= 4.5, `${name} is blank or hard to read`);
+      expect(ground >= 3 === isPicked, `${name} ${isPicked ? "doesn't stand out" : "looks picked"}`);
     }
   }
 
   await loom.forceColors(scheme);
   await loom.reload();
-  await expectYarns(".ball", 12);
+  await expectClear(12, 2);
   const ringed = (await look(".ball")).filter((it) => it.ring >= 3).map((it) => it.name);
   expect(ringed.join() === "Madder red", `the yarns with a ring are ${ringed}`);
-  for (const { name, ink } of await look("button:has(.dab)")) expect(ink >= 3, `${name} has no dot`);
+
+  // The widths are dimmed for a tool that has none.
+  await loom.press("Box");
+  for (const { name, ink } of await look("button:has(.dab)")) expect(ink >= 1.5, `${name} has no dot`);
 
   await loom.press("Cut it down");
-  await expectYarns(".spool", 12);
+  for (const list of ["By color", "By bobbin"]) {
+    await loom.press(list);
+    await look(".yarn");
+    await loom.mouse.click(await loom.middleOf(".yarn"));
+    await expectClear(12, 2);
+  }
 
   await loom.press("Weave along");
   await waitUntil("the Row field shows", () => loom.evaluate("!!window.row"));
   await loom.evaluate(`row.value = "34"; row.dispatchEvent(new Event("change", { bubbles: true }))`);
   await waitUntil("row 34 shows", () => loom.evaluate(`document.body.innerText.includes("Row 34, going")`));
   await loom.mouse.click(await loom.middleOf(".steps li:nth-child(2)"));
-  await expectYarns(".spool", 6);
-  const [step] = await look(".step[aria-pressed=true]");
-  expect(step.ink >= 4.5, "the picked step is hard to read");
+  await expectClear(6, 1);
 }
 
 assert.deepEqual(faults, []);
