@@ -48,6 +48,9 @@ it's finished and saved. If the page misses the mouse's release, as it may when 
 opens, the stroke ends where the button was last held, as soon as the mouse next moves or presses on
 the page. An interrupted touch drops its stroke.
 
+In a high-contrast theme, each yarn and spool keeps its own color and gets an edge, and whatever you've
+picked takes the theme's highlight.
+
 If the browser has no room, the page says so, and tries again only at the next change. A saved
 painting that can't be read is set aside before it's saved over, under a key that ends in
 `painting.unread`.

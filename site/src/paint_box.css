@@ -46,3 +46,15 @@ legend span { margin-left: 0.3rem; font-weight: 400 }
 .dab-fine { --size: 4px }
 .dab-medium { --size: 10px }
 .dab-broad { --size: 17px }
+
+/* In a high-contrast theme, wool keeps its own color, and all else takes the theme's. */
+@media (forced-colors: active) {
+  .ball { forced-color-adjust: none; border: 2px solid CanvasText; box-shadow: none }
+  .ball:checked { outline: 4px solid Highlight }
+  .ball:focus-visible { outline: 4px dashed Highlight }
+
+  .tools button[aria-pressed="true"]:enabled { color: HighlightText; background: Highlight }
+  .dab { background: ButtonText }
+  :disabled .dab { background: GrayText }
+  [aria-pressed="true"] .dab { background: HighlightText }
+}

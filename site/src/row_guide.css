@@ -54,3 +54,8 @@ h2 { margin: 0.2rem 0 0; font-size: 1.35rem; font-weight: 500; outline: none }
 
 .step[aria-pressed="true"] { background: #5c4516 }
 .step :global(.spool) { outline: 1px solid #fff4 }
+
+@media (forced-colors: active) {
+  .step[aria-pressed="true"] { color: HighlightText; background: Highlight; outline-color: HighlightText }
+  .step :global(.spool) { outline: none }
+}

@@ -25,3 +25,11 @@
   background-image: repeating-linear-gradient(105deg, #0000 0 2px, #0003 3px);
   box-shadow: inset 0 -2px 3px #0004;
 }
+
+/* In a high-contrast theme, wool keeps its own color, and all else takes the theme's. */
+@media (forced-colors: active) {
+  .spool { forced-color-adjust: none; border: 1px solid CanvasText }
+  :global([aria-pressed="true"]) .spool { border-color: HighlightText }
+  .yarn { border: 0; outline-offset: 4px }
+  .yarn[aria-pressed="true"] { color: HighlightText; background: Highlight; box-shadow: 0 0 0 3px Highlight }
+}
