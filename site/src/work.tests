@@ -1,4 +1,4 @@
-import test_tabs { css }
+import test_tabs { BrowserTab, css }
 import ./gestures { color_near, drag, dye_shown, is_shadowed_wall, open_loom, open_red_box }
 import ./weaving/sketches { ragged, sketch }
 
@@ -146,4 +146,22 @@ test "the highest limit, set in one tab, reaches a tapestry that's hanging in an
   expect other.is_visible("24 rows")
   expect hanging.texts(css(".totals div"))[2] == "Hooks 0"
   expect is_shadowed_wall(color_near(hanging, 53, 22, right: 6.0))
+}
+
+fn says_unreadable(tab: BrowserTab) -> Bool {
+  tab.is_visible("Your saved painting couldn't be read.")
+}
+
+test "a painting with one unknown letter gets a message, until I paint" {
+  set_time_limit(120s)
+  tab = open_loom()
+  expect not says_unreadable(tab)
+  damaged = "\"?{letters.write(sketches.red_box())[1..]}\""
+  tab.store(:unsent, "painting", damaged)
+  tab.reload()
+  expect dye_shown(tab, 18, 26) == :weld and says_unreadable(tab)
+  drag(tab, [(18, 26)])
+  expect not says_unreadable(tab) and tab.stored(:unsent, "painting.unread") == damaged
+  tab.reload()
+  expect dye_shown(tab, 18, 26) == :madder and not says_unreadable(tab)
 }
