@@ -1,4 +1,4 @@
-import test_tabs { BrowserTab, css }
+import test_tabs { BrowserTab, css, wait }
 import ./gestures { color_near, drag, dye_shown, is_shadowed_wall, open_loom, open_red_box }
 import ./weaving/sketches { ragged, sketch }
 
@@ -164,4 +164,59 @@ test "a painting with one unknown letter gets a message, until I paint" {
   expect not says_unreadable(tab) and tab.stored(:unsent, "painting.unread") == damaged
   tab.reload()
   expect dye_shown(tab, 18, 26) == :madder and not says_unreadable(tab)
+}
+
+// The first three are in place of the painting, and the last is where earlier versions saved it.
+type Damage = too_short | wrong_shape | not_json | earlier_version
+
+fn open_damaged(damage: Damage) -> BrowserTab {
+  tab = open_loom()
+  match damage {
+    :too_short => tab.store(:unsent, "painting", `""`)
+    :wrong_shape => tab.store(:unsent, "painting", `{"rows":72}`)
+    :not_json => tab.store(:unsent, "painting", "\"iii")
+    :earlier_version => tab.store(:local, "painting", "\"{"i".repeat(4607)}?\"")
+  }
+
+  tab.reload()
+  tab
+}
+
+test "the message for any unreadable painting outlasts all that leaves the painting as it is" {
+  set_time_limit(5m)
+  tab = open_damaged(Damage.all[each(0..Damage.all.size)])
+  wait(1m)
+  expect says_unreadable(tab)
+
+  // These press on the frame, and paint yellow on the sun.
+  for button in ["Fine", "Weld yellow"] { tab.click(button) }
+  for crossing in [(30, 78), (18, 26)] { drag(tab, [crossing]) }
+  for key in ["ctrl+z", "ctrl+shift+z"] { tab.press(key) }
+  gestures.start_from(tab, "Lighthouse")
+  tab.type("Slit limit", "9")
+  for button in ["Cut it down", "Weave along", "Next row", "Back to the loom"] {
+    tab.click(button)
+    expect says_unreadable(tab)
+  }
+
+  tab.reload()
+  expect says_unreadable(tab)
+}
+
+test "the message goes at any change to the painting, and Undo doesn't bring it back" {
+  set_time_limit(5m)
+  tab = open_damaged(each(Damage.not_json, Damage.earlier_version))
+  expect says_unreadable(tab)
+  match each("from the menu", "in another tab", "with no room") {
+    "from the menu" => gestures.start_from(tab, "Kilim")
+    "in another tab" => open_loom().click("Mirror")
+    else => {
+      tab.set_storage_full(true)
+      drag(tab, [(18, 26)])
+    }
+  }
+
+  expect not says_unreadable(tab)
+  tab.press("ctrl+z")
+  expect not says_unreadable(tab)
 }
