@@ -51,9 +51,10 @@ the page. An interrupted touch drops its stroke.
 In a high-contrast theme, each yarn and spool keeps its own color and gets an edge, and whatever you've
 picked takes the theme's highlight.
 
-If the browser has no room, the page says so, and tries again only at the next change. A saved
-painting that can't be read is set aside before it's saved over, under a key that ends in
-`painting.unread`.
+If the browser has no room, the page says so, and tries again only at the next change. If the saved
+painting can't be read, the page says that on every screen, even after a reload, until the painting
+next changes. The old one is then set aside, under a key that ends in `painting.unread`, and the page
+can't bring it back.
 
 ## Weave along
 

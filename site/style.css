@@ -46,6 +46,7 @@ h1 { margin: 0 0 0.3rem; font-size: 2rem; font-weight: 500 }
 .panel { grid-area: panel; display: flex; flex-direction: column; gap: 0.7rem; min-width: 0 }
 .along .panel { min-height: min(100dvh - 5rem, 40rem) }
 .panel > p { margin: 0 }
+.alert + .introduction { display: none }
 .edits { display: flex; gap: 0.15rem }
 .main-steps { display: flex; gap: 0.6rem; margin-top: 0.2rem }
 .main-steps button { flex: 1; height: 2.9rem; padding-inline: 0.4rem; font-size: 1.05rem; font-weight: 600 }
@@ -64,7 +65,7 @@ h1 { margin: 0 0 0.3rem; font-size: 2rem; font-weight: 500 }
   .along .panel { min-height: auto }
 
   /* The loupe goes just below the loom, and the introduction makes way for the yarns and tools. */
-  .panel > figure { order: -1 }
+  .panel > .alert, .panel > figure { order: -1 }
   .panel > figure > canvas { max-width: 18rem; max-height: 8.25rem; margin-inline: auto }
   .introduction, .main-steps { order: 1 }
 

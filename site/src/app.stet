@@ -47,6 +47,9 @@ view Page() {
     <header><h1>"Woven from the Back"</h1><Help/></header>
     <Stage/>
     <div class="panel">
+      if work.is_unreadable {
+        <p class="alert warning" role="alert">"Your saved painting couldn't be read."</p>
+      }
       if along.is_open { <RowGuide/> } else if cutting.is_down { <Finished/> } else { <Workbench/> }
       <MainSteps/>
     </div>

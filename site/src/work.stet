@@ -26,7 +26,7 @@ live saved_painting = storage.slot<Text>(
 live saved_limit = storage.slot<SlitLimit>("slit_limit", usual_limit, area: :unsent)
 
 // Earlier versions of the page saved here. Each of these stands in until the one above has a value.
-live earlier_painting = storage.slot<Text>("painting", "")
+live earlier_painting = storage.slot<Text>("painting", "", from_text: readable_letters)
 live earlier_limit = storage.slot<SlitLimit>("slit_limit", usual_limit)
 
 pub var painted = last_saved()
@@ -37,6 +37,9 @@ pub live limit = @saved_limit.found else @earlier_limit.value
 pub live woven = tapestry.weave(@painted, @limit)
 pub live can_undo = @history.can_undo()
 pub live can_redo = @history.can_redo()
+
+pub live is_unreadable = @saved_painting.found is none
+  and (@saved_painting.is_unreadable or @earlier_painting.is_unreadable)
 
 pub fn add_stroke(stroke: Stroke) {
   reweave(() => @history.change(edit @painted, it => it.paint(stroke.covered(it), stroke.dye)))
@@ -105,6 +108,9 @@ fn reweave(change: fn()) {
   catch_up()
   before = copy @painted
   change()
+
+  // A save would end the message about a painting that can't be read.
+  if @is_unreadable and @painted == before { return }
   @saved_painting.set(letters.write(@painted))
   queue_up(crossings_where((warp, row) => @painted.at(warp, row) != before.at(warp, row)))
 }
