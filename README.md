@@ -10,15 +10,10 @@ has only been tried in Chromium.
 
 ## A question for the owner
 
-**What should happen to hooks that can't slide out of a hem?** For now, all of that seam's hooks stay
-centered, so a hem can still have one, and the page doesn't point it out. It happens in two ways:
-
-- **The slide would open a slit that's longer than the limit,** which the brief forbids. At a limit
-  of 2, a box in rows 1 to 5 keeps its hooks in row 3, since row 4 would leave three rows open.
-- **The seam has no room.** At a limit of 3 or 5, a seam of all 72 rows has its hooks spread wider
-  than the rows between the hems. At 0 to 2, a slide may also run a hook off the end of its seam.
-
-At a limit of 4, or of 6 and up, no hook is ever in a hem.
+**Should a double click on Undo, Redo, *Next row* or *Previous row* be one press too?** It is on every
+other button. For now, every click counts on these four, since people press them in quick runs, and
+the page can't tell a run from a double click. To make one of them like the rest, take away its class
+`repeats`.
 
 ## Using it
 
@@ -166,6 +161,11 @@ tools, the lists of yarn, the directions or the drawing. These are only tested:
 - **Which yarn goes on, when several could.** That's compared with a slow model.
 - **The figures and lists as they're shown,** and the loupe's caption.
 - **Which crossings each tool covers,** and the limit's slider, undo, saving and the keyboard.
+- **That the mouse paints only while its button is held,** and never by a double click that began on
+  a button, with each tool. The missed release is simulated, and no real menu was tried.
+- **The high-contrast look,** by the pixels of the yarns and buttons on each screen. That's in
+  Chromium's emulation of a dark and a light theme, and not in Windows itself.
+- **The message for a painting that can't be read,** and when it goes.
 - **That the work outlasts a killed browser, and is drawn again after a reset of its graphics.**
 
 ## Where the brief was silent
@@ -174,8 +174,12 @@ tools, the lists of yarn, the directions or the drawing. These are only tested:
 - A long seam isn't hooked in every row. It gets the fewest hooks that keep to the limit, evenly
   spaced and centered. A limit of 0 hooks every row.
 - The hems are rows 1 to 3 and 70 to 72. If a seam's centered hooks would put one in a hem, they all
-  slide along it together, by the fewest rows that get them out. If no slide does that and keeps to
-  the limit, they stay centered. Slits and yarn are measured after the slide.
+  slide along it together, by the fewest rows that get them out. Slits and yarn are measured after
+  the slide.
+- Hooks that can't slide out of a hem stay centered, since the slit limit comes first, and the page
+  doesn't point them out. At a limit of 0 to 2, a slide may open too long a slit, or run a hook off
+  the end of its seam. At 3 or 5, a seam of all 72 rows has no room. At any other limit, no hook is
+  ever in a hem.
 - A hook may fall on a tail, since a weaver ties the tails off.
 - A seam goes on for as long as the colors on its two sides differ, even if those colors change.
 - The longer a slit is, the wider it gapes, but every crossing keeps at least half of its width. On
