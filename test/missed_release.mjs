@@ -69,4 +69,14 @@ await dragAndWander();
 await expectRed(40, "before a reload");
 await loom.reload();
 await expectRed(40, "after a reload");
+
+// In a small window, a wheel or a key can scroll the loom under the resting mouse.
+await loom.resize(600, 560);
+const rest = await loom.pointOf(34, 49);
+await mouse.down(await loom.pointOf(29, 49));
+await mouse.drag(rest);
+await loom.evaluate("scrollBy(0, 150); new Promise((done) => setTimeout(done, 500))");
+assert.equal(await loom.evaluate("scrollY"), 150);
+await mouse.hover(rest);
+await expectRed(80, "after a scroll");
 await loom.kill();
