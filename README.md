@@ -41,7 +41,8 @@ and drags that begin on the loom all paint.
 A stroke follows only the device that began it. If it's under way when the page is hidden or left,
 it's finished and saved. If the page misses the mouse's release, as it may when the browser's menu
 opens, the stroke ends where the button was last held, as soon as the mouse next moves or presses on
-the page. An interrupted touch drops its stroke.
+the page. Scrolling doesn't carry a stroke on until the mouse moves. An interrupted touch drops its
+stroke.
 
 In a high-contrast theme, each yarn and spool keeps its own color and gets an edge, and whatever you've
 picked takes the theme's highlight.

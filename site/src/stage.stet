@@ -13,7 +13,7 @@ import ./keys
 import ./slit_control
 import ./work
 
-data Pointer { id: Int, is_finger: Bool }
+data Pointer { id: Int, is_finger: Bool, in_window: (F64, F64) }
 
 // Only the pointer that began a stroke can carry it on, so a resting palm does no harm.
 var painting_pointer: Pointer? = none
@@ -39,12 +39,25 @@ fn put_down(event: PointerEvent) {
 
   // After a missed release, the loom still has hold of the mouse, and gets a press from anywhere.
   if not (0.0 <= event.x <= event.width and 0.0 <= event.y <= event.height) { return }
-  @painting_pointer = Pointer { id: event.id, is_finger: event.touch }
+  @painting_pointer = Pointer {
+    id: event.id,
+    is_finger: event.touch,
+    in_window: (event.client_x, event.client_y),
+  }
+
   hand.press(spot_of(event))
 }
 
 fn follow(event: PointerEvent) {
-  if may_steer(event) { hand.move_to(spot_of(event)) }
+  if not may_steer(event) { return }
+
+  // A scroll repeats the mouse's last move, which can't say whether the button is still held.
+  if edit @painting_pointer is some(pointer) and not pointer.is_finger {
+    if pointer.in_window == (event.client_x, event.client_y) { return }
+    pointer.in_window = (event.client_x, event.client_y)
+  }
+
+  hand.move_to(spot_of(event))
 }
 
 fn let_go(id: Int, is_dropped: Bool = false) {
