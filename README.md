@@ -8,13 +8,6 @@ has only been tried in Chromium.
     stet prove --thorough             # proves the claims
     stet test --thorough --scripts    # runs the tests, which need Node 22.15 and Chromium
 
-## A question for the owner
-
-**Should a double click on Undo, Redo, *Next row* or *Previous row* be one press too?** It is on every
-other button. For now, every click counts on these four, since people press them in quick runs, and
-the page can't tell a run from a double click. To make one of them like the rest, take away its class
-`repeats`.
-
 ## Using it
 
 1. **Paint.** Pick a yarn and a tool, and drag on the loom. When you let go, a bobbin weaves the
@@ -36,7 +29,8 @@ mine*, or Escape, changes nothing. *Replace it* is one step to undo.
 
 A double click on a button is one press, and paints nothing, even if the button goes and leaves the
 loom under the mouse. On Undo, Redo, *Next row* and *Previous row*, every click counts. Quick clicks
-and drags that begin on the loom all paint.
+and drags that begin on the loom all paint. This rule doesn't cover touch. On a tablet, a double tap
+on *Keep mine* or *Replace it* can dab the loom behind it, and so clear Redo.
 
 A stroke follows only the device that began it. If it's under way when the page is hidden or left,
 it's finished and saved. If the page misses the mouse's release, as it may when the browser's menu
