@@ -83,10 +83,11 @@ export async function openLoom(extraFlags = [], { isStill = true } = {}) {
     (await send("Runtime.evaluate", { expression, returnByValue: true, awaitPromise: true }, sessionId))?.result.value;
   await waitUntil("the page opens", () => evaluate("!!window.stage"));
 
-  // The middle of a crossing, in the window. As in gestures.tests, the stage is 900 units wide.
+  // The middle of a crossing, in the window. As in gestures.tests, warps and rows count from 1, and
+  // the stage is 900 units wide.
   async function pointOf(warp, row) {
     const box = await evaluate("stage.getBoundingClientRect().toJSON()");
-    return { x: box.x + ((72 + 12 * warp) * box.width) / 900, y: box.y + ((664 - 8 * row) * box.width) / 900 };
+    return { x: box.x + ((60 + 12 * warp) * box.width) / 900, y: box.y + ((672 - 8 * row) * box.width) / 900 };
   }
 
   async function middleOf(selector) {

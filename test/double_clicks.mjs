@@ -19,7 +19,7 @@ function addButton({ x, y }, goesAt) {
 const loom = await openLoom();
 const { mouse } = loom;
 for (const label of ["Start from", "Plain cloth"]) await loom.press(label);
-const [from, to] = [await loom.pointOf(29, 9), await loom.pointOf(34, 9)];
+const [from, to] = [await loom.pointOf(30, 10), await loom.pointOf(35, 10)];
 
 // The last of the clicks is held, and dragged.
 async function clickAndDrag(clicks) {

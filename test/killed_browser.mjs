@@ -4,10 +4,10 @@ import { setTimeout as sleep } from "node:timers/promises";
 import { openLoom, waitUntil } from "./chromium.mjs";
 
 // These crossings are in the lighthouse's blue beam.
-const [row, warps] = [58, [4, 12]];
+const [row, warps] = [59, [5, 13]];
 
 async function isRed(loom, warp) {
-  const pixel = `stage.getContext("2d").getImageData(${140 + 24 * warp}, ${1328 - 16 * row}, 1, 1)`;
+  const pixel = `stage.getContext("2d").getImageData(${116 + 24 * warp}, ${1344 - 16 * row}, 1, 1)`;
   const [red, , blue] = await loom.evaluate(`[...${pixel}.data]`);
   return red > blue;
 }

@@ -7,8 +7,8 @@ const loom = await openLoom();
 const { mouse } = loom;
 await loom.resize(1280, 800);
 for (const label of ["Start from", "Plain cloth"]) await loom.press(label);
-const [from, to] = [await loom.pointOf(29, 9), await loom.pointOf(34, 9)];
-const [past, far] = [await loom.pointOf(49, 39), await loom.pointOf(19, 59)];
+const [from, to] = [await loom.pointOf(30, 10), await loom.pointOf(35, 10)];
+const [past, far] = [await loom.pointOf(50, 40), await loom.pointOf(20, 60)];
 
 async function dragAndWander() {
   await mouse.down(from);
@@ -72,8 +72,8 @@ await expectRed(40, "after a reload");
 
 // In a small window, a wheel or a key can scroll the loom under the resting mouse.
 await loom.resize(600, 560);
-const rest = await loom.pointOf(34, 49);
-await mouse.down(await loom.pointOf(29, 49));
+const rest = await loom.pointOf(35, 50);
+await mouse.down(await loom.pointOf(30, 50));
 await mouse.drag(rest);
 await loom.evaluate("scrollBy(0, 150); new Promise((done) => setTimeout(done, 500))");
 assert.equal(await loom.evaluate("scrollY"), 150);

@@ -15,7 +15,7 @@ test "no drag or key in Weave along changes the painting, and Undo's keys don't 
   tab.click("Weave along")
   enter_row(tab, "25")
   tab.press("ctrl+z")
-  drag(tab, [(30, 10), (40, 40)])
+  drag(tab, [(31, 11), (41, 41)])
   for key in ["ctrl+shift+z", "space", "shift+right", "space", "ctrl+z"] {
     tab.press_in(loom(), key)
     expect saved_painting(tab) == red_box() and tab.value("Row") == "25"
@@ -56,7 +56,7 @@ test "a change of length alone gets no notice" {
   tab = weave_along(red_box(), row: 26)
   for button in ["Back to the loom", "Box"] { tab.click(button) }
   expect first_length(tab) == "1 Undyed 1–72 28.88 m"
-  drag(tab, [(40, 50), (44, 59)])
+  drag(tab, [(41, 51), (45, 60)])
   expect first_length(tab) == "1 Undyed 1–72 27.21 m"
   tab.click("Weave along")
   expect standing(tab) == ["26"] and tab.is_enabled("Next row")
@@ -66,7 +66,7 @@ test "hooks that move below my place get a notice, until they move back or I go 
   set_time_limit(120s)
   tab = weave_along(red_box(), row: 26)
   for button in ["Back to the loom", "Box"] { tab.click(button) }
-  drag(tab, [(10, 30), (14, 31)])
+  drag(tab, [(11, 31), (15, 32)])
   tab.click("Weave along")
   expect standing(tab) == ["26", "Row 23 has changed since you wove it."]
   for button in ["Back to the loom", "Undo", "Weave along"] { tab.click(button) }
@@ -96,7 +96,7 @@ test "hooks that slid out of the hem get no notice, if a longer seam has them in
 
   enter_row(tab, "8")
   for button in ["Back to the loom", "Box"] { tab.click(button) }
-  drag(tab, [(10, 10), (14, 11)])
+  drag(tab, [(11, 11), (15, 12)])
   tab.click("Weave along")
   expect saved_painting(tab) == red_box(rows: (1, 12)) and standing(tab) == ["8"]
 }
@@ -193,10 +193,10 @@ test "a place that can't be read starts at row 1, and is set aside" {
   expect standing(tab) == ["2"] and tab.stored(:unsent, "progress.unread") == unreadable
 }
 
-// Leaves Weave along, paints a box whose warps and rows count from 1, and comes back.
+// Leaves Weave along, paints a box, and comes back.
 fn paint_box(tab: BrowserTab, warps: (Int, Int), rows: (Int, Int)) {
   for button in ["Back to the loom", "Box"] { tab.click(button) }
-  drag(tab, [(warps.0 - 1, rows.0 - 1), (warps.1 - 1, rows.1 - 1)])
+  drag(tab, [(warps.0, rows.0), (warps.1, rows.1)])
   tab.click("Weave along")
 }
 

@@ -41,7 +41,7 @@ test "on a phone, the loom, the loupe and its caption are in full view together"
     for button in ["Cut it down", "Back to the loom"] { tab.click(button) }
   }
 
-  gestures.drag(tab, [(18, 26)])
+  gestures.drag(tab, [(19, 27)])
   everything = tab.bounding_boxes(css("canvas, figcaption, h1, p, fieldset, button, input, label"))
   for part in [loom(), css("#loupe"), css("#crossing")] {
     box = tab.bounding_box(part)
@@ -67,10 +67,10 @@ test "the front mirrors a painting that's as busy as can be, crossing for crossi
   tab = open_loom()
   tab.store(:unsent, "painting", "\"{letters.join("")}\"")
   tab.click("Cut it down")
-  for row in [0, 71] {
-    for warp in 0..64 {
+  for row in [1, 72] {
+    for warp in 1..=64 {
       (x, y) = pixel_of(tab, warp, row)
-      expect (tab.color_at(loom(), x, y).r > 120) == (letters[row * 64 + 63 - warp] == ".")
+      expect (tab.color_at(loom(), x, y).r > 120) == (letters[row * 64 - warp] == ".")
     }
   }
 }

@@ -1,9 +1,9 @@
 import test_tabs { BrowserTab, css }
 import ./weaving/bobbins
-import ./weaving/cartoon { Cartoon, crossings_where }
+import ./weaving/cartoon { Cartoon }
 import ./gestures
 import ./weaving/patterns { Pattern }
-import ./weaving/sketches { red_at, red_box, slant }
+import ./weaving/sketches { dye_at, numbered_where, red_at, red_box, slant }
 import ./weaving/tapestry
 
 with test_tabs
@@ -39,9 +39,9 @@ test "read by its key, the chart gives each crossing, hook and wrap of the back"
   var shapes = Set.of([hook, wrap])
   for dye in Dye.all {
     shape = shape_in_key(tab, "[data-dye={dye.name}]")
-    dyed = crossings_where((warp, row) => painted.at(warp, row) == dye)
+    dyed = numbered_where((warp, row) => dye_at(painted, warp, row) == dye)
     expect marks(tab, ".squares [data-dye={dye.name}]")
-      == dyed.map(it => (5 + 10 * it.warp, 715 - 10 * it.row, copy shape))
+      == dyed.map(((warp, row)) => (10 * warp - 5, 725 - 10 * row, copy shape))
     shapes.add(shape)
   }
 

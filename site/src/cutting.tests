@@ -1,9 +1,9 @@
 import test_tabs { BrowserTab, wait }
-import ./weaving/cartoon { Cartoon, Crossing }
 import ./gestures {
   color_near, drag, dye_shown, is_reddish, is_shadowed_wall, loom, open_loom, open_red_box,
   pixel_of, point,
 }
+import ./weaving/sketches { red_at }
 
 with test_tabs
 
@@ -12,20 +12,20 @@ test "cutting down shows the mirror image, and turning it over shows the back ag
   tab.click("Cut it down")
   expect tab.name_of(loom()) == "The front of the tapestry, hanging up"
 
-  // Warps 10 to 14 of the back are 49 to 53 of the front.
-  edges = [(48, 24), (49, 25), (53, 25), (54, 24), (51, 19), (50, 20), (51, 29), (50, 30)]
+  // Warps 11 to 15 of the back are 50 to 54 of the front.
+  edges = [(49, 25), (50, 26), (54, 26), (55, 25), (52, 20), (51, 21), (52, 30), (51, 31)]
   expect edges.map(((warp, row)) => dye_shown(tab, warp, row) == :madder)
     == [false, true, true, false, false, true, true, false]
-  expect dye_shown(tab, 12, 24) == :undyed
+  expect dye_shown(tab, 13, 25) == :undyed
 
   tab.click("Turn it over")
   expect tab.name_of(loom()) == "The back of the tapestry, hanging up"
-  expect (dye_shown(tab, 12, 24), dye_shown(tab, 51, 25)) == (:madder, :undyed)
+  expect (dye_shown(tab, 13, 25), dye_shown(tab, 52, 26)) == (:madder, :undyed)
 }
 
 // Whether there's a hole in this row of the front, on the right of the box.
 fn gapes(tab: BrowserTab, row: Int) -> Bool {
-  ((left, y), (right, _)) = (pixel_of(tab, 53, row), pixel_of(tab, 54, row))
+  ((left, y), (right, _)) = (pixel_of(tab, 54, row), pixel_of(tab, 55, row))
   is_shadowed_wall(tab.color_at(loom(), (left + right) / 2.0, y))
 }
 
@@ -33,22 +33,22 @@ test "a slit shows on the front, until a lower limit hooks it shut" {
   tab = open_red_box()
   tab.type("Slit limit", "10")
   tab.click("Cut it down")
-  expect gapes(tab, 24)
+  expect gapes(tab, 25)
   tab.click("Back to the loom")
   tab.type("Slit limit", "9")
   tab.click("Cut it down")
-  expect not gapes(tab, 24) and gapes(tab, 27)
+  expect not gapes(tab, 25) and gapes(tab, 28)
 }
 
 test "the work can't be painted until it's back on the loom" {
   tab = open_loom()
   tab.click("Cut it down")
-  drag(tab, [(18, 26)])
+  drag(tab, [(19, 27)])
   tab.click("Back to the loom")
   expect tab.is_disabled("Undo") and tab.is_focused("Cut it down")
-  drag(tab, [(18, 26)])
+  drag(tab, [(19, 27)])
   tab.click("Cut it down")
-  expect dye_shown(tab, 45, 27) == :madder
+  expect dye_shown(tab, 46, 28) == :madder
 }
 
 test "cutting can begin in the middle of weaving, be called off, and begin again" {
@@ -57,12 +57,12 @@ test "cutting can begin in the middle of weaving, be called off, and begin again
   tab.click("Cut it down")
   wait(1s)
   tab.click("Back to the loom")
-  expect not gestures.is_bare(tab, 10, 70)
+  expect not gestures.is_bare(tab, 11, 71)
   tab.click("Cut it down")
   wait(2s)
-  expect dye_shown(tab, 18, 26) == :weld
+  expect dye_shown(tab, 19, 27) == :weld
   wait(2s)
-  expect (dye_shown(tab, 16, 30), dye_shown(tab, 46, 26)) == (:madder, :weld)
+  expect (dye_shown(tab, 17, 31), dye_shown(tab, 47, 27)) == (:madder, :weld)
 }
 
 test "a double click cuts the work down, and doesn't put it back" {
@@ -81,14 +81,12 @@ test "a dot covers its warp on both sides, wherever it is, and whether or not it
   set_time_limit(120s)
 
   // These would go over and under, in rows that run each way, and the last two are in corners.
-  dots = [(10, 20), (21, 20), (30, 41), (41, 41), (0, 0), (0, 71)]
-  var painted = Cartoon()
-  painted.paint(dots.map(((warp, row)) => Crossing { warp, row }), :madder)
-  tab = gestures.open_painting(painted)
+  dots = [(11, 21), (22, 21), (31, 42), (42, 42), (1, 1), (1, 72)]
+  tab = gestures.open_painting(red_at(dots))
   expect dots.filter(((warp, row)) => not is_covered(tab, warp, row)) == []
   for button in ["Cut it down", "Trace Madder red"] {
     tab.click(button)
-    expect dots.filter(((warp, row)) => not is_covered(tab, 63 - warp, row)) == []
+    expect dots.filter(((warp, row)) => not is_covered(tab, 65 - warp, row)) == []
   }
 
   tab.click("Turn it over")
@@ -103,7 +101,7 @@ test "dots at warps 11 and 22 look equally full on the front" {
     offsets = [-4.0, -2.0, 0.0, 2.0, 4.0]
     offsets.flat_map(
       right => offsets.map(
-        down => is_reddish(color_near(tab, 64 - warp, 20, right: right, down: down))
+        down => is_reddish(color_near(tab, 65 - warp, 21, right: right, down: down))
       )
     )
   }) else panic("there are two")
@@ -117,11 +115,11 @@ test "a line of one warp shows between two slits of 24 rows, which show the wall
   tab.type("Slit limit", "24")
   tab.click("Cut it down")
   for right in [-6.0, 6.0] {
-    expect is_shadowed_wall(color_near(tab, 23, 22, right: right))
+    expect is_shadowed_wall(color_near(tab, 24, 23, right: right))
   }
 
-  for row in 10..34 {
-    expect [-3.0, 0.0, 3.0].all(right => is_reddish(color_near(tab, 23, row, right: right)))
+  for row in 11..=34 {
+    expect [-3.0, 0.0, 3.0].all(right => is_reddish(color_near(tab, 24, row, right: right)))
   }
 }
 
@@ -130,15 +128,15 @@ test "where no turn hides it, a slit on the back shows the wall too, until it's 
   for button in ["Cut it down", "Turn it over"] { tab.click(button) }
 
   // This tip is narrower than a pixel, so the red wool tints the wall.
-  tip = color_near(tab, 9, 29, right: 6.0)
+  tip = color_near(tab, 10, 30, right: 6.0)
   expect [tip.r, tip.g, tip.b].all(channel => 110 <= channel <= 190)
   tab.click("Back to the loom")
-  expect gestures.is_hole(color_near(tab, 9, 29, right: 6.0))
+  expect gestures.is_hole(color_near(tab, 10, 30, right: 6.0))
 }
 
 // Reads across the middle of the stage, and says of each place that has cloth whether it's red.
 fn reds_across(tab: BrowserTab) -> List<Bool> {
-  seen = List.filled_by(16, step => color_near(tab, 1 + 4 * step, 36, right: 6.0))
+  seen = List.filled_by(16, step => color_near(tab, 2 + 4 * step, 37, right: 6.0))
   seen.filter(it => it.a == 255).map(is_reddish)
 }
 
@@ -161,8 +159,8 @@ test "on the hanging work, a seam closes just where its hooks have slid to" {
   tab.click("Cut it down")
 
   // Rows 4 and 9 are hooked. A slit is thinnest at its tips, so this looks toward their middles.
-  gapes = [(1, 0.0), (2, 3.0), (3, 0.0), (5, 0.0), (7, 3.0), (8, 0.0)].map(
-    ((row, down)) => is_shadowed_wall(color_near(tab, 53, row, right: 6.0, down: down))
+  gapes = [(2, 0.0), (3, 3.0), (4, 0.0), (6, 0.0), (8, 3.0), (9, 0.0)].map(
+    ((row, down)) => is_shadowed_wall(color_near(tab, 54, row, right: 6.0, down: down))
   )
   expect gapes == [true, true, false, true, true, false]
 }

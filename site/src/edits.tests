@@ -1,6 +1,6 @@
 import test_tabs { BrowserTab, css }
-import ./weaving/cartoon { Crossing }
 import ./gestures { drag, dye_shown, open_loom, open_red_box, saved_painting, start_from }
+import ./weaving/sketches { dyed_at }
 
 with test_tabs
 
@@ -8,27 +8,27 @@ test "starting from another picture can be undone" {
   tab = open_loom()
   start_from(tab, "Plain cloth")
   start_from(tab, "Plain cloth")
-  expect dye_shown(tab, 18, 26) == :undyed
+  expect dye_shown(tab, 19, 27) == :undyed
   tab.click("Undo")
-  expect dye_shown(tab, 18, 26) == :weld and tab.is_disabled("Undo")
+  expect dye_shown(tab, 19, 27) == :weld and tab.is_disabled("Undo")
 }
 
 test "Mirror moves the sun to the other side" {
   tab = open_loom()
   tab.click("Mirror")
-  expect (dye_shown(tab, 16, 30), dye_shown(tab, 46, 26)) == (:madder, :weld)
+  expect (dye_shown(tab, 17, 31), dye_shown(tab, 47, 27)) == (:madder, :weld)
 }
 
 fn is_asking(tab: BrowserTab) -> Bool { tab.is_visible("Replace it") }
 
 fn boxes_shown(tab: BrowserTab) -> List<Bool> {
-  [(12, 24), (35, 35)].map(((warp, row)) => dye_shown(tab, warp, row) == :madder)
+  [(13, 25), (36, 36)].map(((warp, row)) => dye_shown(tab, warp, row) == :madder)
 }
 
 test "Start from asks before it replaces two boxes, and only Replace it does so" {
   set_time_limit(120s)
   tab = open_red_box()
-  drag(tab, [(30, 30), (40, 40)])
+  drag(tab, [(31, 31), (41, 41)])
   tab.click("Undo")
   start_from(tab, "Kilim")
   expect is_asking(tab)
@@ -44,7 +44,7 @@ test "Start from asks before it replaces two boxes, and only Replace it does so"
 
   start_from(tab, "Kilim")
   tab.click("Replace it")
-  expect saved_painting(tab) == Pattern.kilim.painted() and dye_shown(tab, 32, 36) == :weld
+  expect saved_painting(tab) == Pattern.kilim.painted() and dye_shown(tab, 33, 37) == :weld
   tab.click("Undo")
   expect boxes_shown(tab) == [true, true] and tab.is_disabled("Undo")
 }
@@ -68,8 +68,8 @@ test "Start from doesn't ask on a first visit, but does once the lighthouse is m
 test "a painting of one's own stays saved until Replace it is pressed, whatever is chosen" {
   set_time_limit(5m)
   (index, is_heard) = (each(0..Pattern.all.size), each(true, false))
-  var own = Pattern.all[index].painted()
-  own.paint([Crossing { warp: 63 * (index % 2), row: 71 * (index / 2) }], :cochineal)
+  corner = [(1, 1), (64, 1), (1, 72), (64, 72)][index]
+  own = dyed_at([corner], :cochineal, over: Pattern.all[index].painted())
   tab = open_loom()
   for chosen in Pattern.all {
     gestures.save_elsewhere(tab, own, is_heard: is_heard)
@@ -89,7 +89,7 @@ test "a painting of one's own stays saved until Replace it is pressed, whatever 
 test "a painting that there's no room to save is asked about too" {
   tab = gestures.open_painting(Pattern.plain.painted())
   tab.set_storage_full(true)
-  drag(tab, [(12, 24)])
+  drag(tab, [(13, 25)])
   start_from(tab, "Kilim")
   expect is_asking(tab)
 }

@@ -1,8 +1,8 @@
 import test_tabs { becomes_true }
-import ./weaving/cartoon { Cartoon, Crossing, crossings_where }
+import ./weaving/cartoon { Cartoon }
 import ./gestures { is_reddish, is_shadowed_wall, nearest_dye, open_loom, open_painting }
 import ./pictures { Picture }
-import ./weaving/sketches { ragged, ragged_dyes }
+import ./weaving/sketches { dye_at, dyed_at, numbered_where, ragged, ragged_dyes }
 import ./weaving/tapestry
 
 test "the saved picture is of the whole front, whatever is showing" with test_tabs {
@@ -25,13 +25,10 @@ test "the saved picture is of the whole front, whatever is showing" with test_ta
 
 test "the saved picture mirrors every crossing and slit, and no tail hides one" with test_tabs {
   set_time_limit(120s)
-  var painted = ragged(1)
-  painted.paint([10, 21, 32, 43, 54].map(warp => Crossing { warp, row: 20 }), :madder)
-  painted.paint(crossings_where((warp, row) => warp < 12 and 40 <= row < 46), :indigo)
-  painted.paint(
-    crossings_where((warp, row) => 41 <= row < 45 and (warp == row - 40 or warp == row - 35)),
-    :madder,
-  )
+  dots = [11, 22, 33, 44, 55].map(warp => (warp, 21))
+  patch = numbered_where((warp, row) => warp <= 12 and 41 <= row <= 46)
+  slants = numbered_where((warp, row) => 42 <= row <= 45 and (warp == row - 40 or warp == row - 35))
+  painted = dyed_at(dots + slants, :madder, over: dyed_at(patch, :indigo, over: ragged(1)))
   tab = open_painting(painted)
   tab.click("Cut it down")
   tab.click("Save a picture")
@@ -39,9 +36,9 @@ test "the saved picture mirrors every crossing and slit, and no tail hides one" 
   picture = Picture(tab.downloads()[0].body)
 
   // The middle of the painting's bottom left crossing is at (1656, 1328), on the picture's right.
-  wrong_crossings = crossings_where((warp, row) => {
-    seen = picture.color_at(1656 - 24 * warp, 1328 - 16 * row)
-    nearest_dye(seen, among: ragged_dyes) != painted.at(warp, row)
+  wrong_crossings = numbered_where((warp, row) => {
+    seen = picture.color_at(1680 - 24 * warp, 1344 - 16 * row)
+    nearest_dye(seen, among: ragged_dyes) != dye_at(painted, warp, row)
   })
 
   expect wrong_crossings == []
@@ -59,19 +56,19 @@ test "the saved picture mirrors every crossing and slit, and no tail hides one" 
   wraps = loose.flat_map(it => it.passes)
   expect wraps.size > loose.size
   expect Set.of(wraps.map(pass => (pass.left + pass.row) % 2)).size == 2
-  wrong_levels = crossings_where((warp, row) => {
-    (seen, dye) = (picture.color_at(1656 - 24 * warp, 1328 - 16 * row), painted.at(warp, row))
+  wrong_levels = numbered_where((warp, row) => {
+    (seen, dye) = (picture.color_at(1680 - 24 * warp, 1344 - 16 * row), dye_at(painted, warp, row))
     is_under = 100 * max(seen.r, seen.b) < 82 * Int(max(dye.red, dye.blue))
-    is_under != ((warp + row) % 2 == 0 and not wraps.any(pass => pass.covers(warp, row)))
+    is_under != ((warp + row) % 2 == 0 and not wraps.any(pass => pass.covers(warp - 1, row - 1)))
   })
 
   expect wrong_levels == []
 
   // A slit of one row doesn't gape.
   slits = woven.slits().filter(slit => slit.rows > 1)
-  wrong_gaps = crossings_where((gap, row) => {
-    gapes = is_shadowed_wall(picture.color_at(1644 - 24 * gap, 1328 - 16 * row))
-    gapes != slits.any(slit => slit.gap == gap and slit.bottom <= row < slit.bottom + slit.rows)
+  wrong_gaps = numbered_where((gap, row) => {
+    gapes = is_shadowed_wall(picture.color_at(1668 - 24 * gap, 1344 - 16 * row))
+    gapes != slits.any(slit => slit.gap + 1 == gap and slit.bottom < row <= slit.bottom + slit.rows)
   })
 
   expect slits.size > 100 and wrong_gaps == []
@@ -80,10 +77,9 @@ test "the saved picture mirrors every crossing and slit, and no tail hides one" 
 test "slits of every length show the wall, and leave a crossing half its width" with test_tabs {
   set_time_limit(120s)
 
-  // The line that's n rows long is on warp 2n, and starts at the bottom edge.
-  var painted = Cartoon(ground: :gall)
-  painted.paint(crossings_where((warp, row) => warp % 2 == 0 and row < warp / 2 <= 24), :madder)
-  tab = open_painting(painted)
+  // The line that's n rows long is on warp 2n + 1, and starts at the bottom edge.
+  lines = numbered_where((warp, row) => warp % 2 == 1 and row <= warp / 2 <= 24)
+  tab = open_painting(dyed_at(lines, :madder, over: Cartoon(ground: :gall)))
   tab.type("Slit limit", "24")
   tab.click("Cut it down")
   tab.click("Save a picture")
@@ -94,8 +90,8 @@ test "slits of every length show the wall, and leave a crossing half its width" 
   for rows in 2..=24 {
     // A crossing is 24 pixels wide.
     left = 1644 - 48 * rows
-    for row in 0..rows {
-      across = List.filled_by(24, step => picture.color_at(left + step, 1328 - 16 * row))
+    for row in 1..=rows {
+      across = List.filled_by(24, step => picture.color_at(left + step, 1344 - 16 * row))
       expect across.count(is_reddish) >= 12
     }
 

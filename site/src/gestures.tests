@@ -1,5 +1,6 @@
-// Ways for page tests to use the loom, and to read what its canvas shows. The positions are worked
-// out here and not taken from drawing/layout, so that a mistake there can't cancel itself out.
+// Ways for page tests to use the loom, and to read what its canvas shows. Warps and rows count from
+// 1, as they do on the page. Their positions are worked out here and not taken from drawing/layout,
+// so that a mistake there can't cancel itself out.
 import test_tabs { BrowserTab, TestColor, css, open_blank_tab }
 import ./weaving/cartoon { Cartoon }
 import ./weaving/dyes { Dye }
@@ -24,7 +25,7 @@ pub fn open_painting(painted: Cartoon, is_still: Bool = true) -> BrowserTab {
   tab
 }
 
-// Opens plain cloth with a red box on it. As in the loupe, these warps and rows count from 1.
+// Opens plain cloth with a red box on it.
 pub fn open_red(warps: (Int, Int), rows: (Int, Int), is_still: Bool = true) -> BrowserTab {
   open_painting(red_box(warps: warps, rows: rows), is_still: is_still)
 }
@@ -44,16 +45,16 @@ pub fn start_from(tab: BrowserTab, pattern: Str) {
   tab.click(pattern)
 }
 
-// Plain cloth, with a red box on warps 10 to 14 and rows 20 to 29.
+// Plain cloth, with a red box on warps 11 to 15 and rows 21 to 30.
 pub fn open_red_box() -> BrowserTab {
   tab = open_loom()
   start_from(tab, "Plain cloth")
   tab.click("Box")
-  drag(tab, [(10, 20), (14, 29)])
+  drag(tab, [(11, 21), (15, 30)])
   tab
 }
 
-// Opens Weave along, and goes to a row, which counts from 1.
+// Opens Weave along, and goes to a row.
 pub fn weave_along(painted: Cartoon, row: Int = 1) -> BrowserTab {
   tab = open_painting(painted)
   tab.click("Weave along")
@@ -73,7 +74,7 @@ pub fn steps(tab: BrowserTab) -> List<Text> { tab.texts(css(".steps li")) }
 // The middle of a crossing, in pixels from the canvas's corner.
 pub fn pixel_of(tab: BrowserTab, warp: Int, row: Int) -> (F64, F64) {
   scale = tab.bounding_box(loom()).width / 900.0
-  (F64(72 + 12 * warp) * scale, F64(664 - 8 * row) * scale)
+  (F64(60 + 12 * warp) * scale, F64(672 - 8 * row) * scale)
 }
 
 // The color some way right of and below a crossing's middle. Warps are 12 apart, and rows 8.
@@ -85,11 +86,11 @@ pub fn color_near(
   down: F64 = 0.0,
 ) -> TestColor {
   scale = tab.bounding_box(loom()).width / 900.0
-  tab.color_at(loom(), (F64(72 + 12 * warp) + right) * scale, (F64(664 - 8 * row) + down) * scale)
+  tab.color_at(loom(), (F64(60 + 12 * warp) + right) * scale, (F64(672 - 8 * row) + down) * scale)
 }
 
 // The rows of the red box, and one more below and above it.
-pub const rows_by_box = List.filled_by(12, index => 19 + index)
+pub const rows_by_box = List.filled_by(12, index => 20 + index)
 
 pub fn point(tab: BrowserTab, warp: Int, row: Int) {
   (x, y) = pixel_of(tab, warp, row)

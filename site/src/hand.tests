@@ -2,7 +2,7 @@ import test_tabs { BrowserTab }
 import ./gestures {
   is_outlined, loom, open_painting, pixel_of, point, save_elsewhere, saved_painting,
 }
-import ./weaving/sketches { ragged, sketch }
+import ./weaving/sketches { dye_at, ragged, sketch }
 
 with test_tabs
 
@@ -10,8 +10,8 @@ type Device = keyboard | mouse | finger | second_finger
 
 // Takes a device to a crossing of the bottom row, and puts the tool down there.
 fn Device.put_down(self, tab: BrowserTab, warp: Int) {
-  (x, y) = pixel_of(tab, warp, 0)
-  point(tab, warp, 0)
+  (x, y) = pixel_of(tab, warp, 1)
+  point(tab, warp, 1)
   tab.focus(loom())
   match self {
     :keyboard => tab.press("space")
@@ -21,7 +21,7 @@ fn Device.put_down(self, tab: BrowserTab, warp: Int) {
 }
 
 fn Device.go_five_right(self, tab: BrowserTab, from_warp: Int) {
-  (x, y) = pixel_of(tab, from_warp + 5, 0)
+  (x, y) = pixel_of(tab, from_warp + 5, 1)
   match self {
     :keyboard => tab.press("shift+right")
     :mouse => tab.point_at(loom(), x, y)
@@ -39,7 +39,7 @@ fn Device.let_go(self, tab: BrowserTab) {
 
 // What a device might do by accident, while another one is painting.
 fn Device.wander(self, tab: BrowserTab) {
-  (x, y) = pixel_of(tab, 40, 40)
+  (x, y) = pixel_of(tab, 41, 41)
   match self {
     :keyboard => for key in ["shift+up", "space"] { tab.press(key) }
     :mouse => {
@@ -68,12 +68,12 @@ test "a stroke and its outline follow only the device that began it" {
   )
   tab = open_painting(sketch([]))
   tab.click("Fine")
-  holder.put_down(tab, 1)
+  holder.put_down(tab, 2)
   other.wander(tab)
-  expect is_outlined(tab, 1, 0, Width.fine)
-  holder.go_five_right(tab, 1)
+  expect is_outlined(tab, 2, 1, Width.fine)
+  holder.go_five_right(tab, 2)
   holder.let_go(tab)
-  expect saved_painting(tab) == sketch([".rrrrrr"]) and not is_outlined(tab, 1, 0, Width.fine)
+  expect saved_painting(tab) == sketch([".rrrrrr"]) and not is_outlined(tab, 2, 1, Width.fine)
 }
 
 test "each tool gives the same result whether the painting changed before its stroke or during it" {
@@ -81,17 +81,17 @@ test "each tool gives the same result whether the painting changed before its st
   tab = open_painting(ragged(1))
   tab.click("Weld yellow")
   tab.click(Tool.all[each(0..Tool.all.size)].label)
-  gestures.drag(tab, [(20, 20), (30, 30)])
+  gestures.drag(tab, [(21, 21), (31, 31)])
   expected = saved_painting(tab)
   expect expected != ragged(1)
 
   save_elsewhere(tab, sketch([]))
-  point(tab, 20, 20)
+  point(tab, 21, 21)
   tab.pointer_down()
-  point(tab, 30, 30)
+  point(tab, 31, 31)
   save_elsewhere(tab, ragged(1))
-  for warp in 0..64 by 4 {
-    expect gestures.is_bare(tab, warp, 20) == (expected.at(warp, 20) == :weld)
+  for warp in 1..64 by 4 {
+    expect gestures.is_bare(tab, warp, 21) == (dye_at(expected, warp, 21) == :weld)
   }
 
   tab.pointer_up()
@@ -107,8 +107,8 @@ test "a stroke that's under way is kept, however the page is left" {
     (each(Device.keyboard, Device.mouse), each(Leaving.reload, Leaving.close, Leaving.hide))
   tab = open_painting(sketch([]))
   tab.click("Fine")
-  holder.put_down(tab, 1)
-  holder.go_five_right(tab, 1)
+  holder.put_down(tab, 2)
+  holder.go_five_right(tab, 2)
   match leaving {
     :reload => tab.reload()
     :close => tab.close()

@@ -1,30 +1,29 @@
 import test_tabs { css, role }
-import ./weaving/cartoon { Crossing }
 import ./gestures { dye_shown, is_outlined, loom, open_loom, open_red_box, point }
-import ./weaving/sketches { ragged }
+import ./weaving/sketches { dyed_at, ragged }
 
 with test_tabs
 
 test "a box can be painted, undone and redone with the keys alone" {
   tab = open_loom()
   for key in ["x", "space", "shift+right", "shift+down", "space"] { tab.press_in(loom(), key) }
-  expect dye_shown(tab, 34, 34) == :madder and dye_shown(tab, 38, 34) != :madder
+  expect dye_shown(tab, 35, 35) == :madder and dye_shown(tab, 39, 35) != :madder
   expect tab.has_text(css("#crossing"), "Row 32:") and tab.has_text(css("#crossing"), "warp 38")
   tab.press("ctrl+z")
-  expect dye_shown(tab, 34, 34) != :madder
+  expect dye_shown(tab, 35, 35) != :madder
   tab.press("ctrl+shift+z")
-  expect dye_shown(tab, 34, 34) == :madder
+  expect dye_shown(tab, 35, 35) == :madder
 }
 
 test "Escape or Undo in the middle of a stroke drops that stroke, and no other" {
   tab = open_red_box()
   for key in ["escape", "ctrl+z"] {
-    point(tab, 30, 30)
+    point(tab, 31, 31)
     tab.pointer_down()
     tab.press(key)
-    point(tab, 40, 40)
+    point(tab, 41, 41)
     tab.pointer_up()
-    expect (dye_shown(tab, 12, 24), dye_shown(tab, 30, 30)) == (:madder, :undyed)
+    expect (dye_shown(tab, 13, 25), dye_shown(tab, 31, 31)) == (:madder, :undyed)
   }
 }
 
@@ -32,8 +31,8 @@ test "leaving the loom lifts a tool that the keyboard had put down" {
   tab = open_loom()
   tab.press_in(loom(), "space")
   tab.press("tab")
-  point(tab, 18, 26)
-  expect tab.is_enabled("Undo") and dye_shown(tab, 18, 26) == :weld
+  point(tab, 19, 27)
+  expect tab.is_enabled("Undo") and dye_shown(tab, 19, 27) == :weld
 }
 
 test "no key changes a tapestry that has been cut down" {
@@ -53,10 +52,10 @@ test "the help lists the shortcuts, and closes" {
 
 test "a click keeps a stroke that the keyboard had begun" {
   tab = open_loom()
-  point(tab, 18, 26)
+  point(tab, 19, 27)
   tab.press_in(loom(), "space")
-  gestures.drag(tab, [(18, 60)])
-  expect dye_shown(tab, 18, 26) == :madder
+  gestures.drag(tab, [(19, 61)])
+  expect dye_shown(tab, 19, 27) == :madder
 }
 
 test "each tool's key picks that tool" {
@@ -69,7 +68,7 @@ test "each tool's key picks that tool" {
 
 test "each arrow moves its own way, and stops at the edge of the cloth" {
   tab = open_red_box()
-  point(tab, 2, 69)
+  point(tab, 3, 70)
   steps = [
     ("left", 70, 2), ("up", 71, 2), ("shift+left", 71, 1), ("shift+up", 72, 1), ("right", 72, 2),
     ("down", 71, 2),
@@ -84,24 +83,24 @@ test "each arrow moves its own way, and stops at the edge of the cloth" {
 test "a mouse that's nudged doesn't drag the keyboard's brush across the painting" {
   tab = open_loom()
   tab.press_in(loom(), "space")
-  point(tab, 18, 26)
+  point(tab, 19, 27)
   tab.press("space")
-  expect (dye_shown(tab, 32, 36), dye_shown(tab, 18, 26)) == (:madder, :weld)
+  expect (dye_shown(tab, 33, 37), dye_shown(tab, 19, 27)) == (:madder, :weld)
 }
 
 test "a fill that's being held doesn't flood a box that Redo brings back" {
   tab = open_red_box()
   for button in ["Undo", "Indigo", "Fill"] { tab.click(button) }
-  point(tab, 40, 40)
+  point(tab, 41, 41)
   for key in ["space", "ctrl+shift+z", "space"] { tab.press_in(loom(), key) }
-  expect (dye_shown(tab, 30, 30), dye_shown(tab, 12, 24)) == (:indigo, :madder)
+  expect (dye_shown(tab, 31, 31), dye_shown(tab, 13, 25)) == (:indigo, :madder)
 }
 
 test "a reload keeps what the keyboard has painted, though its tool is still down" {
   tab = open_loom()
   for key in ["space", "shift+right", "shift+right"] { tab.press_in(loom(), key) }
   tab.reload()
-  expect dye_shown(tab, 38, 36) == :madder
+  expect dye_shown(tab, 39, 37) == :madder
 }
 
 test "tabbing to the loom moves the loupe to the middle, where Space will paint" {
@@ -113,18 +112,17 @@ test "tabbing to the loom moves the loupe to the middle, where Space will paint"
 test "however the keyboard comes to the loom, Space paints where the outline and the loupe are" {
   set_time_limit(120s)
   tab = gestures.open_painting(ragged(1))
-  if each(false, true) { point(tab, 7, 50) }
+  if each(false, true) { point(tab, 8, 51) }
   for button in ["Weld yellow", "Fine"] { tab.click(button) }
   (neighbor, key) = each(("How it works", "tab"), ("Weld yellow", "shift+tab"))
   tab.press_in(neighbor, key)
 
   caption = tab.texts(css("#crossing"))[0].replace(":", "").replace(",", "").replace(".", "")
-  [row, _, warp] = caption.words().list().filter_map(word => (try word.to_int()) - 1)
+  [row, _, warp] = caption.words().list().filter_map(word => word.to_int())
     else panic("a caption has a row, a bobbin and a warp")
   expect is_outlined(tab, warp, row, :fine)
 
   for next in ["space", "space", "tab"] { tab.press(next) }
-  var expected = ragged(1)
-  expected.paint([Crossing { warp, row }], :weld)
+  expected = dyed_at([(warp, row)], :weld, over: ragged(1))
   expect gestures.saved_painting(tab) == expected and not is_outlined(tab, warp, row, :fine)
 }

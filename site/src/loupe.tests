@@ -7,12 +7,12 @@ with test_tabs
 
 test "the caption says what the yarn under the pointer does" {
   tab = open_red_box()
-  point(tab, 12, 20)
+  point(tab, 13, 21)
   expect tab.texts(css("#crossing")) == ["Row 21: bobbin 2 goes right over warp 13."]
-  point(tab, 14, 27)
+  point(tab, 15, 28)
   expect tab.texts(css("#crossing")) == ["Row 28: bobbin 2 goes left under warp 15, with a hook."]
-  point(tab, 15, 27)
-  point(tab, 30, 78)
+  point(tab, 16, 28)
+  point(tab, 31, 79)
   expect tab.texts(css("#crossing")) == ["Row 28: bobbin 3 goes left over warp 16, with a hook."]
 }
 
@@ -21,7 +21,7 @@ fn seen_at(tab: BrowserTab, x: F64) -> Dye { nearest_dye(tab.color_at(css("#loup
 
 test "the close-up shows red yarn over one warp, and under the next" {
   tab = open_red_box()
-  point(tab, 12, 24)
+  point(tab, 13, 25)
   expect [172.0, 196.0, 220.0].map(x => seen_at(tab, x)) == [:madder, :madder, :undyed]
   tab.click("Undo")
   expect seen_at(tab, 172.0) == :undyed
@@ -36,10 +36,10 @@ fn yarn_near(tab: BrowserTab, right: Int, up: Int) -> Dye? {
 
 test "the close-up shows all five of its rows, with over and under alternating up a warp" {
   tab = open_red_box()
-  point(tab, 12, 24)
+  point(tab, 13, 25)
   expect [-64, -32, 0, 32, 64].map(up => yarn_near(tab, 0, up))
     == [:madder, :undyed, :madder, :undyed, :madder]
-  point(tab, 12, 28)
+  point(tab, 13, 29)
   expect [-64, -32, 32, 64].map(up => yarn_near(tab, 24, up))
     == [:madder, :madder, :madder, :undyed]
 }
@@ -49,7 +49,7 @@ test "the close-up shows two yarns turning back from a slit, in alternate rows" 
   tab.type("Slit limit", "10")
 
   // The slit is 72 pixels right of the middle, and the red yarn is heading for it in this row.
-  point(tab, 13, 24)
+  point(tab, 14, 25)
   between_rows = [-80, -48, -16, 16, 48, 80]
   expect between_rows.map(up => yarn_near(tab, 66, up))
     == [none, :madder, none, :madder, none, :madder]
@@ -59,7 +59,7 @@ test "the close-up shows two yarns turning back from a slit, in alternate rows" 
 
 test "the close-up shows each yarn of a hook across the gap, until a higher limit opens it" {
   tab = open_red_box()
-  point(tab, 13, 22)
+  point(tab, 14, 23)
   expect (yarn_near(tab, 82, 8), yarn_near(tab, 62, -8)) == (:madder, :undyed)
   tab.type("Slit limit", "10")
   expect (yarn_near(tab, 82, 8), yarn_near(tab, 62, -8)) == (none, none)
@@ -68,7 +68,7 @@ test "the close-up shows each yarn of a hook across the gap, until a higher limi
 
 test "the close-up shows a tail where a yarn begins, and none at the other end of that pass" {
   tab = open_red_box()
-  point(tab, 12, 20)
+  point(tab, 13, 21)
   outward = List.filled_by(8, step => 104 + 4 * step)
   expect outward.any(it => yarn_near(tab, -it, -20) == :madder)
   expect not outward.any(it => yarn_near(tab, it, -20) == :madder)
@@ -86,7 +86,7 @@ test "until something is pointed at, the loupe looks at a hook, or else at the m
 test "a dot wraps its warp, whether it would have gone over or under" {
   warp = each(11, 22)
   tab = open_red((warp, warp), (21, 21))
-  point(tab, warp - 1, 20)
+  point(tab, warp, 21)
   expect tab.texts(css("#crossing")) == ["Row 21: bobbin 2 wraps warp {warp}."]
   tab.type("Slit limit", "0")
   expect tab.texts(css("#crossing")) == ["Row 21: bobbin 2 wraps warp {warp}, with a hook."]
@@ -94,9 +94,9 @@ test "a dot wraps its warp, whether it would have gone over or under" {
 
 test "two crossings of one warp are one bobbin, with no wrap" {
   tab = open_red((11, 11), (21, 22))
-  point(tab, 10, 20)
+  point(tab, 11, 21)
   expect tab.texts(css("#crossing")) == ["Row 21: bobbin 2 goes right over warp 11."]
-  point(tab, 10, 21)
+  point(tab, 11, 22)
   expect tab.texts(css("#crossing")) == ["Row 22: bobbin 2 goes left under warp 11."]
 }
 
@@ -104,19 +104,19 @@ test "the close-up shows a wrap as a ring, which goes over its warp and behind i
   set_time_limit(120s)
   (warp, row) = each((11, 21), (22, 21), (11, 22))
   tab = open_red((warp, warp), (row, row))
-  point(tab, warp - 1, row - 1)
+  point(tab, warp, row)
   expect [(0, 0), (15, 12), (0, 18), (-15, 12)].map(((right, up)) => yarn_near(tab, right, up))
     == [:madder, :madder, :undyed, :madder]
 
   // A second crossing holds the yarn, so the ring goes.
   tab.click("Fine")
-  gestures.drag(tab, [(warp, row - 1), (warp - 1, row - 1)])
+  gestures.drag(tab, [(warp + 1, row), (warp, row)])
   expect [15, -15].all(right => yarn_near(tab, right, 12) != :madder)
 }
 
 test "a thin slanting line wraps its warps, until one of its crossings goes under" {
   tab = gestures.open_painting(red_at(slant))
-  point(tab, 11, 21)
+  point(tab, 12, 22)
   expect tab.texts(css("#crossing")) == ["Row 22: bobbin 2 wraps warp 12."]
   gestures.save_elsewhere(tab, red_at(slant + [(13, 24)]))
   expect tab.texts(css("#crossing")) == ["Row 22: bobbin 2 goes left over warp 12."]
@@ -124,9 +124,9 @@ test "a thin slanting line wraps its warps, until one of its crossings goes unde
 
 test "the caption and the close-up follow a hook out of the hem" {
   tab = open_red((11, 15), (1, 10))
-  point(tab, 14, 2)
+  point(tab, 15, 3)
   expect tab.texts(css("#crossing")) == ["Row 3: bobbin 2 goes right over warp 15."]
-  point(tab, 14, 3)
+  point(tab, 15, 4)
   expect tab.texts(css("#crossing")) == ["Row 4: bobbin 2 goes left under warp 15, with a hook."]
   expect (yarn_near(tab, 34, 0), yarn_near(tab, 34, -32)) == (:madder, :undyed)
 }

@@ -13,71 +13,71 @@ test "a fine brush paints the chosen yarn on just the crossings that it touches"
   tab = open_loom()
   tab.click("Weld yellow")
   tab.click("Fine")
-  drag(tab, [(4, 2), (10, 2)])
-  expect [2, 4, 10, 12].map(warp => dye_shown(tab, warp, 2)) == [:indigo, :weld, :weld, :indigo]
-  expect [1, 3].map(row => dye_shown(tab, 7, row)) == [:indigo, :indigo]
+  drag(tab, [(5, 3), (11, 3)])
+  expect [3, 5, 11, 13].map(warp => dye_shown(tab, warp, 3)) == [:indigo, :weld, :weld, :indigo]
+  expect [2, 4].map(row => dye_shown(tab, 8, row)) == [:indigo, :indigo]
 }
 
 test "a box shows while it's dragged, and is one step to undo and redo" {
   tab = open_loom()
   tab.click("Box")
   expect tab.is_disabled("Broad") and tab.is_disabled("Undo")
-  point(tab, 2, 22)
+  point(tab, 3, 23)
   tab.pointer_down()
-  point(tab, 30, 40)
-  expect dye_shown(tab, 18, 26) == :madder
-  point(tab, 8, 30)
+  point(tab, 31, 41)
+  expect dye_shown(tab, 19, 27) == :madder
+  point(tab, 9, 31)
   tab.pointer_up()
-  expect (dye_shown(tab, 4, 26), dye_shown(tab, 18, 26)) == (:madder, :weld)
+  expect (dye_shown(tab, 5, 27), dye_shown(tab, 19, 27)) == (:madder, :weld)
 
   tab.click("Undo")
-  expect dye_shown(tab, 4, 26) == :onion and tab.is_disabled("Undo")
+  expect dye_shown(tab, 5, 27) == :onion and tab.is_disabled("Undo")
   tab.click("Redo")
-  expect dye_shown(tab, 4, 26) == :madder and tab.is_disabled("Redo")
+  expect dye_shown(tab, 5, 27) == :madder and tab.is_disabled("Redo")
 }
 
 test "a press on the frame paints nothing, and leaves nothing to undo" {
   tab = open_loom()
-  drag(tab, [(30, 78)])
+  drag(tab, [(31, 79)])
   expect tab.is_disabled("Undo")
 }
 
 test "a second finger doesn't disturb a stroke" {
   tab = open_loom()
-  ((x, y), (other_x, other_y)) = (pixel_of(tab, 4, 26), pixel_of(tab, 18, 26))
+  ((x, y), (other_x, other_y)) = (pixel_of(tab, 5, 27), pixel_of(tab, 19, 27))
   tab.finger_down(loom(), x, y)
   tab.finger_down(loom(), other_x, other_y, finger: 2)
   tab.finger_move(loom(), other_x + 20.0, other_y, finger: 2)
   tab.finger_up(finger: 2)
   expect tab.is_disabled("Undo")
   tab.finger_up()
-  expect (dye_shown(tab, 4, 26), dye_shown(tab, 18, 26)) == (:madder, :weld)
+  expect (dye_shown(tab, 5, 27), dye_shown(tab, 19, 27)) == (:madder, :weld)
 }
 
 test "an interrupted touch is wiped away, and the next stroke works" {
   tab = open_loom()
-  (x, y) = pixel_of(tab, 18, 26)
+  (x, y) = pixel_of(tab, 19, 27)
   tab.finger_down(loom(), x, y)
   tab.cancel_touch()
-  expect dye_shown(tab, 18, 26) == :weld and tab.is_disabled("Undo")
-  drag(tab, [(18, 26)])
-  expect dye_shown(tab, 18, 26) == :madder
+  expect dye_shown(tab, 19, 27) == :weld and tab.is_disabled("Undo")
+  drag(tab, [(19, 27)])
+  expect dye_shown(tab, 19, 27) == :madder
 }
 
 test "the page weaves its picture from the bottom up, and a stroke once it's lifted" {
   set_time_limit(120s)
   tab = open_loom(is_still: false)
   wait(3s)
-  expect not is_bare(tab, 18, 2) and is_bare(tab, 10, 70)
+  expect not is_bare(tab, 19, 3) and is_bare(tab, 11, 71)
 
-  point(tab, 18, 26)
+  point(tab, 19, 27)
   tab.pointer_down()
   wait(5s)
-  expect is_bare(tab, 18, 26) and not is_bare(tab, 10, 70)
+  expect is_bare(tab, 19, 27) and not is_bare(tab, 11, 71)
   tab.pointer_up()
-  expect is_bare(tab, 19, 25) and not is_bare(tab, 22, 26)
+  expect is_bare(tab, 20, 26) and not is_bare(tab, 23, 27)
   wait(1s)
-  expect not is_bare(tab, 19, 25) and dye_shown(tab, 18, 26) == :madder
+  expect not is_bare(tab, 20, 26) and dye_shown(tab, 19, 27) == :madder
 }
 
 // Looks some way right of and below a crossing's middle. Madder has little green in it, while the
@@ -89,14 +89,14 @@ fn is_red(tab: BrowserTab, warp: Int, row: Int, right: F64 = 0.0, down: F64 = 0.
 
 test "the back shows yarn going over and under, a hook across the gap, and a loose tail" {
   tab = gestures.open_red_box()
-  expect [11, 12, 13].map(warp => is_red(tab, warp, 24)) == [false, true, false]
-  expect [11, 12, 13].map(warp => is_red(tab, warp, 25)) == [true, false, true]
-  expect is_red(tab, 15, 22, right: -3.0) and not is_red(tab, 15, 24, right: -3.0)
+  expect [12, 13, 14].map(warp => is_red(tab, warp, 25)) == [false, true, false]
+  expect [12, 13, 14].map(warp => is_red(tab, warp, 26)) == [true, false, true]
+  expect is_red(tab, 16, 23, right: -3.0) and not is_red(tab, 16, 25, right: -3.0)
 
   // The yarn begins at the box's bottom left corner, so no tail hangs from its bottom right.
   offsets = List.filled_by(12, step => F64(step) - 10.0)
-  expect offsets.any(offset => is_red(tab, 10, 20, right: offset, down: 16.0))
-  expect not offsets.any(offset => is_red(tab, 15, 20, right: offset, down: 16.0))
+  expect offsets.any(offset => is_red(tab, 11, 21, right: offset, down: 16.0))
+  expect not offsets.any(offset => is_red(tab, 16, 21, right: offset, down: 16.0))
 }
 
 // This blends a light fiber with a dark one, since a light fiber of black wool can pass for brown.
@@ -114,20 +114,20 @@ test "each dye shows its own color as paint, on the back and on the front" {
   stripes = Dye.all.map(dye => "{dye.letter}".repeat(5)).join("")
   tab = gestures.open_painting(sketch(List.filled(72, stripes[..])), is_still: false)
 
-  // Dye n has warp 5n + 2 in the middle of its stripe. These rows have its yarn on top.
+  // Dye n has warp 5n + 3 in the middle of its stripe. These rows have its yarn on top.
   numbers = Dye.all.map(dye => Int(dye))
-  expect is_bare(tab, 2, 60)
-  expect numbers.map(n => blended_dye(tab, 5 * n + 2, 60 + n % 2)) == Dye.all
+  expect is_bare(tab, 3, 61)
+  expect numbers.map(n => blended_dye(tab, 5 * n + 3, 61 + n % 2)) == Dye.all
   tab.set_reduced_motion(true)
   tab.click("Cut it down")
-  expect numbers.map(n => blended_dye(tab, 61 - 5 * n, 61 + n % 2)) == Dye.all
+  expect numbers.map(n => blended_dye(tab, 62 - 5 * n, 62 + n % 2)) == Dye.all
   tab.click("Back to the loom")
-  expect not is_bare(tab, 2, 60)
-  expect numbers.map(n => blended_dye(tab, 5 * n + 2, 60 + n % 2)) == Dye.all
+  expect not is_bare(tab, 3, 61)
+  expect numbers.map(n => blended_dye(tab, 5 * n + 3, 61 + n % 2)) == Dye.all
 }
 
 fn is_above_box(tab: BrowserTab, dye: Dye) -> Bool {
-  [61, 63].any(row => List.filled_by(44, step => dye_shown(tab, 10 + step, row)).has(dye))
+  [62, 64].any(row => List.filled_by(44, step => dye_shown(tab, 11 + step, row)).has(dye))
 }
 
 test "the moving bobbin carries the color that it's weaving" {
@@ -136,12 +136,12 @@ test "the moving bobbin carries the color that it's weaving" {
   tab = gestures.open_painting(sketch([]), is_still: false)
   wait(8s)
   for button in ["Box", dye.label] { tab.click(button) }
-  drag(tab, [(10, 20), (49, 59)])
+  drag(tab, [(11, 21), (50, 60)])
   tab.hover("Mark")
 
   // The box takes 4.2 seconds. Near the end, the bobbin's yarn is above it, over undyed cloth.
   wait(3.8s)
-  expect not is_bare(tab, 30, 50) and (is_bare(tab, 11, 59) or is_bare(tab, 49, 59))
+  expect not is_bare(tab, 31, 51) and (is_bare(tab, 12, 60) or is_bare(tab, 50, 60))
   expect is_above_box(tab, dye)
   wait(2s)
   expect not is_above_box(tab, dye)
@@ -153,37 +153,37 @@ test "Weave along shows the back, woven up through my row, with bare warps over 
   for button in ["Cut it down", "Weave along"] { tab.click(button) }
   gestures.enter_row(tab, "25")
   expect tab.name_of(loom()) == "The back of the tapestry, woven up through row 25"
-  rows = List.filled_by(72, row => row)
-  expect rows.filter(row => not is_bare(tab, 12 + row % 2, row)) == rows[..25]
-  expect rows[..25].filter(row => dye_shown(tab, 12 + row % 2, row) == :madder) == rows[20..25]
+  rows = List.filled_by(72, index => index + 1)
+  expect rows.filter(row => not is_bare(tab, 14 - row % 2, row)) == rows[..25]
+  expect rows[..25].filter(row => dye_shown(tab, 14 - row % 2, row) == :madder) == rows[20..25]
 
   // Hooks, turns and tails would show at the box's edges, where the paint is perfectly flat.
-  (red, ground) = (color_near(tab, 12, 27, right: 6.0), color_near(tab, 40, 60, right: 6.0))
+  (red, ground) = (color_near(tab, 13, 28, right: 6.0), color_near(tab, 41, 61, right: 6.0))
   expect is_reddish(red) and red.r < 100 and not is_reddish(ground) and ground.r < 120
-  for row in 25..30 {
-    edges = [(9, 4.0), (10, -4.0), (14, 4.0), (15, -4.0)]
+  for row in 26..=30 {
+    edges = [(10, 4.0), (11, -4.0), (15, 4.0), (16, -4.0)]
     expect edges.map(((warp, right)) => color_near(tab, warp, row, right: right))
       == [ground, red, red, ground]
   }
 
-  expect is_red(tab, 15, 22, right: -3.0)
+  expect is_red(tab, 16, 23, right: -3.0)
   tab.click("Back to the loom")
-  expect rows.all(row => not is_bare(tab, 12 + row % 2, row))
+  expect rows.all(row => not is_bare(tab, 14 - row % 2, row))
 }
 
 test "a wrap isn't drawn until its row is reached" {
   tab = gestures.weave_along(red_at(slant), row: 22)
-  expect is_red(tab, 11, 21) and is_bare(tab, 12, 22)
+  expect is_red(tab, 12, 22) and is_bare(tab, 13, 23)
 }
 
 fn is_gold(tab: BrowserTab, row: Int, right: F64, down: F64 = 0.0) -> Bool {
-  color_near(tab, 0, row, right: right, down: down) == TestColor { r: 255, g: 200, b: 69, a: 255 }
+  color_near(tab, 1, row, right: right, down: down) == TestColor { r: 255, g: 200, b: 69, a: 255 }
 }
 
 test "an arrow marks my row, and points the way that it runs" {
   set_time_limit(120s)
   tab = gestures.weave_along(sketch([]), row: 25)
-  for (row, is_wide_on_left) in [(24, true), (25, false)] {
+  for (row, is_wide_on_left) in [(25, true), (26, false)] {
     expect gestures.rows_by_box.filter(it => is_gold(tab, it, -16.0)) == [row]
     expect [-20.0, -12.0].map(right => is_gold(tab, row, right, down: 4.0))
       == [is_wide_on_left, not is_wide_on_left]
@@ -195,7 +195,7 @@ fn step_button(number: Int) -> Text { css(".steps li:nth-child({number}) button"
 
 // The warps of a row that show red or undyed wool in its own color, and not faded.
 fn lit_warps(tab: BrowserTab, row: Int) -> List<Int> {
-  List.filled_by(20, warp => warp).filter(warp => {
+  List.filled_by(20, index => index + 1).filter(warp => {
     seen = color_near(tab, warp, row, right: -3.0)
     2 * seen.r > 5 * seen.g or seen.g > 185
   })
@@ -205,22 +205,22 @@ test "picking a step lights just its pass, until it's picked again or I move" {
   set_time_limit(120s)
   tab = gestures.weave_along(sketches.red_box(), row: 25)
   step = step_button(2)
-  whole = lit_warps(tab, 24)
+  whole = lit_warps(tab, 25)
   tab.click(step)
-  expect lit_warps(tab, 24) == [10, 11, 12, 13, 14] and whole.has(4) and whole.has(18)
-  expect lit_warps(tab, 23) == [] and lit_warps(tab, 25) == []
+  expect lit_warps(tab, 25) == [11, 12, 13, 14, 15] and whole.has(5) and whole.has(19)
+  expect lit_warps(tab, 24) == [] and lit_warps(tab, 26) == []
   tab.click(step)
-  expect lit_warps(tab, 24) == whole
+  expect lit_warps(tab, 25) == whole
   for button in [step, "Next row", "Previous row"] { tab.click(button) }
-  expect lit_warps(tab, 24) == whole and tab.attribute(step, "aria-pressed") == "false"
+  expect lit_warps(tab, 25) == whole and tab.attribute(step, "aria-pressed") == "false"
 }
 
 test "a picked wrap covers its warp, and is let go when another tab paints it out" {
   tab = gestures.weave_along(sketch([".r"]))
   tab.click(step_button(2))
-  expect is_red(tab, 1, 0) and dye_shown(tab, 4, 0) != :undyed
+  expect is_red(tab, 2, 1) and dye_shown(tab, 5, 1) != :undyed
   gestures.save_elsewhere(tab, sketch([]))
-  expect not is_red(tab, 1, 0) and dye_shown(tab, 4, 0) == :undyed
+  expect not is_red(tab, 2, 1) and dye_shown(tab, 5, 1) == :undyed
 }
 
 // Wood at each corner, a warp that's bare below the cloth, and the shadow of the bottom beam.
@@ -233,7 +233,7 @@ fn frame_colors(tab: BrowserTab) -> List<TestColor> {
 
 // The middle of each crossing of a row, just beside its warp.
 fn row_colors(tab: BrowserTab, row: Int) -> List<TestColor> {
-  List.filled_by(64, warp => color_near(tab, warp, row, right: -3.0))
+  List.filled_by(64, index => color_near(tab, index + 1, row, right: -3.0))
 }
 
 fn hue(seen: TestColor) -> Int { 60 * (seen.g - seen.b) / (seen.r - seen.b) }
@@ -242,18 +242,19 @@ test "a picked step stands out, while the frame stays as it is and the sun stays
   set_time_limit(120s)
   tab = gestures.weave_along(Pattern.lighthouse.painted(), row: 34)
   tab.resize(each(1280, 390), 800)
-  (frame, whole) = (frame_colors(tab), row_colors(tab, 33))
+  (frame, whole) = (frame_colors(tab), row_colors(tab, 34))
   expect frame[..4].all(wood => wood.a == 255 and wood.r > wood.b + 50)
   tab.click(step_button(2))
   expect frame_colors(tab) == frame
 
-  // These count from 1, as the step does.
-  picked = row_colors(tab, 33)
-  unfaded = List.filled_by(64, warp => warp).filter(warp => picked[warp].r > whole[warp].r - 10)
-  expect unfaded.map(warp => warp + 1) == [45, 46, 47, 48, 49, 50, 51]
+  picked = row_colors(tab, 34)
+  unfaded = List
+    .filled_by(64, index => index + 1)
+    .filter(warp => picked[warp - 1].r > whole[warp - 1].r - 10)
+  expect unfaded == [45, 46, 47, 48, 49, 50, 51]
 
   // Weld has a hue of 43 degrees, and onion of 27. Gray would have as much blue as red.
-  (sun, sky) = (color_near(tab, 18, 28, right: -3.0), color_near(tab, 34, 28, right: -3.0))
+  (sun, sky) = (color_near(tab, 19, 29, right: -3.0), color_near(tab, 35, 29, right: -3.0))
   expect 40 <= hue(sun) <= 46 and 24 <= hue(sky) <= 30
   expect [sun, sky].all(seen => seen.r > 160 and seen.r > 2 * seen.b)
 }
@@ -261,7 +262,7 @@ test "a picked step stands out, while the frame stays as it is and the sun stays
 // Two boxes, of which the second has been undone.
 fn open_with_redo() -> BrowserTab {
   tab = gestures.open_red_box()
-  drag(tab, [(40, 50), (44, 59)])
+  drag(tab, [(41, 51), (45, 60)])
   tab.click("Undo")
   tab
 }

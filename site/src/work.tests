@@ -1,16 +1,16 @@
 import test_tabs { BrowserTab, css, wait }
 import ./gestures { color_near, drag, dye_shown, is_shadowed_wall, open_loom, open_red_box }
-import ./weaving/sketches { ragged, sketch }
+import ./weaving/sketches { dye_at, ragged, sketch }
 
 with test_tabs
 
 test "the painting and the limit are kept after a reload, and so is an undo" {
   tab = open_red_box()
-  drag(tab, [(30, 30), (40, 40)])
+  drag(tab, [(31, 31), (41, 41)])
   tab.click("Undo")
   tab.type("Slit limit", "9")
   tab.reload()
-  expect (dye_shown(tab, 12, 24), dye_shown(tab, 35, 35)) == (:madder, :undyed)
+  expect (dye_shown(tab, 13, 25), dye_shown(tab, 36, 36)) == (:madder, :undyed)
   expect tab.value("Slit limit") == "9"
 }
 
@@ -20,12 +20,12 @@ test "what an earlier version saved is taken up, and then gives way to newer wor
   tab.store(:local, "painting", "\"{"i".repeat(4608)}\"")
   tab.store(:local, "slit_limit", "9")
   tab.reload()
-  expect dye_shown(tab, 18, 26) == :indigo and tab.value("Slit limit") == "9"
+  expect dye_shown(tab, 19, 27) == :indigo and tab.value("Slit limit") == "9"
 
-  drag(tab, [(18, 26)])
+  drag(tab, [(19, 27)])
   tab.type("Slit limit", "4")
   tab.reload()
-  expect (dye_shown(tab, 18, 26), dye_shown(tab, 30, 30)) == (:madder, :indigo)
+  expect (dye_shown(tab, 19, 27), dye_shown(tab, 31, 31)) == (:madder, :indigo)
   expect tab.value("Slit limit") == "4"
 }
 
@@ -34,7 +34,7 @@ test "what can't be read is replaced by the lighthouse" {
   tab.store(:unsent, "painting", `"moth holes"`)
   tab.store(:unsent, "slit_limit", "-3")
   tab.reload()
-  expect dye_shown(tab, 18, 26) == :weld and tab.value("Slit limit") == "4"
+  expect dye_shown(tab, 19, 27) == :weld and tab.value("Slit limit") == "4"
 }
 
 test "a painting that can't be read is set aside, and not painted over" {
@@ -44,24 +44,24 @@ test "a painting that can't be read is set aside, and not painted over" {
   unreadable = each("\"{"i".repeat(4607)}z\"", "\"{"i".repeat(5120)}\"", `{"rows":72}`)
   tab = open_loom()
   tab.store(:unsent, "painting", unreadable)
-  drag(tab, [(18, 26)])
+  drag(tab, [(19, 27)])
   expect tab.stored(:unsent, "painting.unread") == unreadable
-  expect gestures.saved_painting(tab).at(18, 26) == :madder
+  expect dye_at(gestures.saved_painting(tab), 19, 27) == :madder
 }
 
 test "weaving goes on when nothing can be saved" {
   tab = open_loom()
   tab.set_storage_full(true)
-  drag(tab, [(18, 26)])
+  drag(tab, [(19, 27)])
   tab.type("Slit limit", "9")
-  expect dye_shown(tab, 18, 26) == :madder and tab.is_visible("9 rows")
+  expect dye_shown(tab, 19, 27) == :madder and tab.is_visible("9 rows")
 }
 
 test "strokes that couldn't be saved can still be undone, and are saved once there's room" {
   tab = gestures.open_painting(sketch(["i"]))
   tab.click("Fine")
   tab.set_storage_full(true)
-  for warp in [1, 2, 3] { drag(tab, [(warp, 0)]) }
+  for warp in [2, 3, 4] { drag(tab, [(warp, 1)]) }
   expect tab.has_text(css("body"), "couldn't be saved")
   tab.set_storage_full(false)
   tab.click("Undo")
@@ -70,14 +70,14 @@ test "strokes that couldn't be saved can still be undone, and are saved once the
 
 test "two tabs share one loom, and neither can undo the other's work" {
   (first, second) = (open_loom(), open_loom())
-  drag(first, [(18, 26)])
-  gestures.point(first, 18, 60)
+  drag(first, [(19, 27)])
+  gestures.point(first, 19, 61)
   first.pointer_down()
-  drag(second, [(4, 26)])
+  drag(second, [(5, 27)])
   expect first.is_disabled("Undo")
   first.pointer_up()
   for tab in [first, second] {
-    expect [(18, 26), (4, 26), (18, 60)].all(((warp, row)) => dye_shown(tab, warp, row) == :madder)
+    expect [(19, 27), (5, 27), (19, 61)].all(((warp, row)) => dye_shown(tab, warp, row) == :madder)
   }
 }
 
@@ -86,7 +86,7 @@ test "a tab that slept through another's work catches up before it paints" {
   tab.hide()
   gestures.save_elsewhere(tab, sketch(["i"]), is_heard: false)
   tab.show()
-  drag(tab, [(1, 0)])
+  drag(tab, [(2, 1)])
   expect gestures.saved_painting(tab) == sketch(["ir"])
 }
 
@@ -99,8 +99,8 @@ fn saves_after(change: Change, is_heard: Bool) -> (Cartoon, Cartoon) {
   if change == :fill { tab.click("Fill") }
   gestures.save_elsewhere(tab, ragged(1), is_heard: is_heard)
   match change {
-    :stroke | :fill => drag(tab, [(20, 20)])
-    :press_on_frame => drag(tab, [(30, 78)])
+    :stroke | :fill => drag(tab, [(21, 21)])
+    :press_on_frame => drag(tab, [(31, 79)])
     :mirror => tab.click("Mirror")
     :start_over => {
       gestures.start_from(tab, "Plain cloth")
@@ -131,7 +131,7 @@ test "undo goes back 200 changes, and starts afresh after a reload" {
   for _ in 0..199 { tab.press("ctrl+z") }
   tab.click("Undo")
   expect tab.is_disabled("Undo") and tab.is_enabled("Redo")
-  expect (dye_shown(tab, 1, 1), dye_shown(tab, 62, 2)) == (:undyed, :madder)
+  expect (dye_shown(tab, 2, 2), dye_shown(tab, 63, 3)) == (:undyed, :madder)
 
   tab.click("Redo")
   tab.reload()
@@ -141,11 +141,11 @@ test "undo goes back 200 changes, and starts afresh after a reload" {
 test "the highest limit, set in one tab, reaches a tapestry that's hanging in another" {
   (hanging, other) = (open_red_box(), open_loom())
   hanging.click("Cut it down")
-  expect not is_shadowed_wall(color_near(hanging, 53, 22, right: 6.0))
+  expect not is_shadowed_wall(color_near(hanging, 54, 23, right: 6.0))
   other.press_in("Slit limit", "end")
   expect other.is_visible("24 rows")
   expect hanging.texts(css(".totals div"))[2] == "Hooks 0"
-  expect is_shadowed_wall(color_near(hanging, 53, 22, right: 6.0))
+  expect is_shadowed_wall(color_near(hanging, 54, 23, right: 6.0))
 }
 
 fn says_unreadable(tab: BrowserTab) -> Bool {
@@ -159,11 +159,11 @@ test "a painting with one unknown letter gets a message, until I paint" {
   damaged = "\"?{letters.write(sketches.red_box())[1..]}\""
   tab.store(:unsent, "painting", damaged)
   tab.reload()
-  expect dye_shown(tab, 18, 26) == :weld and says_unreadable(tab)
-  drag(tab, [(18, 26)])
+  expect dye_shown(tab, 19, 27) == :weld and says_unreadable(tab)
+  drag(tab, [(19, 27)])
   expect not says_unreadable(tab) and tab.stored(:unsent, "painting.unread") == damaged
   tab.reload()
-  expect dye_shown(tab, 18, 26) == :madder and not says_unreadable(tab)
+  expect dye_shown(tab, 19, 27) == :madder and not says_unreadable(tab)
 }
 
 // The first three are in place of the painting, and the last is where earlier versions saved it.
@@ -190,7 +190,7 @@ test "the message for any unreadable painting outlasts all that leaves the paint
 
   // These press on the frame, and paint yellow on the sun.
   for button in ["Fine", "Weld yellow"] { tab.click(button) }
-  for crossing in [(30, 78), (18, 26)] { drag(tab, [crossing]) }
+  for crossing in [(31, 79), (19, 27)] { drag(tab, [crossing]) }
   for key in ["ctrl+z", "ctrl+shift+z"] { tab.press(key) }
   gestures.start_from(tab, "Lighthouse")
   tab.type("Slit limit", "9")
@@ -212,7 +212,7 @@ test "the message goes at any change to the painting, and Undo doesn't bring it 
     "in another tab" => open_loom().click("Mirror")
     else => {
       tab.set_storage_full(true)
-      drag(tab, [(18, 26)])
+      drag(tab, [(19, 27)])
     }
   }
 

@@ -29,15 +29,15 @@ test "the list is of the latest work" {
   tab.click("Back to the loom")
   start_from(tab, "Plain cloth")
   tab.click("Cut it down")
-  expect lines(tab) == ["Undyed 1 32.64 m"] and dye_shown(tab, 30, 30) == :undyed
+  expect lines(tab) == ["Undyed 1 32.64 m"] and dye_shown(tab, 31, 31) == :undyed
 }
 
 // Whether the front shows its true colors at a crossing of each of the box's three bobbins.
 fn lit_bobbins(tab: BrowserTab) -> List<Bool> {
   [
-    dye_shown(tab, 60, 24) == :undyed,
-    dye_shown(tab, 52, 24) == :madder,
-    dye_shown(tab, 20, 24) == :undyed,
+    dye_shown(tab, 61, 25) == :undyed,
+    dye_shown(tab, 53, 25) == :madder,
+    dye_shown(tab, 21, 25) == :undyed,
   ]
 }
 
@@ -52,7 +52,7 @@ test "picking a line dims every other yarn, until it's picked again" {
   tab.click("Trace Undyed, bobbin 3")
   expect lit_bobbins(tab) == [false, false, true]
   tab.click("Turn it over")
-  expect dye_shown(tab, 60, 24) == :undyed and dye_shown(tab, 4, 24) != :undyed
+  expect dye_shown(tab, 61, 25) == :undyed and dye_shown(tab, 5, 25) != :undyed
 }
 
 test "a picked yarn is let go when another tab paints it out" {
@@ -60,7 +60,7 @@ test "a picked yarn is let go when another tab paints it out" {
   tab.click("Cut it down")
   tab.click("Trace Indigo")
   tab.store(:unsent, "painting", "\"{".".repeat(4608)}\"")
-  expect lines(tab) == ["Undyed 1 32.64 m"] and dye_shown(tab, 30, 30) == :undyed
+  expect lines(tab) == ["Undyed 1 32.64 m"] and dye_shown(tab, 31, 31) == :undyed
 }
 
 // The red yarn takes 64 * 7 + 100 = 548 mm, and the ground's two take 1,000 and 31,284.

@@ -8,6 +8,9 @@ fn rows_of(painted: Cartoon, limit: SlitLimit = 4) -> Directions {
   directions.for_weaving(weave(painted, limit))
 }
 
+// The row that the page gives this number.
+fn row_at(number: Int) -> Row { number - 1 }
+
 fn woven_to(row: Row, rows: Directions) -> Progress {
   var progress = Progress()
   progress.move_to(row, rows)
@@ -16,23 +19,25 @@ fn woven_to(row: Row, rows: Directions) -> Progress {
 
 test "the highest row isn't woven yet, and the one below it is" {
   (plain, boxed) = (rows_of(Cartoon()), rows_of(red_box()))
-  expect [0, 20, 21, 71].map(row => woven_to(row, plain).changed_row(boxed)) == [none, none, 20, 20]
+  expect [1, 21, 22, 72].map(number => woven_to(row_at(number), plain).changed_row(boxed))
+    == [none, none, row_at(21), row_at(21)]
 }
 
 test "painting above my place can change a wrap or an end below it" {
   longer = rows_of(red_at(slant + [(13, 24)]))
-  expect woven_to(23, rows_of(red_at(slant))).changed_row(longer) == 20
-  expect woven_to(30, rows_of(red_box())).changed_row(rows_of(red_box(rows: (21, 31)))) == 29
+  expect woven_to(row_at(24), rows_of(red_at(slant))).changed_row(longer) == row_at(21)
+  taller = rows_of(red_box(rows: (21, 31)))
+  expect woven_to(row_at(31), rows_of(red_box())).changed_row(taller) == row_at(30)
 }
 
 test "no move is made until a change is accepted" {
   hooked = rows_of(red_box(), limit: 0)
-  var progress = woven_to(25, rows_of(red_box()))
-  progress.move_to(each(0, 20, 25, 26), hooked)
-  expect (progress.place(), progress.changed_row(hooked)) == (25, 20)
-  progress.accept(25, hooked)
-  progress.move_to(26, hooked)
-  expect (progress.place(), progress.changed_row(hooked)) == (26, none)
+  var progress = woven_to(row_at(26), rows_of(red_box()))
+  progress.move_to(row_at(each(1, 21, 26, 27)), hooked)
+  expect (progress.place(), progress.changed_row(hooked)) == (row_at(26), row_at(21))
+  progress.accept(row_at(26), hooked)
+  progress.move_to(row_at(27), hooked)
+  expect (progress.place(), progress.changed_row(hooked)) == (row_at(27), none)
 }
 
 // Each row's words, without its lengths, which are the only ones with a point inside them.

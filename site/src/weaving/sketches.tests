@@ -1,10 +1,11 @@
-// Ways for tests to make cartoons.
+// Ways for tests to make and read cartoons. A warp or a row that's given as a number counts from 1,
+// as it does on the page, and only the code's own types, such as Crossing, count from 0.
 import random
-import ./cartoon { Cartoon, Crossing, crossings_where }
+import ./cartoon { Cartoon, Crossing }
 import ./dyes { Dye }
 import ./shapes
 
-// Paints dyes' letters in the bottom left corner of an undyed cartoon. The last line is row 0.
+// Paints dyes' letters in the bottom left corner of an undyed cartoon. The last line is row 1.
 pub fn sketch(lines: [Str]) -> Cartoon {
   var painted = Cartoon()
   for index, line in lines {
@@ -17,26 +18,32 @@ pub fn sketch(lines: [Str]) -> Cartoon {
   painted
 }
 
-// Plain cloth with red at some (warp, row) crossings, which count from 1.
-pub fn red_at(crossings: [(Int, Int)]) -> Cartoon {
-  var painted = Cartoon()
-  painted.paint(crossings.map(((warp, row)) => Crossing { warp: warp - 1, row: row - 1 }), :madder)
-  painted
+// The (warp, row) of each crossing that passes a test, from the bottom left.
+pub fn numbered_where(is_wanted: fn(Int, Int) -> Bool) -> List<(Int, Int)> {
+  cartoon.all_crossings()
+    .map(it => (it.warp + 1, it.row + 1))
+    .filter(((warp, row)) => is_wanted(warp, row))
 }
+
+pub fn dye_at(painted: Cartoon, warp: Int, row: Int) -> Dye { painted.at(warp - 1, row - 1) }
+
+// Paints some (warp, row) crossings.
+pub fn dyed_at(crossings: [(Int, Int)], dye: Dye, take over: Cartoon = Cartoon()) -> Cartoon {
+  over.paint(crossings.map(((warp, row)) => Crossing { warp: warp - 1, row: row - 1 }), dye)
+  over
+}
+
+pub fn red_at(crossings: [(Int, Int)]) -> Cartoon { dyed_at(crossings, :madder) }
 
 pub const slant: List<(Int, Int)> = [(11, 21), (12, 22), (13, 23)]
 
-// Paints a red box, whose warps and rows count from 1.
 pub fn red_box(
   warps: (Int, Int) = (11, 15),
   rows: (Int, Int) = (21, 30),
   take over: Cartoon = Cartoon(),
 ) -> Cartoon {
-  over.paint(
-    crossings_where((warp, row) => warps.0 <= warp + 1 <= warps.1 and rows.0 <= row + 1 <= rows.1),
-    :madder,
-  )
-  over
+  inside = numbered_where((warp, row) => warps.0 <= warp <= warps.1 and rows.0 <= row <= rows.1)
+  dyed_at(inside, :madder, over: over)
 }
 
 pub data Patch { from: Crossing, to: Crossing, dye: Dye }

@@ -109,12 +109,12 @@ test "every seam that fits on the loom is hooked as the model says, at every lim
   }
 }
 
-// The rows, counted from 1, in which a red box is hooked. Its two sides have to agree.
+// The rows in which a red box is hooked. Its two sides have to agree.
 fn hooks_of_box(from: Int, to: Int, limit: SlitLimit) -> List<Int> {
-  hooks = weave(red_box(rows: (from, to)), limit).hooks()
-  rows = hooks.filter(hook => hook.gap == 9).map(hook => hook.row)
-  expect hooks == [9, 14].flat_map(gap => rows.map(row => Hook { gap, row }))
-  rows.map(row => row + 1)
+  hooks = weave(red_box(rows: (from, to)), limit).hooks().map(it => (it.gap + 1, it.row + 1))
+  rows = hooks.filter(((gap, _)) => gap == 10).map(((_, row)) => row)
+  expect hooks == [10, 15].flat_map(gap => rows.map(row => (gap, row)))
+  rows
 }
 
 test hooks_of_box {
