@@ -95,6 +95,12 @@ export async function openLoom(extraFlags = [], { isStill = true } = {}) {
     return { x: box.x + box.width / 2, y: box.y + box.height / 2 };
   }
 
+  async function press(label) {
+    const button = `[...document.querySelectorAll("button")].find((it) => (it.ariaLabel ?? it.innerText) === "${label}")`;
+    await waitUntil(`${label} shows`, () => evaluate(`!!${button}`));
+    await evaluate(`${button}.click()`);
+  }
+
   // `buttons` has a bit for each button that's held afterward: 1 for the left, and 2 for the right.
   const sendMouse = (type, usual) => (point, options) =>
     send("Input.dispatchMouseEvent", { type, ...point, ...usual, ...options }, sessionId);
@@ -114,6 +120,7 @@ export async function openLoom(extraFlags = [], { isStill = true } = {}) {
     evaluate,
     pointOf,
     middleOf,
+    press,
     mouse,
 
     dab: async (warp, row) => mouse.click(await pointOf(warp, row)),
@@ -122,10 +129,12 @@ export async function openLoom(extraFlags = [], { isStill = true } = {}) {
     redCount: () =>
       evaluate(`Object.entries(localStorage).find(([key]) => key.endsWith("/painting"))[1].split("r").length - 1`),
 
-    async press(label) {
-      const button = `[...document.querySelectorAll("button")].find((it) => (it.ariaLabel ?? it.innerText) === "${label}")`;
-      await waitUntil(`${label} shows`, () => evaluate(`!!${button}`));
-      await evaluate(`${button}.click()`);
+    // Opens Weave along, and goes to a row.
+    async weaveAlong(row) {
+      await press("Weave along");
+      await waitUntil("the Row field shows", () => evaluate("!!window.row"));
+      await evaluate(`row.value = "${row}"; row.dispatchEvent(new Event("change", { bubbles: true }))`);
+      await waitUntil(`row ${row} shows`, () => evaluate(`document.body.innerText.includes("Row ${row}, going")`));
     },
 
     async reload() {

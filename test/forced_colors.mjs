@@ -92,10 +92,7 @@ for (const scheme of ["dark", "light"]) {
     await expectClear(12, 2);
   }
 
-  await loom.press("Weave along");
-  await waitUntil("the Row field shows", () => loom.evaluate("!!window.row"));
-  await loom.evaluate(`row.value = "34"; row.dispatchEvent(new Event("change", { bubbles: true }))`);
-  await waitUntil("row 34 shows", () => loom.evaluate(`document.body.innerText.includes("Row 34, going")`));
+  await loom.weaveAlong(34);
   await loom.mouse.click(await loom.middleOf(".steps li:nth-child(2)"));
   await expectClear(6, 1);
 }

@@ -1,7 +1,7 @@
 #!/usr/bin/env node
 // A page test can't see where a step's lines break.
 import assert from "node:assert/strict";
-import { openLoom, waitUntil } from "./chromium.mjs";
+import { openLoom } from "./chromium.mjs";
 
 // This runs in the page. It gives each figure in some steps, and how many lines that's drawn on.
 function measureFigures(selector) {
@@ -18,10 +18,7 @@ function measureFigures(selector) {
 }
 
 const loom = await openLoom();
-await loom.press("Weave along");
-await waitUntil("the Row field shows", () => loom.evaluate("!!window.row"));
-await loom.evaluate(`row.value = "34"; row.dispatchEvent(new Event("change", { bubbles: true }))`);
-await waitUntil("row 34 shows", () => loom.evaluate(`document.body.innerText.includes("Row 34, going")`));
+await loom.weaveAlong(34);
 
 async function expectUnbroken(selector, width) {
   await loom.resize(width, 800);

@@ -1,9 +1,9 @@
 import test_tabs { BrowserTab, wait }
 import ./gestures {
-  color_near, drag, dye_shown, is_reddish, is_shadowed_wall, loom, open_loom, open_red_box,
-  pixel_of, point,
+  color_near, drag, dye_shown, is_reddish, is_shadowed_wall, loom, open_loom, open_painting,
+  open_red_box, pixel_of, point,
 }
-import ./weaving/sketches { red_at }
+import ./weaving/sketches { red_at, red_box }
 
 with test_tabs
 
@@ -82,7 +82,7 @@ test "a dot covers its warp on both sides, wherever it is, and whether or not it
 
   // These would go over and under, in rows that run each way, and the last two are in corners.
   dots = [(11, 21), (22, 21), (31, 42), (42, 42), (1, 1), (1, 72)]
-  tab = gestures.open_painting(red_at(dots))
+  tab = open_painting(red_at(dots))
   expect dots.filter(((warp, row)) => not is_covered(tab, warp, row)) == []
   for button in ["Cut it down", "Trace Madder red"] {
     tab.click(button)
@@ -96,7 +96,7 @@ test "a dot covers its warp on both sides, wherever it is, and whether or not it
 test "dots at warps 11 and 22 look equally full on the front" {
   set_time_limit(120s)
   [first, second] = [11, 22].map(warp => {
-    tab = gestures.open_red((warp, warp), (21, 21))
+    tab = open_painting(red_at([(warp, 21)]))
     tab.click("Cut it down")
     offsets = [-4.0, -2.0, 0.0, 2.0, 4.0]
     offsets.flat_map(
@@ -111,7 +111,7 @@ test "dots at warps 11 and 22 look equally full on the front" {
 
 test "a line of one warp shows between two slits of 24 rows, which show the wall" {
   set_time_limit(120s)
-  tab = gestures.open_red((41, 41), (11, 34))
+  tab = open_painting(red_box(warps: (41, 41), rows: (11, 34)))
   tab.type("Slit limit", "24")
   tab.click("Cut it down")
   for right in [-6.0, 6.0] {
@@ -142,7 +142,7 @@ fn reds_across(tab: BrowserTab) -> List<Bool> {
 
 test "while the cloth turns, each side is the right way round" {
   set_time_limit(120s)
-  tab = gestures.open_red((1, 32), (1, 72), is_still: false)
+  tab = open_painting(red_box(warps: (1, 32), rows: (1, 72)), is_still: false)
   tab.click("Cut it down")
 
   // The cutting takes 2.2 seconds, and the turn 1.2 more.
@@ -155,7 +155,7 @@ test "while the cloth turns, each side is the right way round" {
 }
 
 test "on the hanging work, a seam closes just where its hooks have slid to" {
-  tab = gestures.open_red((11, 15), (1, 10))
+  tab = open_painting(red_box(rows: (1, 10)))
   tab.click("Cut it down")
 
   // Rows 4 and 9 are hooked. A slit is thinnest at its tips, so this looks toward their middles.

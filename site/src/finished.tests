@@ -1,22 +1,25 @@
-import test_tabs { becomes_true }
+import test_tabs { BrowserTab, TestFile, becomes_true }
 import ./weaving/cartoon { Cartoon }
 import ./gestures { is_reddish, is_shadowed_wall, nearest_dye, open_loom, open_painting }
 import ./pictures { Picture }
 import ./weaving/sketches { dye_at, dyed_at, numbered_where, ragged, ragged_dyes }
 import ./weaving/tapestry
 
+fn save_picture_from(tab: BrowserTab) -> TestFile {
+  earlier = tab.downloads().size
+  tab.click("Save a picture")
+  expect becomes_true(10s, () => tab.downloads().size == earlier + 1)
+  tab.downloads()[earlier]
+}
+
 test "the saved picture is of the whole front, whatever is showing" with test_tabs {
   set_time_limit(120s)
   tab = open_loom()
   tab.click("Cut it down")
-  tab.click("Save a picture")
-  expect becomes_true(10s, () => tab.downloads().size == 1)
+  first = save_picture_from(tab)
   tab.click("Turn it over")
   tab.click("Trace Indigo")
-  tab.click("Save a picture")
-  expect becomes_true(10s, () => tab.downloads().size == 2)
-
-  [first, second] = tab.downloads() else panic("there are two")
+  second = save_picture_from(tab)
   expect first.name == "tapestry.png" and first == second
 
   // This is where a PNG file keeps its width and height.
@@ -31,9 +34,7 @@ test "the saved picture mirrors every crossing and slit, and no tail hides one" 
   painted = dyed_at(dots + slants, :madder, over: dyed_at(patch, :indigo, over: ragged(1)))
   tab = open_painting(painted)
   tab.click("Cut it down")
-  tab.click("Save a picture")
-  expect becomes_true(10s, () => tab.downloads().size == 1)
-  picture = Picture(tab.downloads()[0].body)
+  picture = Picture(save_picture_from(tab).body)
 
   // The middle of the painting's bottom left crossing is at (1656, 1328), on the picture's right.
   wrong_crossings = numbered_where((warp, row) => {
@@ -82,9 +83,7 @@ test "slits of every length show the wall, and leave a crossing half its width" 
   tab = open_painting(dyed_at(lines, :madder, over: Cartoon(ground: :gall)))
   tab.type("Slit limit", "24")
   tab.click("Cut it down")
-  tab.click("Save a picture")
-  expect becomes_true(10s, () => tab.downloads().size == 1)
-  picture = Picture(tab.downloads()[0].body)
+  picture = Picture(save_picture_from(tab).body)
 
   var gapes = List<Int>()
   for rows in 2..=24 {

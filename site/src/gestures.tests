@@ -5,7 +5,7 @@ import test_tabs { BrowserTab, TestColor, css, open_blank_tab }
 import ./weaving/cartoon { Cartoon }
 import ./weaving/dyes { Dye }
 import ./weaving/letters
-import ./weaving/sketches { red_box }
+import ./weaving/sketches { box_rows, box_warps }
 import ./weaving/strokes { Width }
 
 pub fn loom() -> Text { css("#stage") }
@@ -25,11 +25,6 @@ pub fn open_painting(painted: Cartoon, is_still: Bool = true) -> BrowserTab {
   tab
 }
 
-// Opens plain cloth with a red box on it.
-pub fn open_red(warps: (Int, Int), rows: (Int, Int), is_still: Bool = true) -> BrowserTab {
-  open_painting(red_box(warps: warps, rows: rows), is_still: is_still)
-}
-
 // Saves a painting as another tab would.
 pub fn save_elsewhere(tab: BrowserTab, painted: Cartoon, is_heard: Bool = true) {
   tab.store(:unsent, "painting", "\"{letters.write(painted)}\"", is_heard: is_heard)
@@ -45,12 +40,12 @@ pub fn start_from(tab: BrowserTab, pattern: Str) {
   tab.click(pattern)
 }
 
-// Plain cloth, with a red box on warps 11 to 15 and rows 21 to 30.
+// Paints the usual red box on plain cloth by hand, which leaves Box picked and two changes to undo.
 pub fn open_red_box() -> BrowserTab {
   tab = open_loom()
   start_from(tab, "Plain cloth")
   tab.click("Box")
-  drag(tab, [(11, 21), (15, 30)])
+  drag(tab, [(box_warps.0, box_rows.0), (box_warps.1, box_rows.1)])
   tab
 }
 
@@ -119,6 +114,15 @@ pub fn is_shadowed_wall(seen: TestColor) -> Bool {
 
 // This is true of madder in any light, and never of undyed wool, linen, wood or the wall.
 pub fn is_reddish(seen: TestColor) -> Bool { seen.r > 2 * seen.g }
+
+// Whether red yarn shows near a crossing. Whatever isn't red has to be pale, as linen and undyed
+// wool are, so that a hole can't pass for either.
+pub fn shows_red(tab: BrowserTab, warp: Int, row: Int, right: F64 = 0.0, down: F64 = 0.0) -> Bool {
+  seen = color_near(tab, warp, row, right: right, down: down)
+  is_pale = seen.g >= 90
+  expect is_reddish(seen) != is_pale
+  is_reddish(seen)
+}
 
 pub fn nearest_dye(seen: TestColor, among: [Dye] = Dye.all) -> Dye {
   among.min_by(

@@ -1,7 +1,7 @@
 import test_tabs { BrowserTab, css }
 import ./weaving/dyes { Dye }
-import ./gestures { nearest_dye, open_red, open_red_box, point }
-import ./weaving/sketches { red_at, slant }
+import ./gestures { nearest_dye, open_painting, open_red_box, point }
+import ./weaving/sketches { red_at, red_box, slant }
 
 with test_tabs
 
@@ -85,7 +85,7 @@ test "until something is pointed at, the loupe looks at a hook, or else at the m
 
 test "a dot wraps its warp, whether it would have gone over or under" {
   warp = each(11, 22)
-  tab = open_red((warp, warp), (21, 21))
+  tab = open_painting(red_at([(warp, 21)]))
   point(tab, warp, 21)
   expect tab.texts(css("#crossing")) == ["Row 21: bobbin 2 wraps warp {warp}."]
   tab.type("Slit limit", "0")
@@ -93,7 +93,7 @@ test "a dot wraps its warp, whether it would have gone over or under" {
 }
 
 test "two crossings of one warp are one bobbin, with no wrap" {
-  tab = open_red((11, 11), (21, 22))
+  tab = open_painting(red_box(warps: (11, 11), rows: (21, 22)))
   point(tab, 11, 21)
   expect tab.texts(css("#crossing")) == ["Row 21: bobbin 2 goes right over warp 11."]
   point(tab, 11, 22)
@@ -103,7 +103,7 @@ test "two crossings of one warp are one bobbin, with no wrap" {
 test "the close-up shows a wrap as a ring, which goes over its warp and behind it" {
   set_time_limit(120s)
   (warp, row) = each((11, 21), (22, 21), (11, 22))
-  tab = open_red((warp, warp), (row, row))
+  tab = open_painting(red_at([(warp, row)]))
   point(tab, warp, row)
   expect [(0, 0), (15, 12), (0, 18), (-15, 12)].map(((right, up)) => yarn_near(tab, right, up))
     == [:madder, :madder, :undyed, :madder]
@@ -115,7 +115,7 @@ test "the close-up shows a wrap as a ring, which goes over its warp and behind i
 }
 
 test "a thin slanting line wraps its warps, until one of its crossings goes under" {
-  tab = gestures.open_painting(red_at(slant))
+  tab = open_painting(red_at(slant))
   point(tab, 12, 22)
   expect tab.texts(css("#crossing")) == ["Row 22: bobbin 2 wraps warp 12."]
   gestures.save_elsewhere(tab, red_at(slant + [(13, 24)]))
@@ -123,7 +123,7 @@ test "a thin slanting line wraps its warps, until one of its crossings goes unde
 }
 
 test "the caption and the close-up follow a hook out of the hem" {
-  tab = open_red((11, 15), (1, 10))
+  tab = open_painting(red_box(rows: (1, 10)))
   point(tab, 15, 3)
   expect tab.texts(css("#crossing")) == ["Row 3: bobbin 2 goes right over warp 15."]
   point(tab, 15, 4)

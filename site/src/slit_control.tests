@@ -1,6 +1,6 @@
 import test_tabs { BrowserTab, TestColor, css, wait }
-import ./gestures { color_near, open_red, open_red_box, rows_by_box }
-import ./weaving/sketches
+import ./gestures { color_near, open_painting, open_red_box, rows_by_box, shows_red }
+import ./weaving/sketches { red_box }
 
 with test_tabs
 
@@ -59,7 +59,7 @@ test "Mark shows each hook and slit, and no place beside one or across the loom 
 
 // The rows in which the box's red yarn reaches across the gap on its right.
 fn hooked_rows(tab: BrowserTab, among: [Int] = rows_by_box) -> List<Int> {
-  among.filter(row => color_near(tab, 16, row, right: -3.0).g < 90)
+  among.filter(row => shows_red(tab, 16, row, right: -3.0))
 }
 
 test "the back's hooks move when the limit changes, and only a seam has holes" {
@@ -78,21 +78,21 @@ test "the back's hooks move when the limit changes, and only a seam has holes" {
 
 test "the figures are measured after hooks slide out of a hem" {
   set_time_limit(120s)
-  tab = open_red((11, 15), (1, 10))
+  tab = open_painting(red_box(rows: (1, 10)))
   expect figures(tab) == ["4 rows", "4 hooks, longest slit 4 rows"]
   tab.type("Slit limit", "3")
-  gestures.save_elsewhere(tab, sketches.red_box(rows: (1, 8)))
+  gestures.save_elsewhere(tab, red_box(rows: (1, 8)))
   expect figures(tab) == ["3 rows", "4 hooks, longest slit 3 rows"]
 
   // Centered, this seam's one hook would leave two rows open on each side.
   tab.type("Slit limit", "4")
-  gestures.save_elsewhere(tab, sketches.red_box(rows: (1, 5)))
+  gestures.save_elsewhere(tab, red_box(rows: (1, 5)))
   expect figures(tab) == ["4 rows", "2 hooks, longest slit 3 rows"]
 }
 
 test "the loom and Mark show hooks where they've slid to" {
   set_time_limit(120s)
-  tab = open_red((11, 15), (63, 72))
+  tab = open_painting(red_box(rows: (63, 72)))
   top_rows = List.filled_by(11, index => 62 + index)
   expect hooked_rows(tab, among: top_rows) == [64, 69]
   tab.click("Mark")

@@ -2,7 +2,7 @@ import test_tabs { BrowserTab, TestColor, css, wait }
 import ./weaving/dyes { Dye }
 import ./gestures {
   color_near, drag, dye_shown, is_bare, is_reddish, loom, open_loom, pixel_of, point,
-  saved_painting,
+  saved_painting, shows_red,
 }
 import ./weaving/patterns { Pattern }
 import ./weaving/sketches { red_at, red_box, sketch, slant }
@@ -80,23 +80,16 @@ test "the page weaves its picture from the bottom up, and a stroke once it's lif
   expect not is_bare(tab, 20, 26) and dye_shown(tab, 19, 27) == :madder
 }
 
-// Looks some way right of and below a crossing's middle. Madder has little green in it, while the
-// linen warp and undyed wool have a lot.
-fn is_red(tab: BrowserTab, warp: Int, row: Int, right: F64 = 0.0, down: F64 = 0.0) -> Bool {
-  (x, y) = pixel_of(tab, warp, row)
-  tab.color_at(loom(), x + right, y + down).g < 90
-}
-
 test "the back shows yarn going over and under, a hook across the gap, and a loose tail" {
   tab = gestures.open_red_box()
-  expect [12, 13, 14].map(warp => is_red(tab, warp, 25)) == [false, true, false]
-  expect [12, 13, 14].map(warp => is_red(tab, warp, 26)) == [true, false, true]
-  expect is_red(tab, 16, 23, right: -3.0) and not is_red(tab, 16, 25, right: -3.0)
+  expect [12, 13, 14].map(warp => shows_red(tab, warp, 25)) == [false, true, false]
+  expect [12, 13, 14].map(warp => shows_red(tab, warp, 26)) == [true, false, true]
+  expect shows_red(tab, 16, 23, right: -3.0) and not shows_red(tab, 16, 25, right: -3.0)
 
   // The yarn begins at the box's bottom left corner, so no tail hangs from its bottom right.
   offsets = List.filled_by(12, step => F64(step) - 10.0)
-  expect offsets.any(offset => is_red(tab, 11, 21, right: offset, down: 16.0))
-  expect not offsets.any(offset => is_red(tab, 16, 21, right: offset, down: 16.0))
+  expect offsets.any(offset => shows_red(tab, 11, 21, right: offset, down: 16.0))
+  expect not offsets.any(offset => shows_red(tab, 16, 21, right: offset, down: 16.0))
 }
 
 // This blends a light fiber with a dark one, since a light fiber of black wool can pass for brown.
@@ -166,14 +159,14 @@ test "Weave along shows the back, woven up through my row, with bare warps over 
       == [ground, red, red, ground]
   }
 
-  expect is_red(tab, 16, 23, right: -3.0)
+  expect shows_red(tab, 16, 23, right: -3.0)
   tab.click("Back to the loom")
   expect rows.all(row => not is_bare(tab, 14 - row % 2, row))
 }
 
 test "a wrap isn't drawn until its row is reached" {
   tab = gestures.weave_along(red_at(slant), row: 22)
-  expect is_red(tab, 12, 22) and is_bare(tab, 13, 23)
+  expect shows_red(tab, 12, 22) and is_bare(tab, 13, 23)
 }
 
 fn is_gold(tab: BrowserTab, row: Int, right: F64, down: F64 = 0.0) -> Bool {
@@ -218,9 +211,9 @@ test "picking a step lights just its pass, until it's picked again or I move" {
 test "a picked wrap covers its warp, and is let go when another tab paints it out" {
   tab = gestures.weave_along(sketch([".r"]))
   tab.click(step_button(2))
-  expect is_red(tab, 2, 1) and dye_shown(tab, 5, 1) != :undyed
+  expect shows_red(tab, 2, 1) and dye_shown(tab, 5, 1) != :undyed
   gestures.save_elsewhere(tab, sketch([]))
-  expect not is_red(tab, 2, 1) and dye_shown(tab, 5, 1) == :undyed
+  expect not shows_red(tab, 2, 1) and dye_shown(tab, 5, 1) == :undyed
 }
 
 // Wood at each corner, a warp that's bare below the cloth, and the shadow of the bottom beam.
@@ -248,9 +241,8 @@ test "a picked step stands out, while the frame stays as it is and the sun stays
   expect frame_colors(tab) == frame
 
   picked = row_colors(tab, 34)
-  unfaded = List
-    .filled_by(64, index => index + 1)
-    .filter(warp => picked[warp - 1].r > whole[warp - 1].r - 10)
+  warps = List.filled_by(64, index => index + 1)
+  unfaded = warps.filter(warp => picked[warp - 1].r > whole[warp - 1].r - 10)
   expect unfaded == [45, 46, 47, 48, 49, 50, 51]
 
   // Weld has a hue of 43 degrees, and onion of 27. Gray would have as much blue as red.

@@ -1,6 +1,6 @@
 import test_tabs { BrowserTab, css }
-import ./gestures { dye_shown, open_loom, open_red, open_red_box, start_from }
-import ./weaving/sketches { red_at, sketch, slant }
+import ./gestures { dye_shown, open_loom, open_painting, open_red_box, start_from }
+import ./weaving/sketches { red_at, red_box, sketch, slant }
 
 with test_tabs
 
@@ -65,7 +65,7 @@ test "a picked yarn is let go when another tab paints it out" {
 
 // The red yarn takes 64 * 7 + 100 = 548 mm, and the ground's two take 1,000 and 31,284.
 test "a stripe of one row is listed with just that row, and parts the ground in two" {
-  tab = gestures.open_painting(sketch(["r".repeat(64), ".", "."]))
+  tab = open_painting(sketch(["r".repeat(64), ".", "."]))
   tab.click("Cut it down")
   tab.click("By bobbin")
   expect lines(tab) == ["1 Undyed 1–2 1.00 m", "2 Madder red 3 0.55 m", "3 Undyed 4–72 31.29 m"]
@@ -83,7 +83,7 @@ fn figures_at(tab: BrowserTab, limit: Int) -> List<Text> {
 
 test "a dot is listed with the yarn for its wrap, and for a hook on each side" {
   set_time_limit(120s)
-  tab = open_red((11, 11), (21, 21))
+  tab = open_painting(red_at([(11, 21)]))
   expect figures_at(tab, 4) == [
     "Yarn 32.86 m",
     "Bobbins 3",
@@ -103,7 +103,7 @@ test "a dot is listed with the yarn for its wrap, and for a hook on each side" {
 }
 
 test "a thin slanting line takes yarn for each of its wraps" {
-  tab = gestures.open_painting(red_at(slant))
+  tab = open_painting(red_at(slant))
   tab.click("Cut it down")
   expect lines(tab)[1] == "Madder red 1 0.18 m"
   expect tab.texts(css(".totals div"))[0] == "Yarn 32.93 m"
@@ -113,7 +113,7 @@ test "a thin slanting line takes yarn for each of its wraps" {
 
 test "both halves of the cloth take yarn for each hook between them" {
   set_time_limit(120s)
-  tab = open_red((1, 32), (1, 72))
+  tab = open_painting(red_box(warps: (1, 32), rows: (1, 72)))
   for (limit, hooks, half, whole) in [
     (4, 14, "16.60", "33.20"), (0, 72, "16.95", "33.90"), (24, 2, "16.53", "33.06"),
   ] {
@@ -138,6 +138,6 @@ test "the lighthouse takes more yarn the more hooks it has" {
 test "hooks that slide out of a hem still take their yarn" {
   set_time_limit(120s)
   (top, yarn, hooks) = each((10, "32.97", 4), (70, "33.74", 28))
-  expect figures_at(open_red((11, 15), (1, top)), 4)[..3]
+  expect figures_at(open_painting(red_box(rows: (1, top))), 4)[..3]
     == ["Yarn {yarn} m", "Bobbins 3", "Hooks {hooks}"]
 }

@@ -37,9 +37,13 @@ pub fn red_at(crossings: [(Int, Int)]) -> Cartoon { dyed_at(crossings, :madder) 
 
 pub const slant: List<(Int, Int)> = [(11, 21), (12, 22), (13, 23)]
 
+// The first and last warps and rows of the box that most tests use.
+pub const box_warps = (11, 15)
+pub const box_rows = (21, 30)
+
 pub fn red_box(
-  warps: (Int, Int) = (11, 15),
-  rows: (Int, Int) = (21, 30),
+  warps: (Int, Int) = box_warps,
+  rows: (Int, Int) = box_rows,
   take over: Cartoon = Cartoon(),
 ) -> Cartoon {
   inside = numbered_where((warp, row) => warps.0 <= warp <= warps.1 and rows.0 <= row <= rows.1)
