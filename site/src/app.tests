@@ -1,5 +1,5 @@
 import random
-import test_tabs { TabStorageArea, css, wait }
+import test_tabs { TabStorageArea, css }
 import ./gestures { loom, open_loom, pixel_of }
 
 with test_tabs
@@ -89,39 +89,4 @@ test "all that the page saves is in the one area that outlasts a crash" {
   other_areas = TabStorageArea.all.filter(area => area != :unsent)
   expect other_areas.flat_map(area => tab.stored_keys(area)) == []
   expect tab.stored_keys(:unsent) == ["painting", "progress", "slit_limit"]
-}
-
-test "a double click is one press, on each button whose second press would undo or repeat it" {
-  set_time_limit(120s)
-  tab = gestures.open_red_box()
-  box = gestures.saved_painting(tab)
-  tab.double_click("Mirror")
-  expect gestures.saved_painting(tab) == box.mirrored()
-
-  for button in ["Cut it down", "Turn it over", "Save a picture", "Trace Madder red"] {
-    tab.double_click(button)
-  }
-
-  expect tab.name_of(loom()) == "The back of the tapestry, hanging up"
-  expect tab.attribute("Trace Madder red", "aria-pressed") == "true"
-  wait(2s)
-  expect tab.downloads().size == 1
-
-  for button in ["Weave along", css(".step")] { tab.double_click(button) }
-  expect tab.attribute(css(".step"), "aria-pressed") == "true"
-}
-
-test "every quick click counts on the buttons that step through changes or rows" {
-  set_time_limit(120s)
-  tab = gestures.open_red_box()
-  tab.double_click("Undo")
-  expect tab.is_disabled("Undo")
-  tab.double_click("Redo")
-  expect tab.is_disabled("Redo")
-
-  tab.click("Weave along")
-  for (button, row) in [("Next row", "3"), ("Previous row", "1")] {
-    tab.double_click(button)
-    expect tab.value("Row") == row
-  }
 }

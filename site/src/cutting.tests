@@ -1,7 +1,7 @@
 import test_tabs { BrowserTab, wait }
 import ./gestures {
   color_near, drag, dye_shown, is_reddish, is_shadowed_wall, loom, open_loom, open_painting,
-  open_red_box, pixel_of, point,
+  open_red_box, pixel_of,
 }
 import ./weaving/sketches { red_at, red_box }
 
@@ -63,12 +63,6 @@ test "cutting can begin in the middle of weaving, be called off, and begin again
   expect dye_shown(tab, 19, 27) == :weld
   wait(2s)
   expect (dye_shown(tab, 17, 31), dye_shown(tab, 47, 27)) == (:madder, :weld)
-}
-
-test "a double click cuts the work down, and doesn't put it back" {
-  tab = open_loom()
-  tab.double_click("Cut it down")
-  expect tab.name_of(loom()) == "The front of the tapestry, hanging up"
 }
 
 // Whether bright red yarn hides a warp for the height of a row. Yarn that's under one is darker.

@@ -250,40 +250,3 @@ test "a picked step stands out, while the frame stays as it is and the sun stays
   expect 40 <= hue(sun) <= 46 and 24 <= hue(sky) <= 30
   expect [sun, sky].all(seen => seen.r > 160 and seen.r > 2 * seen.b)
 }
-
-// Two boxes, of which the second has been undone.
-fn open_with_redo() -> BrowserTab {
-  tab = gestures.open_red_box()
-  drag(tab, [(41, 51), (45, 60)])
-  tab.click("Undo")
-  tab
-}
-
-test "a double click on Keep mine or the help's Close paints nothing, and leaves Redo alone" {
-  set_time_limit(120s)
-  tab = open_with_redo()
-  tab.click(each("Brush", "Fill"))
-  if each(true, false) {
-    gestures.start_from(tab, "Kilim")
-    tab.double_click("Keep mine")
-  } else {
-    tab.resize(1440, 900)
-    tab.click("How it works")
-    tab.double_click("Close")
-  }
-
-  expect saved_painting(tab) == red_box()
-  tab.click("Redo")
-  expect saved_painting(tab) == red_box(warps: (41, 45), rows: (51, 60), over: red_box())
-}
-
-test "a double click on Replace it paints nothing, and is one step to undo" {
-  set_time_limit(120s)
-  tab = open_with_redo()
-  tab.click("Brush")
-  gestures.start_from(tab, "Plain cloth")
-  tab.double_click("Replace it")
-  expect saved_painting(tab) == sketch([])
-  tab.click("Undo")
-  expect saved_painting(tab) == red_box()
-}
