@@ -1,6 +1,9 @@
-import test_tabs { css, role }
-import ./gestures { dye_shown, is_outlined, loom, open_loom, open_red_box, point }
-import ./weaving/sketches { dyed_at, ragged }
+import test_tabs { BrowserTab, css, role }
+import ./gestures {
+  drag, dye_shown, is_outlined, loom, open_loom, open_painting, open_red_box, point, saved_painting,
+  steps,
+}
+import ./weaving/sketches { dyed_at, ragged, red_box, sketch }
 
 with test_tabs
 
@@ -54,7 +57,7 @@ test "a click keeps a stroke that the keyboard had begun" {
   tab = open_loom()
   point(tab, 19, 27)
   tab.press_in(loom(), "space")
-  gestures.drag(tab, [(19, 61)])
+  drag(tab, [(19, 61)])
   expect dye_shown(tab, 19, 27) == :madder
 }
 
@@ -111,7 +114,7 @@ test "tabbing to the loom moves the loupe to the middle, where Space will paint"
 
 test "however the keyboard comes to the loom, Space paints where the outline and the loupe are" {
   set_time_limit(120s)
-  tab = gestures.open_painting(ragged(1))
+  tab = open_painting(ragged(1))
   if each(false, true) { point(tab, 8, 51) }
   for button in ["Weld yellow", "Fine"] { tab.click(button) }
   (neighbor, key) = each(("How it works", "tab"), ("Weld yellow", "shift+tab"))
@@ -124,5 +127,39 @@ test "however the keyboard comes to the loom, Space paints where the outline and
 
   for next in ["space", "space", "tab"] { tab.press(next) }
   expected = dyed_at([(warp, row)], :weld, over: ragged(1))
-  expect gestures.saved_painting(tab) == expected and not is_outlined(tab, warp, row, :fine)
+  expect saved_painting(tab) == expected and not is_outlined(tab, warp, row, :fine)
+}
+
+test "a Space that repeats keeps the tool down, and an arrow with Ctrl doesn't move it" {
+  tab = open_painting(sketch([]))
+  tab.click("Fine")
+  tab.focus(loom())
+  tab.key_down("space")
+  tab.key_repeat("space")
+  tab.key_up("space")
+  for key in ["shift+right", "ctrl+up", "space"] { tab.press(key) }
+  expect saved_painting(tab) == red_box(warps: (33, 38), rows: (37, 37))
+}
+
+// Opens the help, and reads which of the page's shortcuts it lists.
+fn listed_keys(tab: BrowserTab) -> List<Text> {
+  tab.click("How it works")
+  listed = tab.texts(css("dialog dt"))
+  tab.press("escape")
+  listed
+}
+
+test "the help lists the keys of Weave along, and then those of the loom once the work is back" {
+  set_time_limit(120s)
+  painting_keys: List<Text> = [
+    "Brush", "Line", "Box", "Oval", "Fill", "Undo", "Redo", "Drop a stroke",
+  ]
+  tab = open_painting(sketch([]))
+  tab.click("Cut it down")
+  expect listed_keys(tab) == painting_keys
+  tab.click("Weave along")
+  expect listed_keys(tab) == ["Next row", "Previous row"]
+  tab.click("Back to the loom")
+  expect tab.name_of(loom()) == "The back of the tapestry, on the loom"
+  expect listed_keys(tab) == painting_keys
 }

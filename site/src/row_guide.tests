@@ -81,3 +81,11 @@ test "Next row stays put, in view with the loom and the first step, and the step
   tab.click("Next row")
   expect shows_step(tab, 0)
 }
+
+test "the Row field takes a number with spaces around it, or zeros before it" {
+  tab = weave_along(Cartoon())
+  enter_row(tab, " 12 ")
+  expect heading(tab) == "Row 12, going left"
+  enter_row(tab, "007")
+  expect heading(tab) == "Row 7, going right" and tab.value("Row") == "7"
+}

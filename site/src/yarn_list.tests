@@ -1,5 +1,5 @@
 import test_tabs { BrowserTab, css }
-import ./gestures { dye_shown, open_loom, open_painting, open_red_box, start_from }
+import ./gestures { drag, dye_shown, open_loom, open_painting, open_red_box, start_from }
 import ./weaving/sketches { red_at, red_box, sketch, slant }
 
 with test_tabs
@@ -140,4 +140,52 @@ test "hooks that slide out of a hem still take their yarn" {
   (top, yarn, hooks) = each((10, "32.97", 4), (70, "33.74", 28))
   expect figures_at(open_painting(red_box(rows: (1, top))), 4)[..3]
     == ["Yarn {yarn} m", "Bobbins 3", "Hooks {hooks}"]
+}
+
+fn printed_lines(tab: BrowserTab) -> List<Text> {
+  tab.click("Weave along")
+  tab.set_printing(true)
+  tab.texts(css(".supplies tbody tr"))
+}
+
+test "colors are listed longest first, and sorting the list doesn't sort the print" {
+  set_time_limit(120s)
+  tab = open_loom()
+  start_from(tab, "Kilim")
+  tab.click("Cut it down")
+  expect tab.texts(css(".totals div")) == ["Yarn 43.27 m", "Bobbins 31", "Hooks 0"]
+  longest_first: List<Text> = [
+    "Madder red 8 15.03 m",
+    "Undyed 4 7.20 m",
+    "Saxon teal 6 5.13 m",
+    "Weld yellow 5 5.02 m",
+    "Indigo 2 4.36 m",
+    "Onion orange 2 3.67 m",
+    "Oak gall black 4 2.86 m",
+  ]
+  expect lines(tab) == longest_first
+  tab.click(css("th button", text: "Yarn"))
+  expect lines(tab) == longest_first.sorted()
+  expect printed_lines(tab) == longest_first
+}
+
+test "colors of the same length keep the shelf's order, in the list and in the print" {
+  set_time_limit(120s)
+  tab = open_painting(sketch([]))
+  tab.click("Box")
+  drag(tab, [(1, 1), (32, 72)])
+  tab.click("Cut it down")
+  expect lines(tab) == ["Undyed 1 16.60 m", "Madder red 1 16.60 m"]
+  expect printed_lines(tab) == ["Undyed 1 16.60 m", "Madder red 1 16.60 m"]
+}
+
+test "a picked line is let go when the other list is shown" {
+  set_time_limit(120s)
+  tab = open_loom()
+  start_from(tab, "Kilim")
+  picked = css("tbody [aria-pressed=true]")
+  for button in ["Cut it down", "Trace Madder red"] { tab.click(button) }
+  expect tab.count(picked) == 1
+  for button in ["By bobbin", "By color"] { tab.click(button) }
+  expect tab.count(picked) == 0 and lines(tab).size == 7
 }
