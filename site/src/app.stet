@@ -1,10 +1,10 @@
-import browser
 import icons { Icon }
 import widgets/dialog
 import widgets/toasts
 import widgets/tooltips
 import ./along
 import ./cutting
+import ./double_click
 import ./edits { Edits }
 import ./finished { Finished }
 import ./help { Help }
@@ -26,12 +26,6 @@ claim before work.replace_with(_) {
 claim never uses along.move except [row_guide.RowPicker, keys.run_shortcut]
 claim never uses along.answer except [row_guide.Notice]
 
-// A double click is one press of a button. Those that people press in quick runs are let off.
-fn drop_second_press(event: MouseEvent) {
-  button = event.target?.as<Element>()?.closest("button:not(.repeats)")
-  if event.detail == 2 and button is not none { event.stop_propagation() }
-}
-
 view Page() {
   // The lights come up once the work is hanging.
   live is_lit = cutting.cut == 1.0
@@ -41,7 +35,7 @@ view Page() {
     class.light={@is_lit}
     class.dark={not @is_lit}
     class.along={along.is_open}
-    on.mount={document.on_click(event => drop_second_press(event), capture: true)}
+    on.mount={double_click.watch()}
     on.keydown={keys.run_shortcut(event)}
   >
     <header><h1>"Woven from the Back"</h1><Help/></header>

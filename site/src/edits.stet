@@ -7,7 +7,8 @@ import ./work
 pub view Edits() {
   <div class="edits">
     <button
-      class="ghost icon repeats"
+      class="ghost icon"
+      data-every-click-counts=""
       aria-label="Undo"
       data-tip="Undo"
       disabled={not work.can_undo}
@@ -16,7 +17,8 @@ pub view Edits() {
       <Icon name={icons.undo_2}/>
     </button>
     <button
-      class="ghost icon repeats"
+      class="ghost icon"
+      data-every-click-counts=""
       aria-label="Redo"
       data-tip="Redo"
       disabled={not work.can_redo}

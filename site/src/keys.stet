@@ -1,9 +1,11 @@
 // The keyboard: painting with the arrows, and the page's shortcuts.
+import browser
 import widgets/shortcuts { Command }
 import ./along
 import ./weaving/cartoon { Spot, row_count, warp_count }
 import ./cutting
 import ./hand
+import ./pointer
 import ./weaving/strokes { Tool }
 import ./work
 
@@ -44,12 +46,23 @@ pub fn run_shortcut(event: KeyEvent) {
 
 live here = hand.last_crossing else cartoon.middle
 
-// Shows where Space would put the tool down.
-pub fn show_tool() { hand.move_to(@here.spot()) }
+// Shows where Space would put the tool down. A click or a touch gives the loom the focus too, but
+// not visibly.
+pub fn take_focus() {
+  if hand.stroke is none and document.query_selector("#stage:focus-visible") is not none {
+    hand.move_to(@here.spot())
+  }
+}
+
+pub fn lose_focus() {
+  if pointer.is_down { return }
+  hand.lift()
+  hand.move_away()
+}
 
 // The arrows move the tool, and Space puts it down or lifts it.
 pub fn steer(event: KeyEvent) {
-  if not along.is_painting or event.ctrl or event.alt or event.meta { return }
+  if pointer.is_down or not along.is_painting or event.ctrl or event.alt or event.meta { return }
   stride = if event.shift { 5 } else { 1 }
   match event.key {
     "ArrowLeft" => move(-stride, 0)

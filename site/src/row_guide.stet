@@ -43,7 +43,7 @@ view RowPicker() {
   }
 
   <div class="row-picker">
-    <button class="repeats" disabled={@is_held or along.place == 0} on.click={along.move_by(-1)}>
+    <button data-every-click-counts="" disabled={@is_held or along.place == 0} on.click={along.move_by(-1)}>
       "Previous row"
     </button>
     <label for="row">"Row"</label>
@@ -60,7 +60,8 @@ view RowPicker() {
       on.keydown.down.prevent={along.move_by(-1)}
     />
     <button
-      class="primary repeats"
+      class="primary"
+      data-every-click-counts=""
       disabled={@is_held or along.place == top_row}
       on.click={along.move_by(1)}
     >
