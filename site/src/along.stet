@@ -1,37 +1,29 @@
-// Weaving along on a real loom: whether that screen is showing, and the weaver's place in it.
+// Weaving along on a real loom: the directions, the weaver's place in them, and the picked step.
 import storage
 import ./weaving/cartoon { Row }
-import ./cutting
 import ./weaving/directions { Step }
-import ./hand
 import ./weaving/progress { Progress }
+import ./screen
 import ./work
 
 live saved = storage.slot<Progress>("progress", Progress(), area: :unsent)
 
-pub var is_open = false
 pub var picked: Step? = none
 
-pub live is_painting = not @is_open and not cutting.is_down
 pub live rows = directions.for_weaving(work.woven)
 pub live place = @saved.value.place()
 pub live steps = @rows[@place]
 pub live changed_row = @saved.value.changed_row(@rows)
 
 pub fn open() {
-  hand.lift()
-  work.finish_weaving()
-  cutting.return_to_loom()
+  screen.show(:along)
   _ = catch_up()
-  @is_open = true
 }
-
-pub fn close() { @is_open = false }
 
 pub fn pick(step: Step?) { @picked = step }
 
 task forget_pick {
-  restart on @is_open, @place, work.painted, work.limit
+  restart on screen.showing, @place, work.painted, work.limit
 
   @picked = none
 }

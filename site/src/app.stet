@@ -13,6 +13,7 @@ import ./loupe { Loupe }
 import ./paint_box { ToolPicker, YarnPicker }
 import ./printout { Printout }
 import ./row_guide { RowGuide }
+import ./screen
 import ./slit_control { SlitControl }
 import ./stage { Stage }
 import ./work
@@ -28,13 +29,13 @@ claim never uses along.answer except [row_guide.Notice]
 
 view Page() {
   // The lights come up once the work is hanging.
-  live is_lit = cutting.cut == 1.0
+  live is_lit = screen.showing == :hanging and cutting.cut == 1.0
 
   <main
     class="studio"
     class.light={@is_lit}
     class.dark={not @is_lit}
-    class.along={along.is_open}
+    class.along={screen.showing == :along}
     on.mount={double_click.watch()}
     on.keydown={keys.run_shortcut(event)}
   >
@@ -44,10 +45,14 @@ view Page() {
       if work.is_unreadable {
         <p class="alert warning" role="alert">"Your saved painting couldn't be read."</p>
       }
-      if along.is_open { <RowGuide/> } else if cutting.is_down { <Finished/> } else { <Workbench/> }
+      match screen.showing {
+        :loom => <Workbench/>
+        :hanging => <Finished/>
+        :along => <RowGuide/>
+      }
       <MainSteps/>
     </div>
-    if along.is_open { <Printout/> }
+    if screen.showing == :along { <Printout/> }
     <dialog.ConfirmDialog/>
     <toasts.ToastList/>
     <tooltips.Tooltips/>
@@ -72,27 +77,21 @@ view MainSteps() {
   }
 
   fn take_step() {
-    if along.is_open {
-      along.close()
-    } else if cutting.is_down {
-      cutting.return_to_loom()
-    } else {
-      cutting.cut_down()
-    }
+    if screen.showing == :loom { cutting.cut_down() } else { screen.show(:loom) }
   }
 
   <div class="main-steps">
-    if along.is_open {
+    if screen.showing == :along {
       <button on.click={Window.print()}>"Print the pattern"</button>
     } else {
       <button on.click={change_screen(() => along.open())}>"Weave along"</button>
     }
     <button
       class="main-step"
-      class.primary={not along.is_open}
+      class.primary={screen.showing != :along}
       on.click={change_screen(() => take_step())}
     >
-      if along.is_painting {
+      if screen.showing == :loom {
         <Icon name={icons.scissors}/>"Cut it down"
       } else {
         "Back to the loom"

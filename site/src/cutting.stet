@@ -1,6 +1,7 @@
-// Whether the work is on the loom or hanging up, and how far it has got between the two.
-import ./hand
+// The hanging work: how far it has been cut down and turned, and which yarn is picked. These only
+// count while its screen is showing, and `cut_down` starts them afresh.
 import ./motion
+import ./screen
 import ./weaving/sides { Side }
 import ./weaving/tally { Pick }
 import ./work
@@ -8,8 +9,7 @@ import ./work
 const cutting_seconds = 2.2
 const turning_seconds = 1.2
 
-pub var is_down = false
-pub var side = Side.back
+pub var side = Side.front
 pub var picked: Pick? = none
 
 // Each of these runs from 0 to 1, as the work is cut down and as it turns to show its front.
@@ -17,19 +17,16 @@ pub var cut = 0.0
 pub var turn = 0.0
 
 live final_turn = if @side == :front { 1.0 } else { 0.0 }
-pub live is_moving = @is_down and (@cut < 1.0 or @turn != @final_turn)
+pub live is_moving = screen.showing == :hanging and (@cut < 1.0 or @turn != @final_turn)
 
 pub fn cut_down() {
-  hand.lift()
-  work.finish_weaving()
-  (@is_down, @side, @picked) = (true, :front, none)
+  (@side, @picked, @cut, @turn) = (:front, none, 0.0, 0.0)
+  screen.show(:hanging)
 }
 
 pub fn pick(line: Pick?) { @picked = line }
 
 pub fn turn_over() { @side = @side.other() }
-
-pub fn return_to_loom() { (@is_down, @side, @cut, @turn) = (false, :back, 0.0, 0.0) }
 
 // Another tab can change the painting, and the picked yarn may not be in the new one.
 task forget_pick {

@@ -3,9 +3,9 @@ import browser
 import widgets/shortcuts { Command }
 import ./along
 import ./weaving/cartoon { Spot, row_count, warp_count }
-import ./cutting
 import ./hand
 import ./pointer
+import ./screen
 import ./weaving/strokes { Tool }
 import ./work
 
@@ -27,12 +27,12 @@ const row_commands: List<Command<Shortcut>> = [
   Command { id: :previous_row, label: "Previous row", keys: "down" },
 ]
 
-pub live commands = if along.is_open { row_commands } else { painting_commands }
+pub live commands = if screen.showing == :along { row_commands } else { painting_commands }
 
 var listener = shortcuts.Listener()
 
 pub fn run_shortcut(event: KeyEvent) {
-  if cutting.is_down { return }
+  if screen.showing == :hanging { return }
   shortcut = @listener.press(event, @commands) else return
   match shortcut {
     :tool(tool) => hand.pick_tool(tool)
@@ -62,7 +62,7 @@ pub fn lose_focus() {
 
 // The arrows move the tool, and Space puts it down or lifts it.
 pub fn steer(event: KeyEvent) {
-  if pointer.is_down or not along.is_painting or event.ctrl or event.alt or event.meta { return }
+  if pointer.is_down or screen.showing != :loom or event.ctrl or event.alt or event.meta { return }
   stride = if event.shift { 5 } else { 1 }
   match event.key {
     "ArrowLeft" => move(-stride, 0)

@@ -1,9 +1,9 @@
 // Painting with a mouse, a pen or a finger. A stroke follows only the device that began it.
 import browser
-import ./along
 import ./weaving/cartoon { Spot }
 import ./drawing/layout { stage_height, stage_width }
 import ./hand
+import ./screen
 
 // A pen is like a mouse in one way, and like a finger in another.
 // - A device that hovers goes on moving after it's let go, so a move doesn't show that it's held.
@@ -38,7 +38,7 @@ fn holder(event: PointerEvent) -> Holder {
 
 // A press takes the tool over from the keyboard, but not from a pointer, so a palm does no harm.
 pub fn press(event: PointerEvent) {
-  if event.button != 0 or holder(event) == :other_pointer or not along.is_painting { return }
+  if event.button != 0 or holder(event) == :other_pointer or screen.showing != :loom { return }
 
   // After a missed release, the loom still has hold of the mouse, and gets a press from anywhere.
   if not (0.0 <= event.x <= event.width and 0.0 <= event.y <= event.height) { return }

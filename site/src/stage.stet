@@ -10,6 +10,7 @@ import ./drawing/scene { Scenery }
 import ./hand
 import ./keys
 import ./pointer
+import ./screen
 import ./slit_control
 import ./work
 
@@ -17,12 +18,10 @@ pub view Stage() {
   var scenery = Scenery()
   var pen: Pen? = none
   var graphics_resets = 0
-  live place = if cutting.is_down {
-    "hanging up"
-  } else if along.is_open {
-    "woven up through row {along.place + 1}"
-  } else {
-    "on the loom"
+  live description = match screen.showing {
+    :loom => "The back of the tapestry, on the loom"
+    :hanging => "The {cutting.side.name} of the tapestry, hanging up"
+    :along => "The back of the tapestry, woven up through row {along.place + 1}"
   }
 
   // A reset of the browser's graphics wipes every canvas, including the scenery's own.
@@ -32,7 +31,7 @@ pub view Stage() {
   }
 
   task draw_on_loom {
-    run while @pen is not none and along.is_painting
+    run while @pen is not none and screen.showing == :loom
     restart on @graphics_resets,
       work.painted,
       work.limit,
@@ -50,7 +49,7 @@ pub view Stage() {
   }
 
   task draw_cut_down {
-    run while @pen is not none and cutting.is_down
+    run while @pen is not none and screen.showing == :hanging
     restart on @graphics_resets,
       work.painted,
       work.limit,
@@ -73,7 +72,7 @@ pub view Stage() {
   }
 
   task draw_along {
-    run while @pen is not none and along.is_open
+    run while @pen is not none and screen.showing == :along
     restart on @graphics_resets, work.painted, work.limit, along.place, along.picked
 
     target = @pen else return
@@ -90,8 +89,8 @@ pub view Stage() {
       role="application"
       tabindex="0"
       aria-describedby="crossing"
-      aria-label="The {cutting.side.name} of the tapestry, {@place}"
-      class.paintable={along.is_painting}
+      aria-label={@description}
+      class.paintable={screen.showing == :loom}
       on.mount={
         @pen = element.get_context("2d")
         element.on_contextrestored(_ => start_afresh())
