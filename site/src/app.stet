@@ -16,11 +16,12 @@ import ./row_guide { RowGuide }
 import ./screen
 import ./slit_control { SlitControl }
 import ./stage { Stage }
+import ./start_from
 import ./work
 
 // Undo doesn't outlast a reload, so nobody's own painting is replaced unless they agree.
 claim before work.replace_with(_) {
-  work.is_own_work returned false or dialog.confirm returned true
+  start_from.is_own_work returned false or dialog.confirm returned true
 }
 
 // Only the weaver moves the place, or accepts a change to a woven row.

@@ -1,7 +1,6 @@
 // The buttons that change the whole painting.
 import icons { Icon }
-import widgets/menus
-import ./weaving/patterns { Pattern }
+import ./start_from { StartFrom }
 import ./work
 
 pub view Edits() {
@@ -33,11 +32,6 @@ pub view Edits() {
     >
       <Icon name={icons.arrow_left_right}/>"Mirror"
     </button>
-    <menus.Menu class="ghost end">
-      view label() { "Start from" <Icon name={icons.chevron_down}/> }
-      for pattern in Pattern.all {
-        <menus.MenuItem on.click={work.start_from(pattern)}>{pattern.label}</menus.MenuItem>
-      }
-    </menus.Menu>
+    <StartFrom/>
   </div>
 }

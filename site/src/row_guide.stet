@@ -43,7 +43,11 @@ view RowPicker() {
   }
 
   <div class="row-picker">
-    <button data-every-click-counts="" disabled={@is_held or along.place == 0} on.click={along.move_by(-1)}>
+    <button
+      data-every-click-counts=""
+      disabled={@is_held or along.place == 0}
+      on.click={along.move_by(-1)}
+    >
       "Previous row"
     </button>
     <label for="row">"Row"</label>

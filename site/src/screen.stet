@@ -1,6 +1,6 @@
 // Which screen is showing: the loom to paint on, the hanging work, or Weave along.
 import ./hand
-import ./work
+import ./moving_bobbin
 
 pub type Screen = loom | hanging | along
 
@@ -10,7 +10,7 @@ pub var showing = Screen.loom
 pub fn show(next: Screen) {
   if next != :loom {
     hand.lift()
-    work.finish_weaving()
+    moving_bobbin.finish()
   }
 
   @showing = next

@@ -9,6 +9,7 @@ import ./drawing/rulers
 import ./drawing/scene { Scenery }
 import ./hand
 import ./keys
+import ./moving_bobbin
 import ./pointer
 import ./screen
 import ./slit_control
@@ -35,7 +36,7 @@ pub view Stage() {
     restart on @graphics_resets,
       work.painted,
       work.limit,
-      work.unwoven.waiting.size,
+      moving_bobbin.unwoven.waiting.size,
       hand.stroke,
       hand.cursor,
       hand.reach,
@@ -43,7 +44,7 @@ pub view Stage() {
 
     target = @pen else return
     scene.clear(target)
-    @scenery.draw_on_loom(target, work.woven, work.unwoven.waiting, hand.stroke)
+    @scenery.draw_on_loom(target, work.woven, moving_bobbin.unwoven.waiting, hand.stroke)
     if slit_control.shows_marks { marks.draw_joins(target, work.woven) }
     if hand.cursor is some(cursor) { marks.draw_cursor(target, cursor, hand.reach) }
   }
