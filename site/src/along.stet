@@ -1,7 +1,7 @@
 // Weaving along on a real loom: the directions, the weaver's place in them, and the picked step.
 import storage
 import ./weaving/cartoon { Row }
-import ./weaving/directions { Step }
+import ./weaving/directions { Directions, Step }
 import ./weaving/progress { Progress }
 import ./screen
 import ./work
@@ -17,7 +17,7 @@ pub live changed_row = @saved.value.changed_row(@rows)
 
 pub fn open() {
   screen.show(:along)
-  _ = catch_up()
+  read_again()
 }
 
 pub fn pick(step: Step?) { @picked = step }
@@ -35,8 +35,7 @@ pub fn move_to(row: Row) { move(_ => row) }
 // A tab that was asleep may be showing old directions. Those are what the weaver has followed, so
 // they're what is kept, and any difference gets a notice.
 fn move(destination: fn(Row) -> Int) {
-  var followed = copy @rows
-  if catch_up() { followed = @rows }
+  followed = wake_up() else @rows
   if @changed_row is not none { return }
   row = Row.of(destination(@place)) else return
   @saved.change(it => it.move_to(row, followed))
@@ -44,14 +43,19 @@ fn move(destination: fn(Row) -> Int) {
 
 // This accepts only the directions that were showing, and only if no other tab has answered first.
 pub fn answer(row: Row) {
-  shown = copy @rows
-  if not catch_up() { @saved.change(it => it.accept(row, shown)) }
+  shown = wake_up() else return
+  @saved.change(it => it.accept(row, shown))
 }
 
-// Returns true if another tab had moved or answered without this one hearing of it.
-fn catch_up() -> Bool {
-  known = copy @saved.value
+// Reads what other tabs have saved, and gives the directions that this one showed until now. It
+// gives none if another tab has moved or answered, since the weaver was then following that tab.
+fn wake_up() -> Directions? {
+  (shown, known) = (copy @rows, copy @saved.value)
+  read_again()
+  if @saved.value == known { shown } else { none }
+}
+
+fn read_again() {
   work.catch_up()
   @saved.read_again()
-  @saved.value != known
 }
