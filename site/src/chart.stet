@@ -34,7 +34,7 @@ pub view Chart() {
 
 // The tint only helps the eye, on a printer that has color.
 view Dyed(dye: Dye, squares: Str, symbols: Str) {
-  <path class="tint" d={squares} fill="rgb({dye.red} {dye.green} {dye.blue})"/>
+  <path class="tint" d={squares} fill="{dye.color()}"/>
   <path class="symbols" data-dye={dye.name} d={symbols}/>
 }
 

@@ -14,7 +14,7 @@ pub view YarnPicker() {
         class="ball"
         aria-label={dye.label}
         data-tip={dye.label}
-        style.background-color="rgb({dye.red} {dye.green} {dye.blue})"
+        style.background-color="{dye.color()}"
         checked={hand.dye == dye}
         on.change={hand.pick_dye(dye)}
       />

@@ -2,9 +2,9 @@
 import ./along
 import ./weaving/cartoon { Row, row_count, top_row }
 import ./weaving/directions { Step }
+import ./spool { Spool }
 import ./weaving/wording
 import ./work
-import ./yarn_list { Spool }
 
 pub view RowGuide() {
   <RowPicker/>

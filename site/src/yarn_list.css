@@ -18,18 +18,7 @@
 .yarn { position: static; display: flex; align-items: center; gap: 0.5rem; background: none }
 .yarn::after { content: ""; position: absolute; inset: 0 }
 
-.spool {
-  width: 1.3rem;
-  height: 0.85rem;
-  border-radius: 0.3rem;
-  background-image: repeating-linear-gradient(105deg, #0000 0 2px, #0003 3px);
-  box-shadow: inset 0 -2px 3px #0004;
-}
-
-/* In a high-contrast theme, wool keeps its own color, and all else takes the theme's. */
 @media (forced-colors: active) {
-  .spool { forced-color-adjust: none; border: 1px solid CanvasText }
-  :global([aria-pressed="true"]) .spool { border-color: HighlightText }
   .yarn { border: 0; outline-offset: 4px }
   .yarn[aria-pressed="true"] { color: HighlightText; background: Highlight; box-shadow: 0 0 0 3px Highlight }
 }

@@ -2,7 +2,9 @@
 import extra/data_table { column }
 import widgets/tabs
 import ./cutting
+import ./dye_table { DyeTable }
 import ./weaving/dyes { Dye }
+import ./spool { Spool }
 import ./weaving/tally { Pick, in_meters }
 import ./work
 
@@ -34,28 +36,11 @@ pub view YarnList() {
 }
 
 view ByDye() {
-  live columns = [
-    column("name", "Yarn", width: 136),
-    column("bobbins", "Bobbins", width: 92),
-    column("centimeters", "Length", width: 80),
-  ]
-  live table = data_table.table(
-    tally.by_dye(work.woven),
-    line => line.name,
-    @columns,
-    default_sort: "-centimeters",
-    is_paged: false,
-  )
-
-  <data_table.Table table={@table} label="Yarn by color" cards={false} class="scroller">
-    view cell(line, field) {
-      match field {
-        "name" => <YarnButton dye={line.dye} pick={:dye(line.dye)} label="Trace {line.name}"/>
-        "bobbins" => "{line.bobbins}"
-        else => "{in_meters(line.centimeters)}"
-      }
+  <DyeTable is_printed={false} class="scroller">
+    view name(dye) {
+      <YarnButton dye={dye} pick={:dye(dye)} label="Trace {dye.label}"/>
     }
-  </data_table.Table>
+  </DyeTable>
 }
 
 view ByBobbin() {
@@ -102,8 +87,4 @@ view YarnButton(dye: Dye, pick: Pick, label: Str) {
     <Spool dye={dye}/>
     {dye.label}
   </button>
-}
-
-pub view Spool(dye: Dye) {
-  <span class="spool" style.background-color="rgb({dye.red} {dye.green} {dye.blue})"></span>
 }

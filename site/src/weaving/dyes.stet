@@ -1,4 +1,7 @@
-// The colors of wool on the shelf. Saved pictures name a dye by its letter, so those can't change.
+// The colors of wool on the shelf.
+import colors { Color }
+
+// Saved pictures name a dye by its letter, so those can't change.
 pub table Dye | label: Str       | letter: Char | red: u8 | green: u8 | blue: u8 {
   undyed      | "Undyed"         | '.'          | 236     | 224       | 198
   weld        | "Weld yellow"    | 'y'          | 240     | 192       | 72
@@ -13,3 +16,5 @@ pub table Dye | label: Str       | letter: Char | red: u8 | green: u8 | blue: u8
   walnut      | "Walnut brown"   | 'w'          | 116     | 76        | 48
   gall        | "Oak gall black" | 'k'          | 48      | 42        | 48
 }
+
+pub fn Dye.color(self) -> Color { colors.rgb(@red, @green, @blue) }
