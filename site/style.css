@@ -46,7 +46,10 @@ h1 { margin: 0 0 0.3rem; font-size: 2rem; font-weight: 500 }
 .panel { grid-area: panel; display: flex; flex-direction: column; gap: 0.7rem; min-width: 0 }
 .along .panel { min-height: min(100dvh - 5rem, 40rem) }
 .panel > p { margin: 0 }
+
+/* An alert takes the introduction's room, so that the controls below still fit a small laptop. */
 .alert + .introduction { display: none }
+
 .edits { display: flex; gap: 0.15rem }
 .main-steps { display: flex; gap: 0.6rem; margin-top: 0.2rem }
 .main-steps button { flex: 1; height: 2.9rem; padding-inline: 0.4rem; font-size: 1.05rem; font-weight: 600 }

@@ -15,7 +15,7 @@ pub view Loupe() {
   var pen: Pen? = none
   live face = sides.face(work.woven, :back)
   live wraps = bobbins.wraps(work.woven.bobbins)
-  live strands = routes.loose_strands(work.woven, 7.0)
+  live strands = routes.loose_strands(work.woven, close_up.tail_drop)
 
   // Until there's something to follow, a hook is the most interesting thing to look at.
   live middle = hand.last_crossing else a_hook(work.woven) else cartoon.middle

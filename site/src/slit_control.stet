@@ -33,7 +33,7 @@ pub view SlitControl() {
   </div>
 }
 
-pub fn describe_joins() -> Text {
+fn describe_joins() -> Text {
   hooks = work.woven.hooks().size.with_noun("hook", "hooks")
   longest = work.woven.longest_slit()
   if longest == 0 {

@@ -14,10 +14,13 @@ pub const height = 176.0
 const zoom = 4.0
 const yarn_thickness = 2.6
 
+// How far a tail hangs, in the stage's units. A longer one would hide the weave.
+pub const tail_drop = 7.0
+
 // Nothing that's more rows than this from the middle can be seen.
 const reach = 4
 
-pub fn draw(pen: Pen, woven: [Pass], wraps: [Pass], strands: [Strand], middle: Crossing) {
+pub fn draw(pen: Pen, face: [Pass], wraps: [Pass], strands: [Strand], middle: Crossing) {
   (x, y) = (warp_x(middle.warp), row_y(middle.row))
   pen.reset()
   pen.translate(width * sharpness / 2.0, height * sharpness / 2.0)
@@ -27,7 +30,7 @@ pub fn draw(pen: Pen, woven: [Pass], wraps: [Pass], strands: [Strand], middle: C
   pen.fill_style = "#5a4526"
   pen.fill_rect(x - warp_step / 2.0, y - row_step / 2.0, warp_step, row_step)
   for warp in 0..warp_count { draw_warp(pen, warp, 0.0, stage_height) }
-  for pass in woven {
+  for pass in face {
     if (pass.row - middle.row).abs() <= reach { draw_pass(pen, pass) }
   }
 

@@ -7,9 +7,12 @@ import ../weaving/seams { SlitLimit, max_slit_limit }
 import ../weaving/sides { Side }
 import ../weaving/tapestry { Slit, Tapestry }
 import ./layers { Pen }
-import ./layout { cloth_height, cloth_left, cloth_top, cloth_width, gap_x, row_step, row_y }
+import ./layout { gap_x, row_step, row_y }
 import ./routes
 import ./wool { Wool }
+
+// How far a tail hangs, in the stage's units.
+const tail_drop = 22.0
 
 // A picture of one side, which is drawn again only when what it shows has changed.
 pub type Cloth {
@@ -43,7 +46,7 @@ fn Cloth.draw(self, woven: Tapestry, through: Row) {
 
   // This is why weavers work from the back: all the untidy parts stay on their side.
   if @side == :back {
-    for strand in routes.loose_strands(woven, 22.0, through: through) {
+    for strand in routes.loose_strands(woven, tail_drop, through: through) {
       wool.draw_strand(@picture, strand, 4.6)
     }
   }

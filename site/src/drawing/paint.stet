@@ -5,7 +5,7 @@ import ../weaving/dyes { Dye }
 import ../weaving/passes { Pass }
 import ./frame
 import ./layers { Pen, layer }
-import ./layout { row_step, row_y, stage_width, warp_step, warp_x }
+import ./layout { row_step, row_y, stage_width }
 import ./wool { shade }
 
 pub type Paint { bare_row: Pen }

@@ -42,11 +42,12 @@ fn End.exit(self) -> (Point, Point) {
 }
 
 // All that lies on the back of the cloth once it's woven up through a row, in the order to draw it.
-pub fn loose_strands(woven: Tapestry, tail_length: F64, through: Row = top_row) -> List<Strand> {
+// A tail hangs by `tail_drop`, in the stage's units.
+pub fn loose_strands(woven: Tapestry, tail_drop: F64, through: Row = top_row) -> List<Strand> {
   begun = woven.bobbins.filter(bobbin => bobbin.first_pass().row <= through)
   begun.flat_map(bobbin => turns(woven, bobbin, through))
     + woven.hooks().filter(hook => hook.row <= through).flat_map(hook => clasp(woven, hook))
-    + begun.flat_map(bobbin => tails(woven, bobbin, tail_length, through))
+    + begun.flat_map(bobbin => tails(woven, bobbin, tail_drop, through))
 }
 
 fn turns(woven: Tapestry, bobbin: Bobbin, through: Row) -> List<Strand> {
@@ -57,14 +58,14 @@ fn turns(woven: Tapestry, bobbin: Bobbin, through: Row) -> List<Strand> {
   })
 }
 
-fn tails(woven: Tapestry, bobbin: Bobbin, length: F64, through: Row) -> List<Strand> {
+fn tails(woven: Tapestry, bobbin: Bobbin, drop: F64, through: Row) -> List<Strand> {
   var ends: List<End> = [start_of(woven, bobbin.first_pass())]
   if bobbin.last_pass().row <= through { ends.push(finish_of(woven, bobbin.last_pass())) }
   ends.map(end => {
     (from, first_pull) = end.exit()
-    sway = 0.4 * length * wobble((from.x + 7.0 * from.y).to_int_clamped())
-    second_pull = Point { x: first_pull.x - sway / 2.0, y: from.y + length / 2.0 }
-    to = Point { x: first_pull.x + sway, y: from.y + length }
+    sway = 0.4 * drop * wobble((from.x + 7.0 * from.y).to_int_clamped())
+    second_pull = Point { x: first_pull.x - sway / 2.0, y: from.y + drop / 2.0 }
+    to = Point { x: first_pull.x + sway, y: from.y + drop }
     Strand { dye: bobbin.dye, from, first_pull, second_pull, to }
   })
 }

@@ -153,6 +153,6 @@ fn lay_tilted(pen: Pen, source: Pen, tilt: F64) {
 fn project(x: F64, tilt: F64) -> (F64, F64) {
   (middle, eye) = (stage_width / 2.0, 2400.0)
   scale = eye / (eye + (x - middle) * tilt.sin() + middle * tilt.sin().abs())
-  place = middle + (x - middle) * tilt.cos() * scale
-  ((place * sharpness).round() / sharpness, scale)
+  seen_x = middle + (x - middle) * tilt.cos() * scale
+  ((seen_x * sharpness).round() / sharpness, scale)
 }

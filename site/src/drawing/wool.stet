@@ -5,7 +5,7 @@ import ../weaving/dyes { Dye }
 import ../weaving/passes { Pass }
 import ../weaving/sides { Side }
 import ./layers { Pen, layer, sharpness, trace_path }
-import ./layout { cloth_left, row_y, warp_step, warp_x, wobble }
+import ./layout { cloth_left, row_y, warp_step, wobble }
 import ./routes { Strand }
 
 pub const linen = "#d9cba8"

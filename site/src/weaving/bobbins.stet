@@ -11,9 +11,9 @@ const max_float = 6
 // since the yarn has to bend around the warp.
 pub const warp_spacing = 6
 pub const row_height = 4
-pub const yarn_per_crossing = 7
+const yarn_per_crossing = 7
 const yarn_per_wrap = 10
-pub const tail_length = 50
+const yarn_per_tail = 50
 
 // How many warps a yarn passes between the end of one pass and the start of the next.
 fn float_between(below: Pass, above: Pass) -> Int { (above.first_warp() - below.last_warp()).abs() }
@@ -119,18 +119,19 @@ pub fn wraps(wound: [Bobbin]) -> List<Pass> {
 // The README's estimate before hooks, with its own figures: tails, wraps, crossings, turns and
 // floats.
 pub spec fn estimated_millimeters(bobbin: Bobbin) -> Int {
-  woven = bobbin.passes
+  own_passes = bobbin.passes
   2 * 50
     + (if goes_over_and_under(bobbin) { 0 } else { 10 * crossing_count(bobbin) })
-    + woven.sum(pass => 7 * (pass.right - pass.left + 1))
-    + range_list(1, woven.size).sum(index => 4 + 6 * warps_floated(woven[index - 1], woven[index]))
+    + own_passes.sum(pass => 7 * (pass.right - pass.left + 1))
+    + range_list(1, own_passes.size)
+      .sum(index => 4 + 6 * warps_floated(own_passes[index - 1], own_passes[index]))
 }
 
 // The yarn that this bobbin uses, apart from its hooks, which tally.stet adds.
 pub fn Bobbin.millimeters(self) -> Int {
   claim result == estimated_millimeters(self)
 
-  var total = 2 * tail_length + @passes.sum(pass => pass.width() * yarn_per_crossing)
+  var total = 2 * yarn_per_tail + @passes.sum(pass => pass.width() * yarn_per_crossing)
   if @is_wrapped() { total += @passes.size * yarn_per_wrap }
   spec unturned = total
   for index in 1..@passes.size {

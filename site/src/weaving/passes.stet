@@ -35,9 +35,9 @@ pub spec fn reaches_edges(pass: Pass, painted: Cartoon) -> Bool {
     and (pass.right == warp_count - 1 or painted.at(pass.right + 1, pass.row) != pass.dye)
 }
 
-pub spec fn goes_upward(woven: [Pass]) -> Bool {
-  every later in 0..woven.size {
-    every earlier in 0..later { woven[earlier].row <= woven[later].row }
+pub spec fn goes_upward(listed: [Pass]) -> Bool {
+  every later in 0..listed.size {
+    every earlier in 0..later { listed[earlier].row <= listed[later].row }
   }
 }
 

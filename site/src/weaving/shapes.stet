@@ -1,6 +1,6 @@
 // Which crossings each painting tool covers.
 import ./bobbins { row_height, warp_spacing }
-import ./cartoon { Cartoon, Crossing, Row, Spot, Warp, crossings_where }
+import ./cartoon { Cartoon, Crossing, Spot, crossings_where }
 
 // Rows are closer together than warps, so the radius is in millimeters, which keeps a brush round.
 pub fn line(from: Spot, to: Spot, radius: F64) -> List<Crossing> {

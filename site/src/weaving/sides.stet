@@ -33,11 +33,11 @@ pub proof fn is_plain_weave(warp: Warp, row: Row, side: Side) {
   claim is_over(warp, row, side) != is_over(opposite(warp), row, side.other())
 }
 
-pub fn seen_from(side: Side, woven: [Pass]) -> List<Pass> {
+pub fn seen_from(side: Side, on_back: [Pass]) -> List<Pass> {
   // A picked yarn is drawn from this, without going through `face`.
-  claim result.size == woven.size
-  claim every index in 0..woven.size {
-    (pass, seen) = (woven[index], result[index])
+  claim result.size == on_back.size
+  claim every index in 0..on_back.size {
+    (pass, seen) = (on_back[index], result[index])
     if side == :back {
       seen == pass
     } else {
@@ -49,7 +49,7 @@ pub fn seen_from(side: Side, woven: [Pass]) -> List<Pass> {
   }
 
   var seen = List<Pass>()
-  for pass in woven {
+  for pass in on_back {
     seen.push(match side {
       :back => pass
       :front => Pass { ..pass, left: opposite(pass.right), right: opposite(pass.left) }
@@ -60,7 +60,7 @@ pub fn seen_from(side: Side, woven: [Pass]) -> List<Pass> {
 }
 
 // The yarn that's drawn for one side.
-pub fn face(cloth: Tapestry, side: Side) -> List<Pass> {
+pub fn face(woven: Tapestry, side: Side) -> List<Pass> {
   claim never panics
   claim every row in 0..row_count {
     every warp in 0..warp_count { result.count(pass => pass.covers(warp, row)) == 1 }
@@ -70,16 +70,16 @@ pub fn face(cloth: Tapestry, side: Side) -> List<Pass> {
   claim every pass in result {
     every warp in pass.left..=pass.right {
       painted_warp = if side == :back { warp } else { warp_count - 1 - warp }
-      pass.dye == cloth.painted.at(painted_warp, pass.row)
+      pass.dye == woven.painted.at(painted_warp, pass.row)
     }
   }
 
   var seen = List<Pass>()
-  for done, bobbin in cloth.bobbins {
+  for done, bobbin in woven.bobbins {
     invariant every row in 0..row_count {
       every warp in 0..warp_count {
         seen.count(pass => pass.covers(warp, row))
-          == yarns_at(cloth.bobbins[..done], warp_on_back(warp, side), row)
+          == yarns_at(woven.bobbins[..done], warp_on_back(warp, side), row)
       }
     }
 

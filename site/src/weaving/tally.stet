@@ -36,8 +36,6 @@ spec fn estimated_total(woven: Tapestry, wound: [Bobbin]) -> Int {
 }
 
 pub fn centimeters(woven: Tapestry, bobbin: Bobbin) -> Int {
-  // The listed length is never below the estimate, and is above it by less than a centimeter.
-  claim 0 <= result * 10 - bobbin.millimeters() - 6 * hooks_on(woven, bobbin) < 10
   claim result == estimated_centimeters(woven, bobbin)
 
   (bobbin.millimeters() + hooks_on(woven, bobbin) * yarn_per_hook).ceil_div(10)

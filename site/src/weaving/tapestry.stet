@@ -146,12 +146,12 @@ pub fn Tapestry.hooks(self) -> List<Hook> {
   found
 }
 
-spec fn lists_hooks_before(cloth: Tapestry, found: [Hook], next_gap: Int, next_row: Int) -> Bool {
+spec fn lists_hooks_before(woven: Tapestry, found: [Hook], next_gap: Int, next_row: Int) -> Bool {
   every gap in 0..gap_count {
     every row in 0..row_count {
       is_done = gap < next_gap or (gap == next_gap and row < next_row)
       found.count(hook => hook.gap == gap and hook.row == row)
-        == if is_done and cloth.has_hook(gap, row) { 1 } else { 0 }
+        == if is_done and woven.has_hook(gap, row) { 1 } else { 0 }
     }
   }
 }
@@ -192,12 +192,12 @@ pub fn Tapestry.slits(self) -> List<Slit> {
   found
 }
 
-spec fn lists_slits_before(cloth: Tapestry, found: [Slit], next_gap: Int, next_row: Int) -> Bool {
+spec fn lists_slits_before(woven: Tapestry, found: [Slit], next_gap: Int, next_row: Int) -> Bool {
   every gap in 0..gap_count {
     every row: Int {
       is_done = gap < next_gap or (gap == next_gap and row < next_row)
       found.count(slit => slit.covers(gap, row))
-        == if is_done and cloth.is_open(gap, row) { 1 } else { 0 }
+        == if is_done and woven.is_open(gap, row) { 1 } else { 0 }
     }
   }
 }

@@ -2,19 +2,19 @@ import ./patterns { Pattern }
 import ./sketches { Patch, patchwork, ragged, red_box, sketch }
 
 test "plain cloth has no slits and no hooks" {
-  cloth = weave(Cartoon(), 0)
-  expect cloth.slits().is_empty() and cloth.hooks().is_empty() and cloth.longest_slit() == 0
+  woven = weave(Cartoon(), 0)
+  expect woven.slits().is_empty() and woven.hooks().is_empty() and woven.longest_slit() == 0
 }
 
 test "a tall edge is hooked, and a short one beside it stays open" {
-  cloth = weave(sketch(["r", "r", "r", "r", "r", "rr", "rr", "rr"]), 3)
-  expect cloth.hooks() == [Hook { gap: 0, row: 5 }]
-  expect cloth.slits() == [
+  woven = weave(sketch(["r", "r", "r", "r", "r", "rr", "rr", "rr"]), 3)
+  expect woven.hooks() == [Hook { gap: 0, row: 5 }]
+  expect woven.slits() == [
     Slit { gap: 0, bottom: 3, rows: 2 },
     Slit { gap: 0, bottom: 6, rows: 2 },
     Slit { gap: 1, bottom: 0, rows: 3 },
   ]
-  expect cloth.longest_slit() == 3
+  expect woven.longest_slit() == 3
 }
 
 test "a seam goes on when the colors beside it change" {
@@ -28,8 +28,8 @@ test "a slit can be in the last gap, and reach the top" {
 }
 
 test "each crossing is traced to its own bobbin" {
-  cloth = weave(sketch(["r.r"]), 4)
-  expect [0, 1, 2, 3].map(warp => cloth.bobbin_at(Crossing { warp, row: 0 })) == [0, 1, 2, 3]
+  woven = weave(sketch(["r.r"]), 4)
+  expect [0, 1, 2, 3].map(warp => woven.bobbin_at(Crossing { warp, row: 0 })) == [0, 1, 2, 3]
 }
 
 test "each meeting of two colors is one hook or one row of a slit" (
@@ -37,12 +37,12 @@ test "each meeting of two colors is one hook or one row of a slit" (
   limit: SlitLimit,
 ) {
   painted = patchwork(patches)
-  cloth = weave(painted, limit)
+  woven = weave(painted, limit)
   meetings = cartoon.crossings_where(
     (warp, row) => warp > 0 and painted.at(warp - 1, row) != painted.at(warp, row)
   )
-  expect cloth.hooks().size + cloth.slits().sum(slit => slit.rows) == meetings.size
-  expect cloth.longest_slit() <= limit
+  expect woven.hooks().size + woven.slits().sum(slit => slit.rows) == meetings.size
+  expect woven.longest_slit() <= limit
 }
 
 // Each seam of one gap, as its bottom row and the row above its top.
